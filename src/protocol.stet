@@ -29,3 +29,15 @@ pub fn Receipt.covers(self, number: Int, strategy: Strategy) -> Bool {
 pub spec fn is_genuine(envelope: Envelope, pieces: [Text]) -> Bool {
   envelope.number <= pieces.size and envelope.text == pieces[envelope.number - 1]
 }
+
+pub type Window = Int where it >= 1
+pub type Interval = Micros where it >= 1
+
+// What the instructor chooses about the sender. `gap` is the least time between two envelopes.
+pub data Limits { window: Window, timeout: Interval, gap: Interval }
+
+pub fn Limits.window_for(self, strategy: Strategy) -> Window {
+  claim result == if strategy is :one_at_a_time { 1 } else { @window }
+
+  if strategy is :one_at_a_time { 1 } else { @window }
+}

@@ -1,0 +1,150 @@
+// The near end. All that it knows comes from its own clock, and from the receipts that are passed
+// to `hear`.
+import ./protocol { Envelope, Limits, Micros, Receipt, Strategy, is_genuine }
+
+// The state of a piece that has been sent at least once.
+pub type Slot =
+  | waiting(deadline: Micros)
+  | due(overdue: Int)  // It has to go again, because the timer of the piece `overdue` ran out.
+  | confirmed
+
+// What the sender knew as it sent a piece again.
+pub data Knowledge {
+  overdue: Int,                 // the piece whose timer ran out
+  confirmed_through: Int,       // every piece up to this one was confirmed
+  confirmed_beyond: List<Int>,  // and so were these, in rising order
+}
+
+// `knowledge` is none the first time that a piece is sent.
+pub data Departure { envelope: Envelope, knowledge: Knowledge? }
+
+pub type Sender {
+  pub readonly strategy: Strategy,
+  pub readonly limits: Limits,
+  pub readonly pieces: List<Text>,
+  pub readonly slots: List<Slot> = [],  // Piece n's is at n - 1.
+  pub readonly confirmed_through: Size = 0,
+  free_at: Micros = 0,  // when the next envelope may leave
+}
+  claim @confirmed_through <= @slots.size <= @pieces.size
+  claim every at in 0..@confirmed_through { @slots[at] is :confirmed }
+  claim @slots.size - @confirmed_through <= @limits.window_for(@strategy)
+
+// Unconfirmed pieces never outnumber the window.
+pub proof fn keeps_to_window(sender: Sender) {
+  claim sender.slots.count(slot => slot is not :confirmed)
+    <= sender.limits.window_for(sender.strategy)
+}
+
+pub fn Sender.new(strategy: Strategy, limits: Limits, take pieces: List<Text>) -> Sender {
+  Sender { strategy, limits, pieces }
+}
+
+pub fn Sender.is_done(self) -> Bool { @confirmed_through == @pieces.size }
+
+// Returns the pieces that the receipt newly confirms.
+pub fn Sender.hear(edit self, receipt: Receipt) -> List<Int> {
+  // Just the pieces that the receipt speaks for are confirmed.
+  claim @slots.size == old @slots.size
+  claim every at, slot in @slots {
+    slot == if receipt.covers(at + 1, @strategy) { :confirmed } else { (old @slots)[at] }
+  }
+
+  var confirmed = List<Int>()
+  for at in @confirmed_through..@slots.size {
+    if @slots[at] is not :confirmed and receipt.covers(at + 1, @strategy) {
+      @slots[at] = :confirmed
+      confirmed.push(at + 1)
+    }
+  }
+
+  while @slots.get(@confirmed_through) is some(:confirmed) { @confirmed_through += 1 }
+  confirmed
+}
+
+// Marks the pieces that have to go again because a timer has run out, and returns them.
+pub fn Sender.check_timers(edit self, now: Micros) -> List<Int> {
+  // No piece is confirmed or forgotten, and nothing changes unless a timer has run out.
+  claim @slots.size == old @slots.size
+  claim every at, slot in @slots { (slot is :confirmed) == ((old @slots)[at] is :confirmed) }
+  claim if every slot in old @slots { not slot.has_run_out(now) } { @slots == old @slots }
+
+  var due = List<Int>(), going_back_to: Int? = none
+  for at in @confirmed_through..@slots.size {
+    if @slots[at] is not :waiting(_) { continue }
+    if going_back_to is none and not @slots[at].has_run_out(now) { continue }
+
+    overdue = going_back_to else (at + 1)
+    if not @strategy.is_selective() { going_back_to = overdue }
+    @slots[at] = :due(overdue)
+    due.push(at + 1)
+  }
+
+  due
+}
+
+fn Slot.has_run_out(self, now: Micros) -> Bool { self is :waiting(deadline) and deadline <= now }
+
+// Sends one envelope if any may leave now, and starts its timer.
+pub fn Sender.send(edit self, now: Micros) -> Departure? {
+  claim if result is some(departure) {
+    at = departure.envelope.number - 1
+    is_genuine(departure.envelope, @pieces) and at < @slots.size and @slots[at] is :waiting(_)
+  }
+
+  // A piece only goes again when it's due, and then the sender says what it knew.
+  claim if result is some(departure) {
+    at = departure.envelope.number - 1
+    if at < old @slots.size {
+      (old @slots)[at] is :due(_) and departure.knowledge is not none
+    }
+  }
+
+  // Sending confirms nothing.
+  claim every at, slot in @slots {
+    (slot is :confirmed) == (at < old @slots.size and (old @slots)[at] is :confirmed)
+  }
+
+  if now < @free_at { return none }
+  at = try @next_to_send()
+  knowledge = if @slots.get(at) is some(:due(overdue)) { some(@knowledge(overdue)) } else { none }
+
+  waiting = Slot.waiting(now + @limits.timeout)
+  if at < @slots.size { @slots[at] = waiting } else { @slots.push(waiting) }
+  @free_at = now + @limits.gap
+  Departure { envelope: Envelope { number: at + 1, text: @pieces[at] }, knowledge }
+}
+
+// Returns the position of the oldest piece that's due, or else of a new one that fits the window.
+fn Sender.next_to_send(self) -> Size? {
+  for at in @confirmed_through..@slots.size {
+    if @slots[at] is :due(_) { return at }
+  }
+
+  has_room = @slots.size - @confirmed_through < @limits.window_for(@strategy)
+  if has_room and @slots.size < @pieces.size { @slots.size } else { none }
+}
+
+fn Sender.knowledge(self, overdue: Int) -> Knowledge {
+  // It names all the confirmed pieces, and no others.
+  claim every at, slot in @slots {
+    (slot is :confirmed) == (at < result.confirmed_through or result.confirmed_beyond.has(at + 1))
+  }
+
+  var confirmed_beyond = List<Int>()
+  for at in @confirmed_through..@slots.size {
+    if @slots[at] is :confirmed { confirmed_beyond.push(at + 1) }
+  }
+
+  Knowledge { overdue, confirmed_through: @confirmed_through, confirmed_beyond }
+}
+
+// When the sender will next have something to do, if no receipt comes first. Ask after `send`.
+pub fn Sender.next_wake(self) -> Micros? {
+  var times = @slots[@confirmed_through..].filter_map(slot => {
+    if slot is :waiting(deadline) { some(deadline) } else { none }
+  })
+
+  if @next_to_send() is not none { times.push(@free_at) }
+  times.min()
+}
