@@ -19,8 +19,9 @@ pub type Receiver {
 }
   // The delivered text is an exact beginning of the original.
   claim @delivered.size <= @original.size and @delivered == @original[..@delivered.size]
+  // The buffer only holds true pieces, and none that could be delivered.
   claim every number, text in @held {
-    @delivered.size < number <= @original.size and text == @original[number - 1]
+    @delivered.size + 1 < number <= @original.size and text == @original[number - 1]
   }
 
 pub fn Receiver.new(strategy: Strategy, original: ProofOnly<List<Text>>) -> Receiver {
@@ -70,7 +71,7 @@ fn Receiver.outcome_for(self, number: Int) -> Outcome {
 // Adds the next piece to the text, and then any that were waiting for it.
 fn Receiver.deliver(edit self, envelope: Envelope) {
   proved require is_genuine(envelope, @original)
-  proved require envelope.number == @delivered.size + 1 and not @held.has(envelope.number)
+  proved require envelope.number == @delivered.size + 1
   claim every number: Int {
     @has(number) == ((old self).has(number) or number == envelope.number)
   }

@@ -1,0 +1,157 @@
+// Runs one strategy to its end, and records what happened. Only this module sees both ends and the
+// link, and all that it passes from one end to the other goes through the link.
+import ./link { Link, Trip }
+import ./losses { Losses }
+import ./protocol { Envelope, Interval, Limits, Micros, Receipt, Strategy, is_genuine }
+import ./receiver { Outcome, Receiver }
+import ./sender { Knowledge, Sender }
+
+pub data Scenario { pieces: List<Text>, delay: Interval, limits: Limits, losses: Losses }
+
+// What had really become of a piece when it was sent again. The sender can't tell these apart.
+pub type Truth =
+  | envelope_lost
+  | envelope_on_way
+  | envelope_discarded
+  | receipt_lost
+  | receipt_on_way
+
+pub data Resend { number: Int, knowledge: Knowledge, truth: Truth }
+
+// A bare Int here is a piece's number.
+pub type Action =
+  | sent(Trip)      // An envelope or a receipt left.
+  | resent(Resend)  // This explains the envelope that's sent next.
+  | arrived(Int, Outcome)
+  | delivered(Int)
+  | confirmed(Int)
+  | fell_due(Int)
+  | window_moved(first: Int)
+
+pub data Event { at: Micros, action: Action }
+
+// The events are in order of time.
+pub data Run { strategy: Strategy, events: List<Event>, delivered: List<Text> }
+
+type World {
+  sender: Sender,
+  receiver: Receiver,
+  envelopes: Link<Envelope>,
+  receipts: Link<Receipt>,
+}
+  claim @receiver.original == @sender.pieces and @receiver.strategy == @sender.strategy
+  claim every flight in @envelopes.in_flight { is_genuine(flight.cargo, @sender.pieces) }
+  claim every flight in @receipts.in_flight { is_honest(flight.cargo, @receiver) }
+  // The sender never believes that a piece has arrived when it hasn't.
+  claim every at, slot in @sender.slots {
+    if slot is :confirmed { @receiver.has(at + 1) }
+  }
+
+spec fn is_honest(receipt: Receipt, receiver: Receiver) -> Bool {
+  every number: Int {
+    if receipt.covers(number, receiver.strategy) { receiver.has(number) }
+  }
+}
+
+pub fn simulate_strategy(scenario: Scenario, strategy: Strategy) -> Run {
+  // A run that ends has delivered the whole message.
+  claim result.delivered == scenario.pieces
+
+  var world = World {
+    sender: Sender(strategy, scenario.limits, scenario.pieces),
+    receiver: Receiver(strategy, proof_only(scenario.pieces)),
+    envelopes: Link.new<Envelope>(:envelope, scenario.delay, scenario.losses),
+    receipts: Link.new<Receipt>(:receipt, scenario.delay, scenario.losses),
+  }
+
+  var events = List<Event>(), now = 0
+  loop {
+    invariant world.sender.pieces == scenario.pieces
+
+    for action in take world.step(now) { events.push(Event { at: now, action }) }
+    if world.is_over() { break }
+    now = world.next_time() else panic("an unconfirmed piece has a timer, or is about to be sent")
+  }
+
+  // If a piece were missing, the first such would be confirmed but neither delivered nor held.
+  spec next = world.receiver.delivered.size
+  prove if next < scenario.pieces.size { world.sender.slots[next] is :confirmed }
+  Run { strategy, events, delivered: world.receiver.delivered }
+}
+
+// Arrivals come before timers, so a receipt that arrives right at the deadline is in time.
+fn World.step(edit self, now: Micros) -> List<Action> {
+  claim @sender.pieces == old @sender.pieces
+
+  var actions = List<Action>()
+  while @pass_envelope(now, edit actions) {}
+  while @pass_receipt(now, edit actions) {}
+  for number in @sender.check_timers(now) { actions.push(:fell_due(number)) }
+  @let_sender_send(now, edit actions)
+  actions
+}
+
+// Returns false if no envelope has arrived.
+fn World.pass_envelope(edit self, now: Micros, edit actions: List<Action>) -> Bool {
+  // What happens at the far end tells the sender nothing.
+  claim identical(@sender, old @sender)
+
+  envelope = @envelopes.take_arrived(now) else return false
+  had = @receiver.delivered.size
+  answer = @receiver.receive(envelope)
+  actions.push(:arrived(envelope.number, answer.outcome))
+  for at in had..@receiver.delivered.size { actions.push(:delivered(at + 1)) }
+  actions.push(:sent(@receipts.put(now, answer.receipt.number, answer.receipt)))
+  true
+}
+
+// Returns false if no receipt has arrived.
+fn World.pass_receipt(edit self, now: Micros, edit actions: List<Action>) -> Bool {
+  claim @sender.pieces == old @sender.pieces
+
+  receipt = @receipts.take_arrived(now) else return false
+  had = @sender.confirmed_through
+  for number in @sender.hear(receipt) { actions.push(:confirmed(number)) }
+  if @sender.confirmed_through > had { actions.push(:window_moved(@sender.confirmed_through + 1)) }
+  true
+}
+
+fn World.let_sender_send(edit self, now: Micros, edit actions: List<Action>) {
+  claim @sender.pieces == old @sender.pieces
+
+  departure = @sender.send(now) else return
+  number = departure.envelope.number
+  if departure.knowledge is some(knowledge) {
+    truth = truth_about(number, @receiver, @envelopes, @receipts)
+    actions.push(:resent(Resend { number, knowledge, truth }))
+  }
+
+  actions.push(:sent(@envelopes.put(now, number, departure.envelope)))
+}
+
+fn truth_about(
+  number: Int,
+  receiver: Receiver,
+  envelopes: Link<Envelope>,
+  receipts: Link<Receipt>,
+) -> Truth {
+  if receiver.has(number) {
+    is_coming = receipts.in_flight.any(flight => flight.cargo.covers(number, receiver.strategy))
+    return if is_coming { :receipt_on_way } else { :receipt_lost }
+  }
+
+  if envelopes.in_flight.any(flight => flight.cargo.number == number) { return :envelope_on_way }
+  trip = envelopes.latest_trip(number) else panic("a piece that's resent has been sent")
+  if trip.is_lost { :envelope_lost } else { :envelope_discarded }
+}
+
+// Needless repeats may still be on the link when the sender is done, and they're played out too.
+fn World.is_over(self) -> Bool {
+  @sender.is_done() and @envelopes.in_flight.is_empty() and @receipts.in_flight.is_empty()
+}
+
+fn World.next_time(self) -> Micros? {
+  [@sender.next_wake(), @envelopes.next_arrival(), @receipts.next_arrival()]
+    .filter_map(t => t)
+    .min()
+}
