@@ -11,3 +11,27 @@ pub fn scripted(script: Str, timeout_ms: Int = 300) -> Scenario {
     losses: :scripted(losses.parse_script(script, 4)),
   }
 }
+
+type Small = Int where 1 <= it <= 7
+type SmallTimeout = Int where 1 <= it <= 30
+type SmallPercent = Int where 0 <= it <= 60
+
+// A scenario to generate. Its times are a few microseconds, so that events often coincide.
+pub data Sample {
+  piece_count: Small,
+  delay: Small,
+  window: Small,
+  gap: Small,
+  timeout: SmallTimeout,
+  seed: Int,
+  percent: SmallPercent,
+}
+
+pub fn Sample.scenario(self) -> Scenario {
+  Scenario {
+    pieces: List.filled_by(@piece_count, at => "p{at + 1}"),
+    delay: @delay,
+    limits: Limits { window: @window, timeout: @timeout, gap: @gap },
+    losses: :seeded(@seed, @percent),
+  }
+}

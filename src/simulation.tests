@@ -1,4 +1,5 @@
-import ./helpers { scripted }
+import ./helpers { Sample, scripted }
+import ./losses { Entry, Kind, Parcel }
 
 // Lists the envelopes that leave, each as its number and the time in milliseconds.
 fn departures(scenario: Scenario, strategy: Strategy) -> Text {
@@ -40,4 +41,135 @@ test "a receipt that arrives right at the deadline is in time" {
 test "a timeout that's too short repeats pieces that are doing fine" {
   expect truths(scripted("", timeout_ms: 80), :one_at_a_time)[..2]
     == [:envelope_on_way, :receipt_on_way]
+}
+
+data Logged { at: Int, kind: Kind, number: Int, is_lost: Bool }
+
+fn log_parcel(edit log: List<Logged>, losses: Losses, at: Int, kind: Kind, number: Int) {
+  copy_number = log.count(each => each.kind == kind and each.number == number) + 1
+  log.push(Logged { at, kind, number, is_lost: losses.drops(Parcel { kind, number, copy_number }) })
+}
+
+fn arrivals(log: [Logged], kind: Kind, left_at: Int) -> List<Int> {
+  log
+    .filter(each => each.kind == kind and each.at == left_at and not each.is_lost)
+    .map(each => each.number)
+}
+
+// The three protocols, played one microsecond at a time. It uses nothing of the sender, the
+// receiver or the link. Returns all that was sent.
+fn model(scenario: Scenario, strategy: Strategy) -> List<Logged> {
+  count = scenario.pieces.size
+  window = if strategy is :one_at_a_time { 1 } else { scenario.limits.window }
+  is_selective = strategy is :resend_missing
+  var log = List<Logged>(), received = Set<Int>(), confirmed = Set<Int>()
+  var timers = Map<Int, Int>(), free_at = 0, now = 0
+  while confirmed.size < count or log.any(each => each.at + scenario.delay >= now) {
+    for number in arrivals(log, :envelope, now - scenario.delay) {
+      if is_selective or number == received.size + 1 { _ = received.add(number) }
+      answer = if is_selective { number } else { received.size }
+      log_parcel(edit log, scenario.losses, now, :receipt, answer)
+    }
+
+    for number in arrivals(log, :receipt, now - scenario.delay) {
+      for covered in (if is_selective { number } else { 1 })..=number { _ = confirmed.add(covered) }
+    }
+
+    timers.retain((number, _) => not confirmed.has(number))
+    if not is_selective and timers.any((_, deadline) => deadline == now) { timers.clear() }
+    timers.retain((_, deadline) => deadline != now)
+
+    open = List.filled_by(count, at => at + 1).filter(number => not confirmed.has(number))
+    ready = open.filter(number => number < open[0] + window and not timers.has(number))
+    if now >= free_at and ready.first() is some(number) {
+      log_parcel(edit log, scenario.losses, now, :envelope, number)
+      timers[number] = now + scenario.limits.timeout
+      free_at = now + scenario.limits.gap
+    }
+
+    now += 1
+  }
+
+  log
+}
+
+fn Run.log(self) -> List<Logged> {
+  @events.filter_map(event => {
+    :sent(trip) = event.action else return none
+    parcel = trip.parcel
+    some(Logged { at: event.at, kind: parcel.kind, number: parcel.number, is_lost: trip.is_lost })
+  })
+}
+
+test "a run sends just what a plain model does" (sample: Sample, strategy: Strategy) {
+  scenario = sample.scenario()
+  expect simulate_strategy(scenario, strategy).log() == model(scenario, strategy)
+}
+
+test "the recorded events keep the rules" (sample: Sample, strategy: Strategy) {
+  scenario = sample.scenario()
+  run = simulate_strategy(scenario, strategy)
+  window = if strategy is :one_at_a_time { 1 } else { sample.window }
+  var unconfirmed = Set<Int>(), delivered = 0
+  for event in run.events {
+    if event.action is :sent(trip) and trip.parcel.kind is :envelope {
+      _ = unconfirmed.add(trip.parcel.number)
+      expect unconfirmed.size <= window
+    }
+
+    if event.action is :confirmed(number) {
+      expect unconfirmed.has(number)
+      unconfirmed.retain(each => each != number)
+      receipts = arrivals(run.log(), :receipt, event.at - scenario.delay)
+      expect receipts.any(
+        each => each == number or (each > number and strategy is not :resend_missing)
+      )
+    }
+
+    if event.action is :delivered(number) {
+      delivered += 1
+      expect number == delivered
+    }
+  }
+
+  expect delivered == sample.piece_count and unconfirmed.is_empty()
+}
+
+// All that one end does before a time, without what it can't know: the fate of what it sends.
+fn Run.conduct(self, end: Kind, before: Micros) -> List<Text> {
+  @events.filter(event => event.at < before).filter_map(event => {
+    deed: (Kind, Text) = match event.action {
+      :sent(trip) => (trip.parcel.kind, "{trip.parcel}")
+      :resent(resend) => (:envelope, "{resend.knowledge}")
+      :confirmed(_) | :fell_due(_) | :window_moved(_) => (:envelope, "{event.action}")
+      :arrived(_, _) | :delivered(_) => (:receipt, "{event.action}")
+    }
+
+    if deed.0 == end { some("{event.at} {deed.1}") } else { none }
+  })
+}
+
+test "one more loss changes nothing at either end until news of it could have got there" (
+  sample: Sample,
+  strategy: Strategy,
+  pick: u8,
+) {
+  scenario = sample.scenario()
+  run = simulate_strategy(scenario, strategy)
+  trips = run.events.filter_map(event => {
+    if event.action is :sent(trip) { some((event.at, trip)) } else { none }
+  })
+
+  (left_at, victim) = trips[Int(pick) % trips.size]
+  script = trips.filter(((_, trip)) => trip.is_lost or trip == victim).map(((_, trip)) => {
+    Parcel { kind, number, copy_number } = trip.parcel
+    Entry { kind, number, first: copy_number, last: copy_number }
+  })
+
+  other = simulate_strategy(Scenario { ..scenario, losses: :scripted(script) }, strategy)
+  for end in Kind.all {
+    crossings = if end == victim.parcel.kind { 2 } else { 1 }
+    news_at = left_at + crossings * scenario.delay
+    expect run.conduct(end, news_at) == other.conduct(end, news_at)
+  }
 }
