@@ -30,7 +30,7 @@ pub spec fn is_genuine(envelope: Envelope, pieces: [Text]) -> Bool {
   envelope.number <= pieces.size and envelope.text == pieces[envelope.number - 1]
 }
 
-pub type Window = Int where it >= 1
+pub type Window = Int where it >= 1, "has to be at least 1"
 pub type Interval = Micros where it >= 1
 
 // What the instructor chooses about the sender. `gap` is the least time between two envelopes.

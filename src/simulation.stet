@@ -53,6 +53,10 @@ spec fn is_honest(receipt: Receipt, receiver: Receiver) -> Bool {
   }
 }
 
+pub fn simulate_all(scenario: Scenario) -> List<Run> {
+  Strategy.all.map(strategy => simulate_strategy(scenario, strategy))
+}
+
 pub fn simulate_strategy(scenario: Scenario, strategy: Strategy) -> Run {
   // A run that ends has delivered the whole message.
   claim result.delivered == scenario.pieces

@@ -173,3 +173,65 @@ test "one more loss changes nothing at either end until news of it could have go
     expect run.conduct(end, news_at) == other.conduct(end, news_at)
   }
 }
+
+test "the facts behind each caption agree with what crossed the link" (
+  sample: Sample,
+  strategy: Strategy,
+) {
+  run = simulate_strategy(sample.scenario(), strategy)
+  log = run.log()
+  for event in run.events {
+    :resent(resend) = event.action else continue
+    landed_if_left_by = event.at - sample.delay
+
+    // When the receipts for each piece left, of those that get through.
+    receipts = List.filled_by(sample.piece_count + 1, number => {
+      log
+        .filter(each => each.kind is :receipt and not each.is_lost and number >= 1)
+        .filter(
+          each => each.number == number
+            or (each.number > number and strategy is not :resend_missing)
+        )
+        .map(each => each.at)
+    })
+
+    knowledge = resend.knowledge
+    for number in 1..=sample.piece_count {
+      is_named = number <= knowledge.confirmed_through or knowledge.confirmed_beyond.has(number)
+      expect is_named == receipts[number].any(at => at <= landed_if_left_by)
+    }
+
+    // A copy of the overdue piece went a whole timeout without a receipt.
+    earlier = log.filter(each => each.kind is :envelope and each.at < event.at)
+    expect earlier.any(each => {
+      deadline = each.at + sample.timeout
+      each.number == knowledge.overdue
+        and deadline <= event.at
+        and receipts[each.number].all(at => at + sample.delay > deadline)
+    })
+
+    copies = earlier.filter(each => each.number == resend.number)
+    last = copies[copies.size - 1]
+    was_kept = run.events.any(other => {
+      other.at <= event.at
+        and other.action is :arrived(number, :delivered | :held)
+        and number == resend.number
+    })
+
+    expected: Truth = if was_kept {
+      if receipts[resend.number].any(at => at <= event.at) {
+        :receipt_on_way
+      } else {
+        :receipt_lost
+      }
+    } else if copies.any(each => not each.is_lost and each.at > landed_if_left_by) {
+      :envelope_on_way
+    } else if last.is_lost {
+      :envelope_lost
+    } else {
+      :envelope_discarded
+    }
+
+    expect resend.truth == expected
+  }
+}

@@ -1,0 +1,62 @@
+// Explains a resend. What the sender knew is kept apart from what only an onlooker can see.
+import ./protocol { Micros, Strategy }
+import ./sender { Knowledge }
+import ./simulation { Resend, Run, Truth }
+import ./wording
+
+pub data Caption {
+  at: Micros,
+  heading: Text,
+  knew: Text,
+  hidden: Text,
+  follows_another: Bool,  // It goes again because an earlier piece's timer ran out.
+}
+
+pub const knew_label = "The sender knew:"
+pub const hidden_label = "It couldn't see:"
+
+pub fn for_run(run: Run, timeout: Micros) -> List<Caption> {
+  run.events.filter_map(event => {
+    :resent(resend) = event.action else return none
+    some(Caption {
+      at: event.at,
+      heading: "Piece {resend.number} goes again at {wording.time(event.at)}",
+      knew: "{reason(resend, run.strategy, timeout)} {confirmations(resend.knowledge)}",
+      hidden: explain(resend.truth),
+      follows_another: resend.knowledge.overdue != resend.number,
+    })
+  })
+}
+
+fn reason(resend: Resend, strategy: Strategy, timeout: Micros) -> Text {
+  overdue = resend.knowledge.overdue
+  if overdue != resend.number {
+    return "Piece {overdue} timed out, and piece {resend.number}, behind it, is unconfirmed."
+  }
+
+  consequence = match strategy {
+    :one_at_a_time => ""
+    :resend_all => ", so it starts again from there"
+    :resend_missing => ", so it repeats just that one"
+  }
+
+  "No receipt for piece {overdue} came within {wording.time(timeout)}{consequence}."
+}
+
+fn confirmations(knowledge: Knowledge) -> Text {
+  count = knowledge.confirmed_through + knowledge.confirmed_beyond.size
+  list = wording.piece_list(knowledge.confirmed_through, knowledge.confirmed_beyond)
+  match count {
+    0 => "Nothing is confirmed yet."
+    1 => "Piece {list} is confirmed."
+    else => "Pieces {list} are confirmed."
+  }
+}
+
+table explain(truth: Truth) -> Str {
+  :envelope_lost      => "The last copy is lost, so this repeat is needed."
+  :envelope_discarded => "The last copy arrived out of order, and the receiver threw it away."
+  :envelope_on_way    => "An earlier copy is still on its way."
+  :receipt_lost       => "The piece did arrive. It's the receipt that is lost."
+  :receipt_on_way     => "The piece did arrive, and a receipt for it is still on its way."
+}

@@ -1,0 +1,53 @@
+// These tests run the real main on a simulated machine.
+import server/scenarios { CommandResult, run_command }
+
+fn with_tool(scene: fn()) { scenarios.run(main, autostart: false, scene) }
+
+const comparison = """
+  4 pieces, delay 100 ms, timeout 300 ms, window 3, losing 2
+
+  Strategy                Delivered  Confirmed  Envelopes  Repeats  Wasted
+  One piece at a time      1,000 ms   1,100 ms          5        1       0
+  Resend everything          475 ms     575 ms          7        3       2
+  Resend what is missing     425 ms     525 ms          5        1       0
+
+  """
+
+test "the transcript has the comparison, and then each strategy's captions" with scenarios {
+  ending = """
+    Resend what is missing (selective repeat)
+      Piece 2 goes again at 325 ms
+        The sender knew: No receipt for piece 2 came within 300 ms, so it repeats just that one. Pieces 1 and 3 are confirmed.
+        It couldn't see: The last copy is lost, so this repeat is needed.
+
+    """
+
+  with_tool(() => {
+    result = run_command("abcd --window 3 --lose 2")
+    expect result.exit_code == 0 and result.stderr == ""
+    expect result.stdout.starts_with(comparison) and result.stdout.ends_with(ending)
+    expect result.stdout.count("goes again") == 5
+  })
+}
+
+table Mistake     | arguments: Str            | complaint: Str {
+  empty_message   | "''"                      | "MESSAGE: can't be empty"
+  no_delay        | "abc --delay 0s"          | "--delay: has to be from 1us to 100h"
+  long_timeout    | "abc --timeout 101h"      | "--timeout: has to be from 1us to 100h"
+  no_window       | "abc --window 0"          | "--window: has to be at least 1"
+  empty_piece     | "abc --piece 0"           | "--piece: has to be at least 1"
+  total_loss      | "abc --seed 1 --loss 100" | "--loss: has to be from 0 to 99"
+  loss_alone      | "abc --loss 5"            | "--loss needs a --seed"
+  script_and_seed | "abc --seed 1 --lose 1"   | "give --lose or --seed, but not both"
+  bad_script      | "abc --lose two"          | "--lose: can't read two. Write entries such as 3, r3, 3x2 or 3@2"
+  no_such_piece   | "abc --lose r4"           | "--lose: \"r4\" names no piece, since they're numbered from 1 to 3"
+}
+
+test "a mistake on the command line is explained" with scenarios {
+  with_tool(() => {
+    for mistake in Mistake.all {
+      expect run_command(mistake.arguments)
+        == CommandResult { exit_code: 2, stderr: "retries: {mistake.complaint} (see --help)\n" }
+    }
+  })
+}

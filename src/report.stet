@@ -1,0 +1,79 @@
+// Compares the runs in plain text.
+import unicode
+import ./captions
+import ./protocol { Micros }
+import ./simulation { Event, Run, Scenario }
+import ./wording
+
+pub data Tally {
+  delivered_at: Micros = 0,  // when the latest piece joined the text
+  confirmed_at: Micros = 0,  // when the sender last learned that a piece had arrived
+  envelopes: Int = 0,
+  repeats: Int = 0,
+  wasted: Int = 0,  // envelopes that arrived, but were thrown away or were duplicates
+}
+
+pub fn Tally.add(edit self, event: Event) {
+  match event.action {
+    :sent(trip) => if trip.parcel.kind is :envelope { @envelopes += 1 }
+    :resent(_) => @repeats += 1
+    :arrived(_, outcome) => if outcome is :discarded | :duplicate { @wasted += 1 }
+    :delivered(_) => @delivered_at = event.at
+    :confirmed(_) => @confirmed_at = event.at
+    :fell_due(_) | :window_moved(_) => {}
+  }
+}
+
+pub fn tally(run: Run) -> Tally {
+  var total = Tally {}
+  for event in run.events { total.add(event) }
+  total
+}
+
+pub fn describe(scenario: Scenario) -> Text {
+  [
+    scenario.pieces.size.with_noun("piece", "pieces"),
+    "delay {wording.time(scenario.delay)}",
+    "timeout {wording.time(scenario.limits.timeout)}",
+    "window {scenario.limits.window}",
+    scenario.losses.describe(),
+  ].join(", ")
+}
+
+pub fn comparison(scenario: Scenario, runs: [Run]) -> Text {
+  var rows: List<List<Text>> = [
+    ["Strategy", "Delivered", "Confirmed", "Envelopes", "Repeats", "Wasted"],
+  ]
+
+  for run in runs {
+    total = tally(run)
+    rows.push([
+      run.strategy.title,
+      wording.time(total.delivered_at),
+      wording.time(total.confirmed_at),
+      "{total.envelopes}",
+      "{total.repeats}",
+      "{total.wasted}",
+    ])
+  }
+
+  columns = unicode.format_table(rows, [:left, :right, :right, :right, :right, :right])
+  "{describe(scenario)}\n\n{columns}"
+}
+
+// The comparison, and then every caption.
+pub fn transcript(scenario: Scenario, runs: [Run]) -> Text {
+  var text = comparison(scenario, runs)
+  for run in runs {
+    text.add("\n{run.strategy.title} ({run.strategy.textbook_name})\n")
+    explained = captions.for_run(run, scenario.limits.timeout)
+    if explained.is_empty() { text.add("  Nothing is sent twice.\n") }
+    for caption in explained {
+      text.add("  {caption.heading}\n")
+      text.add("    {captions.knew_label} {caption.knew}\n")
+      text.add("    {captions.hidden_label} {caption.hidden}\n")
+    }
+  }
+
+  text
+}

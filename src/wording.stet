@@ -1,0 +1,28 @@
+// Puts times and lists of pieces into words.
+import ./protocol { Micros }
+
+// Times are exact, and stay in milliseconds for long enough that most runs need only one unit.
+pub fn time(micros: Micros) -> Text {
+  (unit, name, places) = if micros < 100_000_000 { (1000, "ms", 3) } else { (1_000_000, "s", 6) }
+  whole = (micros / unit).with_commas()
+  var fraction = (micros % unit).zero_pad(places)
+  while fraction.ends_with("0") { _ = fraction.pop() }
+  if fraction.is_empty() { "{whole} {name}" } else { "{whole}.{fraction} {name}" }
+}
+
+// Lists the pieces from 1 to `through` and then those in `beyond`, as in "1–2, 4 and 6–8".
+pub fn piece_list(through: Int, beyond: [Int]) -> Text {
+  var ranges: List<(Int, Int)> = if through > 0 { [(1, through)] } else { [] }
+  for number in beyond {
+    if edit ranges.last() is some(range) and range.1 == number - 1 {
+      range.1 = number
+    } else {
+      ranges.push((number, number))
+    }
+  }
+
+  var words =
+    ranges.map(((first, last)) => if first == last { "{first}" } else { "{first}–{last}" })
+  final = words.pop() else return ""
+  if words.is_empty() { final } else { "{words.join(", ")} and {final}" }
+}
