@@ -4,13 +4,7 @@ import ./sender { Knowledge }
 import ./simulation { Resend, Run, Truth }
 import ./wording
 
-pub data Caption {
-  at: Micros,
-  heading: Text,
-  knew: Text,
-  hidden: Text,
-  follows_another: Bool,  // It goes again because an earlier piece's timer ran out.
-}
+pub data Caption { at: Micros, heading: Text, knew: Text, hidden: Text }
 
 pub const knew_label = "The sender knew:"
 pub const hidden_label = "It couldn't see:"
@@ -23,14 +17,13 @@ pub fn for_run(run: Run, timeout: Micros) -> List<Caption> {
       heading: "Piece {resend.number} goes again at {wording.time(event.at)}",
       knew: "{reason(resend, run.strategy, timeout)} {confirmations(resend.knowledge)}",
       hidden: explain(resend.truth),
-      follows_another: resend.knowledge.overdue != resend.number,
     })
   })
 }
 
 fn reason(resend: Resend, strategy: Strategy, timeout: Micros) -> Text {
   overdue = resend.knowledge.overdue
-  if overdue != resend.number {
+  if resend.follows_another() {
     return "Piece {overdue} timed out, and piece {resend.number}, behind it, is unconfirmed."
   }
 

@@ -11,14 +11,12 @@ test "going back explains the overdue piece, and then those behind it" {
       heading: "Piece 1 goes again at 300 ms",
       knew: "No receipt for piece 1 came within 300 ms, so it starts again from there. Nothing is confirmed yet.",
       hidden: "The last copy is lost, so this repeat is needed.",
-      follows_another: false,
     },
     Caption {
       at: 325_000,
       heading: "Piece 2 goes again at 325 ms",
       knew: "Piece 1 timed out, and piece 2, behind it, is unconfirmed. Nothing is confirmed yet.",
       hidden: "The last copy arrived out of order, and the receiver threw it away.",
-      follows_another: true,
     },
   ]
 }

@@ -18,6 +18,9 @@ pub type Truth =
 
 pub data Resend { number: Int, knowledge: Knowledge, truth: Truth }
 
+// Whether it goes again because an earlier piece's timer ran out, and not its own.
+pub fn Resend.follows_another(self) -> Bool { @knowledge.overdue != @number }
+
 // A bare Int here is a piece's number.
 pub type Action =
   | sent(Trip)      // An envelope or a receipt left.
