@@ -1,20 +1,26 @@
-// Reads the command line, runs the three strategies, and writes the result.
+// Reads the command line, runs the three strategies, and writes the animation or the transcript.
 import cli
 import io
 import system
 import ./losses { Losses, Percent }
 import ./message { PieceSize }
+import ./picture/picture
 import ./protocol { Limits, Window }
 import ./report
 import ./simulation { Scenario }
 
 // The upper limit keeps a run's clock far from overflowing.
 type Span = Duration where 1us <= it <= 100h, "has to be from 1us to 100h"
+type Speed = F64 where 0.01 <= it <= 100.0, "has to be from 0.01 to 100"
 type Message = Text where not it.is_empty(), "can't be empty"
 
-// Sends a message over an unreliable link under three retry strategies, and compares them.
+// Sends a message over an unreliable link under three retry strategies, and animates them as an
+// SVG.
 data Options {
   message: Message,
+  out: cli.File?,  // where to save it, in place of standard output
+  text: Bool,  // write the comparison and every caption as text, in place of the SVG
+  speed: Speed = 1.0,  // how fast the animation plays
   delay: Span = 100ms,  // how long the link takes, one way
   lose: Text?,  // what to lose: 3 is envelope 3, r3 its receipt, 3x2 two copies, 3@2 the second
   seed: Int?,  // lose envelopes and receipts at random, from this seed
@@ -28,7 +34,7 @@ data Options {
     loss is none or seed is not none, "--loss needs a --seed"
 
 Options is cli.Cli {
-  message as "MESSAGE", lose as "--lose SCRIPT", loss as "--loss PERCENT"
+  message as "MESSAGE", out as "-o --out", lose as "--lose SCRIPT", loss as "--loss PERCENT"
 }
 
 const usual_loss: Percent = 20
@@ -62,6 +68,17 @@ fn main() -> u8 {
   options = cli.read<Options>("retries") catch e { return cli.report(e) }
   scenario = options.scenario() catch e { return cli.report(e) }
   runs = simulation.simulate_all(scenario)
-  io.write_stdout(report.transcript(scenario, runs)) catch e { return io.report(1, "retries: {e}") }
+  output = if options.text {
+    report.transcript(scenario, runs)
+  } else {
+    picture.draw(scenario, runs, options.speed)
+  }
+
+  io.save_or_print(options.out?.path(), add => add(output)) catch e {
+    return io.report(1, "retries: {e}")
+  }
+
+  // This goes to standard error, so that it can't end up inside the picture.
+  if not options.text { io.print_error(report.comparison(scenario, runs).trim_end()) }
   0
 }

@@ -1,5 +1,5 @@
 // These tests run the real main on a simulated machine.
-import server/scenarios { CommandResult, run_command }
+import server/scenarios { CommandResult, read_file, run_command }
 
 fn with_tool(scene: fn()) { scenarios.run(main, autostart: false, scene) }
 
@@ -23,10 +23,31 @@ test "the transcript has the comparison, and then each strategy's captions" with
     """
 
   with_tool(() => {
-    result = run_command("abcd --window 3 --lose 2")
+    result = run_command("abcd --window 3 --lose 2 --text")
     expect result.exit_code == 0 and result.stderr == ""
     expect result.stdout.starts_with(comparison) and result.stdout.ends_with(ending)
     expect result.stdout.count("goes again") == 5
+  })
+}
+
+test "the picture is printed or saved, and the comparison goes beside it" with scenarios {
+  with_tool(() => {
+    printed = run_command("abcd --window 3 --lose 2")
+    expect printed.exit_code == 0 and printed.stderr == comparison
+    expect printed.stdout.starts_with("<svg ") and printed.stdout.ends_with("</svg>\n")
+    expect printed.stdout.count("class='envelope'") == 5 + 7 + 5
+
+    expect run_command("abcd --window 3 --lose 2 -o a.svg") == CommandResult { stderr: comparison }
+    expect read_file("a.svg") == printed.stdout
+  })
+}
+
+test "a picture that can't be saved is an error" with scenarios {
+  with_tool(() => {
+    expect run_command("abcd -o missing/a.svg") == CommandResult {
+      exit_code: 1,
+      stderr: "retries: \"missing/a.svg\": no such file or folder\n",
+    }
   })
 }
 
@@ -34,6 +55,7 @@ table Mistake     | arguments: Str            | complaint: Str {
   empty_message   | "''"                      | "MESSAGE: can't be empty"
   no_delay        | "abc --delay 0s"          | "--delay: has to be from 1us to 100h"
   long_timeout    | "abc --timeout 101h"      | "--timeout: has to be from 1us to 100h"
+  no_speed        | "abc --speed 0"           | "--speed: has to be from 0.01 to 100"
   no_window       | "abc --window 0"          | "--window: has to be at least 1"
   empty_piece     | "abc --piece 0"           | "--piece: has to be at least 1"
   total_loss      | "abc --seed 1 --loss 100" | "--loss: has to be from 0 to 99"
