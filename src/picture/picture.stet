@@ -5,6 +5,7 @@ import ../pacing
 import ../report
 import ../simulation { Run, Scenario }
 import ./link_view
+import ./receiver_view
 import ./reel { Reel }
 import ./sender_view
 import ./stage { Hue, Stage, bold, faint, ink, label, left_edge, picture_width }
@@ -46,11 +47,13 @@ fn heading(stage: Stage) -> Html {
 
 // Returns the lane and its height.
 fn lane(stage: Stage, run: Run) -> (Html, Int) {
-  height = max(sender_view.bottom(stage), 150)
+  (far_end, far_bottom) = receiver_view.draw(stage, run)
+  height = max(sender_view.bottom(stage), far_bottom) + 10
   content: Html = """
     <rect x='20' width='{picture_width - 40}' height='{height}' rx='10' fill='white' stroke='{faint}'/>
     <text x='{left_edge}' y='28' font-size='19' fill='{ink}'><tspan font-weight='bold'>{run.strategy.title}</tspan><tspan dx='10' font-size='15' fill='{Hue.gray.strong}'>{run.strategy.textbook_name}</tspan></text>
     {sender_view.draw(stage, run)}
+    {far_end}
     {link_view.draw(stage, run)}
     """
 
