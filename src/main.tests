@@ -36,6 +36,7 @@ test "the picture is printed or saved, and the comparison goes beside it" with s
     expect printed.exit_code == 0 and printed.stderr == comparison
     expect printed.stdout.starts_with("<svg ") and printed.stdout.ends_with("</svg>\n")
     expect printed.stdout.count("class='envelope'") == 5 + 7 + 5
+    expect printed.stdout.count("goes again") == 1 + 3 + 1
 
     expect run_command("abcd --window 3 --lose 2 -o a.svg") == CommandResult { stderr: comparison }
     expect read_file("a.svg") == printed.stdout

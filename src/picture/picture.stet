@@ -4,6 +4,7 @@ import unicode
 import ../pacing
 import ../report
 import ../simulation { Run, Scenario }
+import ./caption_view
 import ./link_view
 import ./receiver_view
 import ./reel { Reel }
@@ -48,13 +49,15 @@ fn heading(stage: Stage) -> Html {
 // Returns the lane and its height.
 fn lane(stage: Stage, run: Run) -> (Html, Int) {
   (far_end, far_bottom) = receiver_view.draw(stage, run)
-  height = max(sender_view.bottom(stage), far_bottom) + 10
+  (strip, bottom) = caption_view.draw(stage, run, max(sender_view.bottom(stage), far_bottom) + 8)
+  height = bottom + 10
   content: Html = """
     <rect x='20' width='{picture_width - 40}' height='{height}' rx='10' fill='white' stroke='{faint}'/>
     <text x='{left_edge}' y='28' font-size='19' fill='{ink}'><tspan font-weight='bold'>{run.strategy.title}</tspan><tspan dx='10' font-size='15' fill='{Hue.gray.strong}'>{run.strategy.textbook_name}</tspan></text>
     {sender_view.draw(stage, run)}
     {far_end}
     {link_view.draw(stage, run)}
+    {strip}
     """
 
   (content, height)
