@@ -1,34 +1,40 @@
-// Puts the whole SVG together: a heading, and a lane for each strategy.
+// Puts the whole SVG together: a heading, a lane for each strategy, the race and a legend.
 import markup
-import unicode
 import ../pacing
 import ../report
 import ../simulation { Run, Scenario }
 import ./caption_view
+import ./heading_view
 import ./link_view
+import ./race_view
 import ./receiver_view
 import ./reel { Reel }
 import ./sender_view
 import ./stage { Hue, Stage, bold, faint, ink, label, left_edge, picture_width }
 
-const title = "Lost messages and retries"
-const heading_height = 78
 const lane_spacing = 10
+const legend_height = 28
 
 pub fn draw(scenario: Scenario, runs: [Run], speed: F64) -> Text {
   plan = pacing.plan(runs, scenario.delay)
   stage = Stage { scenario, reel: Reel { length: plan.length(), speed }, pacing: plan }
 
-  var parts: List<Html> = [heading(stage)], height = heading_height
+  var parts: List<Html> = [heading_view.draw(stage, runs)], height = heading_view.height
   for run in runs {
     (content, lane_height) = lane(stage, run)
     parts.push("<g class='lane' transform='translate(0 {height})'>{content}</g>\n")
     height += lane_height + lane_spacing
   }
 
+  (race, race_height) = race_view.draw(stage, runs)
+  parts.push("<g transform='translate(0 {height})'>{race}</g>\n")
+  height += race_height + lane_spacing
+  parts.push(legend(height))
+  height += legend_height
+
   svg: Html = """
     <svg xmlns='http://www.w3.org/2000/svg' viewBox='0 0 {picture_width} {height}' font-family='Helvetica, Arial, sans-serif'>
-    <title>{title}</title>
+    <title>{heading_view.title}</title>
     <desc>{report.comparison(scenario, runs)}</desc>
     <rect width='{picture_width}' height='{height}' fill='#f2f4f7'/>
     {parts}</svg>
@@ -36,14 +42,6 @@ pub fn draw(scenario: Scenario, runs: [Run], speed: F64) -> Text {
     """
 
   svg.xml()
-}
-
-fn heading(stage: Stage) -> Html {
-  settings = unicode.truncate(report.describe(stage.scenario), 110)
-  Html.join([
-    bold(label(left_edge, 38, 26, ink, title)),
-    label(left_edge, 63, 16, Hue.gray.strong, settings),
-  ])
 }
 
 // Returns the lane and its height.
@@ -61,4 +59,28 @@ fn lane(stage: Stage, run: Run) -> (Html, Int) {
     """
 
   (content, height)
+}
+
+const legend_keys: List<(Hue, Str)> = [
+  (:gray, "not yet"),
+  (:blue, "sent, with its timer draining"),
+  (:red, "overdue, or a repeat"),
+  (:amber, "waiting in the buffer"),
+  (:green, "confirmed or delivered"),
+  (:violet, "the sender's window"),
+]
+
+fn legend(top: Int) -> Html {
+  var parts = List<Html>(), x = left_edge
+  for (hue, meaning) in legend_keys {
+    parts.push(
+      "<rect x='{x}' y='{top}' width='22' height='16' rx='3' fill='{hue.pale}' stroke='{hue.strong}'/>"
+    )
+    parts.push(label(x + 29, top + 13, 14, ink, meaning))
+    x += 64 + 7 * meaning.size
+  }
+
+  parts.push("<g transform='translate({x + 8} {top + 8})'>{link_view.cross(6)}</g>")
+  parts.push(label(x + 24, top + 13, 14, ink, "lost or thrown away"))
+  Html.join(parts)
 }
