@@ -24,7 +24,7 @@ pub fn for_run(run: Run, timeout: Micros) -> List<Caption> {
 fn reason(resend: Resend, strategy: Strategy, timeout: Micros) -> Text {
   overdue = resend.knowledge.overdue
   if resend.follows_another() {
-    return "Piece {overdue} timed out, and piece {resend.number}, behind it, is unconfirmed."
+    return "Piece {overdue} timed out, so every unconfirmed piece after it goes again too."
   }
 
   consequence = match strategy {
@@ -40,9 +40,9 @@ fn confirmations(knowledge: Knowledge) -> Text {
   count = knowledge.confirmed_through + knowledge.confirmed_beyond.size
   list = wording.piece_list(knowledge.confirmed_through, knowledge.confirmed_beyond)
   match count {
-    0 => "Nothing is confirmed yet."
-    1 => "Piece {list} is confirmed."
-    else => "Pieces {list} are confirmed."
+    0 => "Nothing was confirmed yet."
+    1 => "Piece {list} was confirmed."
+    else => "Pieces {list} were confirmed."
   }
 }
 

@@ -9,13 +9,13 @@ test "going back explains the overdue piece, and then those behind it" {
     Caption {
       at: 300_000,
       heading: "Piece 1 goes again at 300 ms",
-      knew: "No receipt for piece 1 came within 300 ms, so it starts again from there. Nothing is confirmed yet.",
+      knew: "No receipt for piece 1 came within 300 ms, so it starts again from there. Nothing was confirmed yet.",
       hidden: "The last copy is lost, so this repeat is needed.",
     },
     Caption {
       at: 325_000,
       heading: "Piece 2 goes again at 325 ms",
-      knew: "Piece 1 timed out, and piece 2, behind it, is unconfirmed. Nothing is confirmed yet.",
+      knew: "Piece 1 timed out, so every unconfirmed piece after it goes again too. Nothing was confirmed yet.",
       hidden: "The last copy arrived out of order, and the receiver threw it away.",
     },
   ]
@@ -23,13 +23,13 @@ test "going back explains the overdue piece, and then those behind it" {
 
 // Piece 4 arrives at 300 ms, but its receipt isn't back when piece 2 goes again at 325 ms.
 test "a caption doesn't count a receipt that is still on the link" {
-  expect captions("2", :resend_missing)[0].knew.ends_with("Pieces 1 and 3 are confirmed.")
+  expect captions("2", :resend_missing)[0].knew.ends_with("Pieces 1 and 3 were confirmed.")
 }
 
 test "to the sender, a lost envelope and a lost receipt look the same" {
   lost_envelope = captions("2", :one_at_a_time)[0]
   lost_receipt = captions("r2", :one_at_a_time)[0]
-  expect lost_envelope.knew == "No receipt for piece 2 came within 300 ms. Piece 1 is confirmed."
+  expect lost_envelope.knew == "No receipt for piece 2 came within 300 ms. Piece 1 was confirmed."
   expect lost_receipt.knew == lost_envelope.knew
   expect lost_receipt.hidden == "The piece did arrive. It's the receipt that is lost."
 }

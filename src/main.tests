@@ -17,7 +17,7 @@ test "the transcript has the comparison, and then each strategy's captions" with
   ending = """
     Resend what is missing (selective repeat)
       Piece 2 goes again at 325 ms
-        The sender knew: No receipt for piece 2 came within 300 ms, so it repeats just that one. Pieces 1 and 3 are confirmed.
+        The sender knew: No receipt for piece 2 came within 300 ms, so it repeats just that one. Pieces 1 and 3 were confirmed.
         It couldn't see: The last copy is lost, so this repeat is needed.
 
     """
@@ -26,7 +26,7 @@ test "the transcript has the comparison, and then each strategy's captions" with
     result = run_command("abcd --window 3 --lose 2 --text")
     expect result.exit_code == 0 and result.stderr == ""
     expect result.stdout.starts_with(comparison) and result.stdout.ends_with(ending)
-    expect result.stdout.count("goes again") == 5
+    expect result.stdout.count("goes again at") == 5
   })
 }
 
@@ -36,7 +36,7 @@ test "the picture is printed or saved, and the comparison goes beside it" with s
     expect printed.exit_code == 0 and printed.stderr == comparison
     expect printed.stdout.starts_with("<svg ") and printed.stdout.ends_with("</svg>\n")
     expect printed.stdout.count("class='envelope'") == 5 + 7 + 5
-    expect printed.stdout.count("goes again") == 1 + 3 + 1
+    expect printed.stdout.count("goes again at") == 1 + 3 + 1
 
     expect run_command("abcd --window 3 --lose 2 -o a.svg") == CommandResult { stderr: comparison }
     expect read_file("a.svg") == printed.stdout
