@@ -49,7 +49,7 @@ fn confirmations(knowledge: Knowledge) -> Text {
 table explain(truth: Truth) -> Str {
   :envelope_lost      => "The last copy is lost, so this repeat is needed."
   :envelope_discarded => "The last copy arrived out of order, and the receiver threw it away."
-  :envelope_on_way    => "An earlier copy is still on its way."
+  :envelope_on_way    => "An earlier copy was still on its way."
   :receipt_lost       => "The piece did arrive. It's the receipt that is lost."
-  :receipt_on_way     => "The piece did arrive, and a receipt for it is still on its way."
+  :receipt_on_way     => "The piece did arrive, and a receipt for it was still on its way."
 }
