@@ -1,0 +1,23 @@
+#!/bin/sh
+# Runs the built program on inputs far larger than a lesson needs, and on one that isn't text.
+set -eu
+
+words() { yes 'lorem ipsum' | tr '\n' ' ' | head -c "$1"; }
+
+# Checks that the picture is complete, and has a caption for each repeat that the comparison counts.
+check() {
+  "$PROGRAM" "$@" -o large.svg 2> comparison
+  [ "$(tail -n 1 large.svg)" = '</svg>' ]
+  repeats=$(tail -n 3 comparison | awk '{ total += $(NF - 1) } END { print total }')
+  [ "$(grep -c 'goes again at' large.svg)" = "$repeats" ]
+}
+
+check "$(words 120000)" --seed 1
+check "$(words 2000)" --piece 1 --seed 1
+check "$(words 100)" --piece 1 --seed 1 --window 100 --gap 1ms
+check abcdefgh --seed 1 --loss 90 --delay 100h
+
+code=0
+"$PROGRAM" "$(printf 'caf\351')" 2> error || code=$?
+[ "$code" = 2 ]
+grep -q "the message isn't UTF-8" error
