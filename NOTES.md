@@ -14,3 +14,22 @@
 4. A run isn't over until the whole message has been delivered.
 5. Every resend gets a caption, and the caption is true.
 6. The comparison is fair: all three strategies meet the same losses, on the same clock.
+
+## Other rules that a user would notice
+- "The same losses" means that the nth envelope or receipt with a given number has the same fate
+  under every strategy. One that sends more copies can meet losses that the others never reach.
+- The receiver answers every envelope at once, even a duplicate or one that it throws away.
+- Only a timer causes a resend. Repeated receipts don't, and the timeout never backs off.
+- A receipt that arrives right at the deadline is in time. Repeats leave before new pieces, oldest
+  first, and one that's confirmed while it waits to leave isn't sent.
+- The window starts at the oldest unconfirmed piece, so confirmed pieces beyond that one still take
+  up room in it. Piece numbers never wrap around.
+- A wait is dull when nothing is in flight in any lane, and it then plays for at most a second. Once
+  only one strategy is left, play goes at double speed. The heading says when either happens.
+- A lost parcel is drawn as far as the middle of the link.
+- A piece never splits a character that a reader sees as one. Cells and envelopes show up to five
+  columns of it, with ␣ for a space. Control characters are drawn as signs, such as ↵.
+- A viewer that can't animate shows the last frame.
+- Times are from 1us to 100h, which keeps the clock far from overflowing. A seed loses at most 99%,
+  since at 100% no run would end.
+- A mistake on the command line exits with 2, and output that can't be written exits with 1.
