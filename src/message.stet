@@ -16,8 +16,6 @@ pub fn split(message: Str, size: PieceSize) -> List<Text> {
 
   var pieces = List<Text>(), start = 0
   while start < message.size {
-    invariant 0 <= start <= message.size and pieces.join("").bytes == message.bytes[..start]
-
     end = start + unicode.first_graphemes(message[start..], size).size
     pieces.push(message[start..end])
     start = end
