@@ -7,7 +7,7 @@ words() { yes 'lorem ipsum' | tr '\n' ' ' | head -c "$1"; }
 # Checks that the picture is complete, and has a caption for each repeat that the comparison counts.
 check() {
   "$PROGRAM" "$@" -o large.svg 2> comparison
-  [ "$(tail -n 1 large.svg)" = '</svg>' ]
+  [ "$(tail -c 7 large.svg)" = '</svg>' ]
   repeats=$(tail -n 3 comparison | awk '{ total += $(NF - 1) } END { print total }')
   [ "$(grep -c 'goes again at' large.svg)" = "$repeats" ]
 }
