@@ -1,12 +1,11 @@
 #!/usr/bin/env python3
 """Plays the built program's SVG, and checks the rules in every frame that a viewer would see."""
-import bisect
 import os
 import re
 import subprocess
-import xml.etree.ElementTree as tree
 
-SVG = "{http://www.w3.org/2000/svg}"
+from player import Film
+
 WHITE, BLUE, RED, GREEN = "#ffffff", "#dbeafe", "#ffd9d4", "#d3f3dd"
 
 
@@ -14,54 +13,18 @@ def run(*arguments):
     return subprocess.run([os.environ["PROGRAM"], *arguments], check=True, capture_output=True).stdout
 
 
-def keys(animation):
-    times = [float(time) for time in animation.get("keyTimes").split(";")]
-    return times, animation.get("values").split(";")
+class Lane:
+    """What one lane shows in one frame."""
 
-
-def animations(root):
-    return [element for element in root.iter() if element.get("keyTimes")]
-
-
-def value(element, attribute, now):
-    """An attribute's value at a share of the way through, or in a still picture if `now` is None."""
-    for child in element:
-        if now is not None and child.get("attributeName") == attribute:
-            times, values = keys(child)
-            at = bisect.bisect_right(times, now) - 1
-            if child.get("calcMode") == "discrete":
-                return values[at]
-            share = (now - times[at]) / (times[at + 1] - times[at])
-            return float(values[at]) + share * (float(values[at + 1]) - float(values[at]))
-    return element.get(attribute)
-
-
-def in_view(element, now):
-    if value(element, "visibility", now) != "hidden":
-        yield element
-        for child in element:
-            yield from in_view(child, now)
-
-
-def words(element):
-    return "".join(element.itertext())
-
-
-class Frame:
-    def __init__(self, lane, now):
-        elements = list(in_view(lane, now))
-
-        def of_class(name):
-            return [element for element in elements if element.get("class") == name]
-
-        self.text = "".join(words(each) for line in of_class("delivered") for each in line if each in elements)
-        self.sender = [value(cell, "fill", now) for cell in of_class("sender")]
-        self.receiver = [value(cell, "fill", now) for cell in of_class("receiver")]
-        self.timers = [value(timer, "width", now) for timer in of_class("timer")]
-        self.window = len(of_class("window"))
-        self.headings = [words(caption[0]) for caption in of_class("caption")]
-        self.envelopes = {int(words(next(each.iter(SVG + "text")))) for each in of_class("envelope")}
-        self.receipts = [words(each) for each in of_class("receipt")]
+    def __init__(self, lane):
+        self.text = "".join(line.words for line in lane.of_kind("delivered"))
+        self.sender = [cell.fill for cell in lane.of_kind("sender")]
+        self.receiver = [cell.fill for cell in lane.of_kind("receiver")]
+        self.timers = [timer.width for timer in lane.of_kind("timer")]
+        self.window = len(lane.of_kind("window"))
+        self.headings = [caption.texts()[0] for caption in lane.of_kind("caption")]
+        self.envelopes = {int(envelope.texts()[0]) for envelope in lane.of_kind("envelope")}
+        self.receipts = [receipt.texts()[0] for receipt in lane.of_kind("receipt")]
 
 
 def covers(receipt, number):
@@ -69,10 +32,7 @@ def covers(receipt, number):
     return bool(numbers) and numbers[0] <= number <= numbers[-1]
 
 
-def check_lane(lane, message, window, headings):
-    # Nothing switches between two key times, so one frame from each interval shows it all.
-    times = sorted({time for each in animations(lane) for time in keys(each)[0]} | {1.0})
-    frames = [Frame(lane, (start + end) / 2) for start, end in zip(times, times[1:])]
+def check_rules(frames, still, message, window, headings):
     for frame in frames:
         assert message.startswith(frame.text), frame.text
         assert frame.sender.count(BLUE) + frame.sender.count(RED) <= frame.window <= window
@@ -92,7 +52,7 @@ def check_lane(lane, message, window, headings):
     seen = list(dict.fromkeys(frame.headings[0] for frame in frames))
     assert seen == ["How it works", *headings, "Done"], seen
     assert frames[0].text == "" and frames[-1].text == message
-    assert vars(Frame(lane, None)) == vars(frames[-1])
+    assert vars(still) == vars(frames[-1])
 
 
 def check(message, options, shown=None):
@@ -100,19 +60,15 @@ def check(message, options, shown=None):
     print(arguments)
     svg = run(*arguments)
     assert svg == run(*arguments)
-    root = tree.fromstring(svg)
-    assert not list(root.iter(SVG + "script"))
-    for animation in animations(root):
-        times, values = keys(animation)
-        assert len(times) == len(values) and times == sorted(times) and times[0] == 0 and times[-1] <= 1
-        assert animation.get("calcMode") == "discrete" or times[-1] == 1
+    film = Film(svg)
+    pictures = [film.at((start + end) / 2) for start, end in film.intervals]
 
     heading, _, *sections = run("--text", *arguments).decode().split("\n\n")
     window = int(re.search(r"window (\d+)", heading)[1])
-    lanes = [element for element in root if element.get("class") == "lane"]
+    lanes = list(zip(*(map(Lane, picture.of_kind("lane")) for picture in [*pictures, film.still()])))
     assert len(lanes) == len(sections) == 3
-    for lane, allowed, section in zip(lanes, [1, window, window], sections):
-        check_lane(lane, shown or message, allowed, re.findall(r"Piece \d+ goes again at .*", section))
+    for (*frames, still), allowed, section in zip(lanes, [1, window, window], sections):
+        check_rules(frames, still, shown or message, allowed, re.findall(r"Piece \d+ goes again at .*", section))
 
 
 check("x", "")
