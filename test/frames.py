@@ -1,16 +1,50 @@
 #!/usr/bin/env python3
-"""Plays the built program's SVG, and checks the rules in every frame that a viewer would see."""
+"""Plays the built program's SVG, and checks every frame that a viewer would see: that it keeps the
+rules, and that it shows just what a plain model has at the time on the picture's own clock."""
+import collections
+import itertools
 import os
 import re
 import subprocess
 
+import model
 from player import Film
 
 WHITE, BLUE, RED, GREEN = "#ffffff", "#dbeafe", "#ffd9d4", "#d3f3dd"
+NEAR_END, FAR_END = 520, 920
+OPENING_SECONDS = 1.5
 
 
 def run(*arguments):
     return subprocess.run([os.environ["PROGRAM"], *arguments], check=True, capture_output=True).stdout
+
+
+class Frame:
+    """The whole picture, midway between two key times. Its seconds are those of play at --speed 1."""
+
+    def __init__(self, film, interval, speed):
+        self.start, self.end = (share * film.seconds * speed for share in interval)
+        self.seconds = (self.start + self.end) / 2
+        self.picture = film.at(sum(interval) / 2)
+        self.lanes = self.picture.of_kind("lane")
+        heading = [text.words for text in self.picture.of_tag("text") if text.y < self.lanes[0].y]
+        _, self.settings, clock, *self.notes = heading
+        self.clock = model.micros(clock)
+        self.is_paused = self.seconds < OPENING_SECONDS or self.notes == ["Paused for a resend"]
+        self.time = self.clock
+
+
+def play(film, speed):
+    """Returns the frames. Between two readings of the clock, the link's time runs evenly unless it's paused."""
+    frames = [Frame(film, interval, speed) for interval in film.intervals]
+    readings = [list(group) for _, group in itertools.groupby(frames, lambda frame: frame.clock)]
+    for group, following in zip(readings, readings[1:]):
+        moving = [frame for frame in group if not frame.is_paused]
+        start, end, step = moving[0].start, moving[-1].end, following[0].clock - group[0].clock
+        assert step > 0 and moving == group[-len(moving) :]
+        for frame in moving:
+            frame.time += step * (frame.seconds - start) / (end - start)
+    return frames
 
 
 class Lane:
@@ -55,20 +89,93 @@ def check_rules(frames, still, message, window, headings):
     assert vars(still) == vars(frames[-1])
 
 
+def seeded_losses(film):
+    """Reads what a seed lost from the wrecks, and checks that no two lanes disagree on a parcel's fate."""
+    fates = {}
+    for lane in (node for node in film.root.children if node.attributes.get("class") == "lane"):
+        copies = collections.Counter()
+        for flight in lane.children:
+            for node in flight.walk():
+                if (kind := node.attributes.get("class")) in ("envelope", "receipt"):
+                    label = next(each.text for each in node.walk() if each.tag == "text")
+                    number = int(re.findall(r"\d+", "0 " + label)[-1])
+                    copies[kind, number] += 1
+                    is_lost = len(flight.children) == 2
+                    assert fates.setdefault((kind, number, copies[kind, number]), is_lost) == is_lost
+    return {parcel for parcel, is_lost in fates.items() if is_lost}
+
+
+def labels(piece, label):
+    """Whether a label is a piece, or as much of a long one as fits."""
+    whole = piece.replace(" ", "␣")
+    return label == whole or (len(whole) > 5 and label == whole[:4] + "…")
+
+
+def check_parcel(shape, parcel, run):
+    fill, words = shape.of_tag("rect")[0].fill, shape.texts()
+    if parcel.kind == "envelope":
+        assert words[0] == str(parcel.number) and labels(run.settings.pieces[parcel.number - 1], words[1])
+        assert fill == (BLUE if parcel.copy == 1 else RED)
+    else:
+        span = parcel.number if run.is_selective or parcel.number == 1 else f"1–{parcel.number}"
+        assert words == [f"got {span}" if parcel.number else "got none"]
+
+
+def check_link(lane, frame, run):
+    assert all(cell.x + cell.width < NEAR_END for cell in lane.of_kind("sender"))
+    assert all(cell.x > FAR_END for cell in lane.of_kind("receiver"))
+    shapes = [shape for shape in lane.inside if shape.kind in ("envelope", "receipt")]
+    for shape, parcel in zip(shapes, run.on_link_at(frame.time), strict=True):
+        assert shape.kind == parcel.kind
+        check_parcel(shape, parcel, run)
+        start, end = (NEAR_END, FAR_END) if parcel.kind == "envelope" else (FAR_END, NEAR_END)
+        share = (frame.time - parcel.left_at) / (parcel.gone_at - parcel.left_at) / (2 if parcel.is_lost else 1)
+        assert abs(shape.x - (start + share * (end - start))) < 0.1, (shape.x, parcel)
+
+
+def check_wrecks(lanes, frames, run):
+    """Each lost parcel, and no other, is crossed out in the middle of the link as it gets there."""
+    lost = [parcel for parcel in run.parcels if parcel.is_lost]
+    stopped = [next(frame.start for frame in frames if frame.time >= parcel.gone_at) for parcel in lost]
+    for lane, frame in zip(lanes, frames):
+        wrecks = [shape for shape in lane.of_tag("g") if [each.tag for each in shape.children] == ["g", "path"]]
+        fading = [parcel for parcel, at in zip(lost, stopped) if at <= frame.seconds < at + 1.4]
+        for wreck, parcel in zip(wrecks, fading, strict=True):
+            assert wreck.x == (NEAR_END + FAR_END) / 2
+            check_parcel(wreck, parcel, run)
+
+
+def check_against_model(film, frames, settings):
+    if settings.is_seeded:
+        settings.lost = seeded_losses(film)
+    runs = [model.Run(settings, strategy) for strategy in model.STRATEGIES]
+    for at, run in enumerate(runs):
+        lanes = [frame.lanes[at] for frame in frames]
+        check_wrecks(lanes, frames, run)
+        for lane, frame in zip(lanes, frames):
+            try:
+                check_link(lane, frame, run)
+            except (AssertionError, ValueError) as error:
+                raise AssertionError(f"lane {at + 1} is wrong at {frame.time} us") from error
+
+
 def check(message, options, shown=None):
     arguments = [*options.split(), "--", message]
     print(arguments)
     svg = run(*arguments)
     assert svg == run(*arguments)
     film = Film(svg)
-    pictures = [film.at((start + end) / 2) for start, end in film.intervals]
+    settings = model.Settings(shown or message, options.split())
+    frames = play(film, settings.speed)
+    check_against_model(film, frames, settings)
 
     heading, _, *sections = run("--text", *arguments).decode().split("\n\n")
     window = int(re.search(r"window (\d+)", heading)[1])
-    lanes = list(zip(*(map(Lane, picture.of_kind("lane")) for picture in [*pictures, film.still()])))
+    pictures = [frame.picture for frame in frames] + [film.still()]
+    lanes = list(zip(*(map(Lane, picture.of_kind("lane")) for picture in pictures)))
     assert len(lanes) == len(sections) == 3
-    for (*frames, still), allowed, section in zip(lanes, [1, window, window], sections):
-        check_rules(frames, still, shown or message, allowed, re.findall(r"Piece \d+ goes again at .*", section))
+    for (*played, still), allowed, section in zip(lanes, [1, window, window], sections):
+        check_rules(played, still, shown or message, allowed, re.findall(r"Piece \d+ goes again at .*", section))
 
 
 check("x", "")
