@@ -10,7 +10,7 @@ import subprocess
 import model
 from player import Film
 
-WHITE, BLUE, RED, GREEN = "#ffffff", "#dbeafe", "#ffd9d4", "#d3f3dd"
+WHITE, BLUE, RED, AMBER, GREEN = "#ffffff", "#dbeafe", "#ffd9d4", "#ffe9b0", "#d3f3dd"
 NEAR_END, FAR_END = 520, 920
 OPENING_SECONDS = 1.5
 
@@ -38,6 +38,10 @@ def play(film, speed):
     """Returns the frames. Between two readings of the clock, the link's time runs evenly unless it's paused."""
     frames = [Frame(film, interval, speed) for interval in film.intervals]
     readings = [list(group) for _, group in itertools.groupby(frames, lambda frame: frame.clock)]
+    reached = {group[0].clock: group[0].start for group in readings}
+    for frame in frames:
+        frame.reached = reached  # when the clock first shows each time
+
     for group, following in zip(readings, readings[1:]):
         moving = [frame for frame in group if not frame.is_paused]
         start, end, step = moving[0].start, moving[-1].end, following[0].clock - group[0].clock
@@ -145,6 +149,60 @@ def check_wrecks(lanes, frames, run):
             check_parcel(wreck, parcel, run)
 
 
+def texts_in(lane, cell):
+    return [text.words for text in lane.of_tag("text") if 0 < text.x - cell.x < cell.width and 0 < text.y - cell.y < 42]
+
+
+def texts_like(lane, pattern):
+    return [text for text in lane.texts() if re.fullmatch(pattern, text)]
+
+
+def check_sender(lane, frame, run):
+    state, cells = run.state_at(frame.time), lane.of_kind("sender")
+    timers = {(timer.x, timer.y): timer.width for timer in lane.of_kind("timer")}
+    for number, (cell, piece) in enumerate(zip(cells, run.settings.pieces, strict=True), 1):
+        name, label = texts_in(lane, cell)
+        assert name == str(number) and labels(piece, label)
+
+        # A piece that goes again stays red while its caption is read.
+        latest = state.sent.get(number)
+        is_timed = number in state.deadlines and not (latest.copy > 1 and latest.left_at == frame.time)
+        assert cell.fill == (GREEN if number in state.confirmed else BLUE if is_timed else RED if latest else WHITE)
+        if is_timed:
+            share_left = (state.deadlines[number] - frame.time) / run.settings.timeout
+            assert abs(timers.pop((cell.x, cell.y + 46)) - cell.width * share_left) < 0.1
+    assert not timers
+
+    band = [(segment.x + 3, segment.y + 5) for segment in lane.of_kind("window")]
+    assert band == [(cells[number - 1].x, cells[number - 1].y) for number in run.in_window(state)]
+    unconfirmed = len(state.sent.keys() - state.confirmed)
+    assert texts_like(lane, r".* in a window .*") == [f"{unconfirmed} unconfirmed, in a window of {run.window}"]
+
+
+REMARKS = {
+    "delivered": "is next in order, so it joins the text",
+    "held": "is early, so it waits in the buffer",
+    "duplicate": "is a duplicate, so it's ignored",
+    "discarded": "is early, so it's thrown away",
+}
+
+
+def check_receiver(lane, frame, run):
+    state, cells, pieces = run.state_at(frame.time), lane.of_kind("receiver"), run.settings.pieces
+    assert Lane(lane).text == "".join(pieces[: state.delivered])
+    for number, (cell, piece) in enumerate(zip(cells, pieces, strict=True), 1):
+        assert cell.fill == (GREEN if number <= state.delivered else AMBER if number in state.kept else WHITE)
+        name, *label = texts_in(lane, cell)
+        assert name == str(number) and [labels(piece, each) for each in label] == [True] * (number in state.kept)
+
+    # The latest envelope's fate is told for a moment.
+    told = [(n, outcome) for at, n, outcome in state.arrivals[-1:] if frame.seconds < frame.reached[at] + 2.5]
+    assert texts_like(lane, r"\d+ is .*") == [f"{number} {REMARKS[outcome]}" for number, outcome in told]
+    crosses = [path for path in lane.of_tag("path") if path.x > cells[0].x]
+    crossed = [n for n, cell in enumerate(cells, 1) for x in crosses if (x.x - 25, x.y - 29) == (cell.x, cell.y)]
+    assert crossed == [number for number, outcome in told if outcome == "discarded"] and len(crosses) == len(crossed)
+
+
 def check_against_model(film, frames, settings):
     if settings.is_seeded:
         settings.lost = seeded_losses(film)
@@ -155,7 +213,9 @@ def check_against_model(film, frames, settings):
         for lane, frame in zip(lanes, frames):
             try:
                 check_link(lane, frame, run)
-            except (AssertionError, ValueError) as error:
+                check_sender(lane, frame, run)
+                check_receiver(lane, frame, run)
+            except Exception as error:
                 raise AssertionError(f"lane {at + 1} is wrong at {frame.time} us") from error
 
 
@@ -185,6 +245,7 @@ check("Too hasty", "--timeout 70ms --lose 2 --piece 3")
 check("Slow sender", "--gap 1s --lose 2,r3")
 check("abcdef", "--delay 1us --seed 5 --window 9223372036854775807")
 check("A longer message takes several rows of cells, and two lines.", "--piece 3 --seed 1 --window 6")
+check("Long pieces are cut short in a cell.", "--piece 12 --lose 1,r2x2 --delay 3ms --speed 2.5")
 check("</text><script>&\"'é👩‍🚀\t\n\x01", "--lose 1", shown="</text><script>&\"'é👩‍🚀␉↵␁")
 for seed in range(3):
     check("Random losses", f"--seed {seed} --loss 30")
