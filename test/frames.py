@@ -11,11 +11,12 @@ import model
 from player import Film
 
 WHITE, BLUE, RED, AMBER, GREEN = "#ffffff", "#dbeafe", "#ffd9d4", "#ffe9b0", "#d3f3dd"
+GLOW = "#fff3cf"
 NEAR_END, FAR_END = 520, 920
-OPENING_SECONDS = 1.5
+OPENING_SECONDS, CROSSING_SECONDS = 1.5, 1.6
 
 
-def run(*arguments):
+def output(*arguments):
     return subprocess.run([os.environ["PROGRAM"], *arguments], check=True, capture_output=True).stdout
 
 
@@ -27,11 +28,12 @@ class Frame:
         self.seconds = (self.start + self.end) / 2
         self.picture = film.at(sum(interval) / 2)
         self.lanes = self.picture.of_kind("lane")
+        self.race = self.picture.children[self.picture.children.index(self.lanes[-1]) + 1].children[1:]
         heading = [text.words for text in self.picture.of_tag("text") if text.y < self.lanes[0].y]
         _, self.settings, clock, *self.notes = heading
         self.clock = model.micros(clock)
         self.is_paused = self.seconds < OPENING_SECONDS or self.notes == ["Paused for a resend"]
-        self.time = self.clock
+        self.time, self.step = self.clock, 0
 
 
 def play(film, speed):
@@ -48,6 +50,7 @@ def play(film, speed):
         assert step > 0 and moving == group[-len(moving) :]
         for frame in moving:
             frame.time += step * (frame.seconds - start) / (end - start)
+            frame.step, frame.step_seconds = step, end - start
     return frames
 
 
@@ -203,33 +206,118 @@ def check_receiver(lane, frame, run):
     assert crossed == [number for number, outcome in told if outcome == "discarded"] and len(crosses) == len(crossed)
 
 
-def check_against_model(film, frames, settings):
+def figures(text):
+    """The times and counts in some text."""
+    found = re.findall(r"(\d[\d,]*(?:\.\d+)?)( m?s\b)?", text)
+    return [model.micros(number + unit) if unit else int(number.replace(",", "")) for number, unit in found]
+
+
+def check_caption(lane, frame, run, captions):
+    (card,) = lane.of_kind("caption")
+    heading, *lines = card.texts()
+    body = " ".join(" ".join(lines).split())
+    repeats = [each for each in run.repeats if each.left_at <= frame.time]
+    if frame.time >= run.confirmed_at:
+        assert heading == "Done" and re.fullmatch(r"Time: The text was complete at .* the sender knew it at .*", body)
+        assert figures(body) == [run.delivered_at, run.confirmed_at, len(run.envelopes), len(run.settings.pieces)]
+    elif repeats:
+        assert figures(heading) == [repeats[-1].number, repeats[-1].left_at]
+        assert f"{heading} {body}" == captions[len(repeats) - 1]
+    else:
+        assert heading == "How it works"
+        assert ("in a buffer" in body, "only that piece" in body) == (run.is_selective, run.is_selective)
+        assert ("every unconfirmed piece" in body) == (run.title == "Resend everything")
+
+    is_resending = any(each.left_at == frame.time for each in repeats)
+    assert [rect.fill for rect in lane.of_tag("rect")].count(GLOW) == is_resending
+    assert frame.is_paused or not is_resending
+
+
+def check_race(row, frame, run, last_time):
+    bar, *ticks = row.of_tag("rect")
+    title, *finish, counts = row.texts()
+    is_done, scale = frame.time >= run.confirmed_at, 780 / last_time
+    assert title == run.title and figures(counts) == run.counts_at(frame.time)
+    assert re.fullmatch(r"\d+ envelopes?, \d+ repeats?, \d+ wasted", counts)
+    assert abs(bar.width - scale * min(frame.time, run.confirmed_at)) < 0.1 and bar.fill == (GREEN if is_done else BLUE)
+    assert [model.micros(each) for each in finish] == [run.confirmed_at] * is_done
+    for tick, repeat in zip(ticks, [each for each in run.repeats if each.left_at <= frame.time], strict=True):
+        assert abs(tick.x + tick.width / 2 - bar.x - scale * repeat.left_at) <= 0.5
+
+
+def is_quiet(runs, time):
+    return not any(run.on_link_at(time) for run in runs)
+
+
+def check_pace(frame, runs):
+    """The note in the heading is true, and with no note, play is at the usual speed."""
+    if frame.step == 0:
+        is_resending = any(each.left_at == frame.time for run in runs for each in run.repeats)
+        assert frame.notes == ["Paused for a resend"] * is_resending
+        return
+
+    is_hurried = sum(run.ended_at > frame.time for run in runs) == 1
+    usual = CROSSING_SECONDS * frame.step / runs[0].settings.delay / (2 if is_hurried else 1)
+    if frame.notes and frame.notes[0].startswith("Nothing in flight"):
+        assert is_quiet(runs, frame.time) and frame.step_seconds < usual
+        parcels = [parcel for run in runs for parcel in run.parcels]
+        since = max(parcel.gone_at for parcel in parcels if parcel.left_at < frame.time)
+        until = min(parcel.left_at for parcel in parcels if parcel.left_at > frame.time)
+        assert figures(frame.notes[0]) == [until - since]
+    else:
+        assert frame.notes == ["Double speed: only one is left"] * is_hurried
+        assert abs(frame.step_seconds - usual) < 0.001
+
+
+def check_dull_waits(frames, runs):
+    for is_dull, group in itertools.groupby(frames, lambda frame: frame.step > 0 and is_quiet(runs, frame.time)):
+        assert not is_dull or sum(frame.end - frame.start for frame in group) < 1.001
+
+
+def check_against_model(film, frames, settings, transcript):
     if settings.is_seeded:
         settings.lost = seeded_losses(film)
     runs = [model.Run(settings, strategy) for strategy in model.STRATEGIES]
-    for at, run in enumerate(runs):
+    heading, table, *sections = transcript.split("\n\n")
+    assert figures(heading)[:4] == [len(settings.pieces), settings.delay, settings.timeout, settings.window]
+    assert frames[-1].time == max(run.ended_at for run in runs)
+    assert film.still().texts() == frames[-1].picture.texts()
+    check_dull_waits(frames, runs)
+    for frame in frames:
+        assert frame.settings == heading
+        check_pace(frame, runs)
+
+    for at, (run, row, section) in enumerate(zip(runs, table.splitlines()[1:], sections, strict=True)):
+        assert row.startswith(run.title) and section.startswith(run.title)
+        assert figures(row) == [run.delivered_at, run.confirmed_at, *run.counts_at(run.ended_at)]
+        captions = [" ".join(each.split()) for each in re.findall(r"Piece \d+ goes again at .*\n.*\n.*", section)]
+        assert len(captions) == len(run.repeats)
         lanes = [frame.lanes[at] for frame in frames]
         check_wrecks(lanes, frames, run)
         for lane, frame in zip(lanes, frames):
             try:
+                assert lane.texts()[0].startswith(run.title)
                 check_link(lane, frame, run)
                 check_sender(lane, frame, run)
                 check_receiver(lane, frame, run)
+                check_caption(lane, frame, run, captions)
+                check_race(frame.race[at], frame, run, frames[-1].time)
             except Exception as error:
-                raise AssertionError(f"lane {at + 1} is wrong at {frame.time} us") from error
+                raise AssertionError(f"{run.title} is wrong at {frame.time} us") from error
 
 
 def check(message, options, shown=None):
     arguments = [*options.split(), "--", message]
     print(arguments)
-    svg = run(*arguments)
-    assert svg == run(*arguments)
+    svg = output(*arguments)
+    assert svg == output(*arguments)
     film = Film(svg)
     settings = model.Settings(shown or message, options.split())
     frames = play(film, settings.speed)
-    check_against_model(film, frames, settings)
+    transcript = output("--text", *arguments).decode()
+    check_against_model(film, frames, settings, transcript)
 
-    heading, _, *sections = run("--text", *arguments).decode().split("\n\n")
+    heading, _, *sections = transcript.split("\n\n")
     window = int(re.search(r"window (\d+)", heading)[1])
     pictures = [frame.picture for frame in frames] + [film.still()]
     lanes = list(zip(*(map(Lane, picture.of_kind("lane")) for picture in pictures)))

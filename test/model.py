@@ -4,6 +4,7 @@ import re
 from dataclasses import dataclass, field
 
 ONE_AT_A_TIME, RESEND_ALL, RESEND_MISSING = STRATEGIES = range(3)
+TITLES = ["One piece at a time", "Resend everything", "Resend what is missing"]
 UNITS = {"us": 1, "ms": 1000, "s": 1_000_000, "h": 3_600_000_000}
 
 
@@ -58,7 +59,7 @@ class State:
 
 class Run:
     def __init__(self, settings, strategy):
-        self.settings, self.is_selective = settings, strategy == RESEND_MISSING
+        self.settings, self.title, self.is_selective = settings, TITLES[strategy], strategy == RESEND_MISSING
         self.window = 1 if strategy == ONE_AT_A_TIME else settings.window
         self.parcels, self.states = [], []
         state, free_at = State(), 0
@@ -83,6 +84,13 @@ class Run:
             state.now = min((time for time in times if time > state.now), default=None)
             if state.now is None:
                 break
+
+        count = len(settings.pieces)
+        self.delivered_at = next(state.now for state in self.states if state.delivered == count)
+        self.confirmed_at = next(state.now for state in self.states if len(state.confirmed) == count)
+        self.envelopes = [parcel for parcel in self.parcels if parcel.kind == "envelope"]
+        self.repeats = [envelope for envelope in self.envelopes if envelope.copy > 1]
+        self.ended_at = max(parcel.gone_at for parcel in self.parcels)
 
     def arriving(self, kind, now):
         return [each.number for each in self.parcels if (each.kind, each.gone_at, each.is_lost) == (kind, now, False)]
@@ -118,3 +126,8 @@ class Run:
 
     def on_link_at(self, time):
         return [parcel for parcel in self.parcels if parcel.left_at <= time < parcel.gone_at]
+
+    def counts_at(self, time):
+        """How many envelopes have left, how many of those were repeats, and how many were wasted."""
+        wasted = [outcome for _, _, outcome in self.state_at(time).arrivals if outcome in ("duplicate", "discarded")]
+        return [sum(each.left_at <= time for each in sent) for sent in (self.envelopes, self.repeats)] + [len(wasted)]
