@@ -131,6 +131,7 @@ def check_parcel(shape, parcel, run):
 def check_link(lane, frame, run):
     assert all(cell.x + cell.width < NEAR_END for cell in lane.of_kind("sender"))
     assert all(cell.x > FAR_END for cell in lane.of_kind("receiver"))
+    arrows = re.findall(r"M(\d+) (\d+)H(\d+)", " ".join(shape.path for shape in lane.of_tag("path")))
     shapes = [shape for shape in lane.inside if shape.kind in ("envelope", "receipt")]
     for shape, parcel in zip(shapes, run.on_link_at(frame.time), strict=True):
         assert shape.kind == parcel.kind
@@ -138,6 +139,10 @@ def check_link(lane, frame, run):
         start, end = (NEAR_END, FAR_END) if parcel.kind == "envelope" else (FAR_END, NEAR_END)
         share = (frame.time - parcel.left_at) / (parcel.gone_at - parcel.left_at) / (2 if parcel.is_lost else 1)
         assert abs(shape.x - (start + share * (end - start))) < 0.1, (shape.x, parcel)
+
+        # It follows an arrow that points its way.
+        tail, _, head = map(int, next(each for each in arrows if lane.y + int(each[1]) == shape.y))
+        assert (head > tail) == (end > start)
 
 
 def check_wrecks(lanes, frames, run):
@@ -274,6 +279,13 @@ def check_dull_waits(frames, runs):
         assert not is_dull or sum(frame.end - frame.start for frame in group) < 1.001
 
 
+def check_legend(picture):
+    pairs = zip(picture.children, picture.children[1:])
+    meanings = {key.fill: text.words for key, text in pairs if (key.tag, text.tag) == ("rect", "text")}
+    for fill, word in [(WHITE, "not yet"), (BLUE, "timer"), (RED, "overdue"), (AMBER, "buffer"), (GREEN, "confirmed")]:
+        assert word in meanings[fill]
+
+
 def check_against_model(film, frames, settings, transcript):
     if settings.is_seeded:
         settings.lost = seeded_losses(film)
@@ -316,6 +328,7 @@ def check(message, options, shown=None):
     frames = play(film, settings.speed)
     transcript = output("--text", *arguments).decode()
     check_against_model(film, frames, settings, transcript)
+    check_legend(film.still())
 
     heading, _, *sections = transcript.split("\n\n")
     window = int(re.search(r"window (\d+)", heading)[1])

@@ -52,7 +52,7 @@ class Shape:
     """A node as it's seen at one moment. Its x and y are measured from the picture's corner."""
 
     def __init__(self, node, now, x=0.0, y=0.0):
-        self.tag, self.kind = node.tag, node.attributes.get("class")
+        self.tag, self.kind, self.path = node.tag, node.attributes.get("class"), node.attributes.get("d")
         self.fill, self.width = node.value("fill", now), float(node.value("width", now) or 0)
         shift = node.value("transform", now) or 0.0
         right, down = (shift, 0) if isinstance(shift, float) else shift.removeprefix("translate(")[:-1].split()
