@@ -16,6 +16,16 @@ pub type Percent = Int where 0 <= it <= 99, "has to be from 0 to 99"
 pub type Losses = scripted(List<Entry>) | seeded(seed: Int, percent: Percent)
 
 pub fn Losses.drops(self, parcel: Parcel) -> Bool {
+  // A script loses the copies that it names, and no others.
+  claim if self is :scripted(entries) {
+    result == any entry in entries {
+      (entry.kind, entry.number) == (parcel.kind, parcel.number)
+        and entry.first <= parcel.copy_number <= entry.last
+    }
+  }
+
+  claim if self is :seeded(_, 0) { not result }
+
   match self {
     :scripted(entries) => entries.any(entry => entry.names(parcel))
     :seeded(seed, percent) => roll(seed, parcel) < percent
