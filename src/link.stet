@@ -2,7 +2,7 @@
 import ./losses { Kind, Losses, Parcel }
 import ./protocol { Interval, Micros }
 
-pub data Flight<T> { cargo: T, left_at: Micros }
+pub data Flight<T> { cargo: T, number: Int, left_at: Micros }
 
 // One parcel's journey, as an onlooker sees it. Neither end is told whether it was lost.
 pub data Trip { parcel: Parcel, is_lost: Bool }
@@ -22,6 +22,13 @@ pub spec fn latest(passages: [Passage], number: Int) -> Passage? {
   if last.number() == number { last } else { latest(passages[..passages.size - 1], number) }
 }
 
+// Whether a parcel with this number left at this time, and wasn't lost.
+pub spec fn got_through(passages: [Passage], number: Int, left_at: Int) -> Bool {
+  any passage in passages {
+    passage.number() == number and passage.left_at == left_at and not passage.trip.is_lost
+  }
+}
+
 pub spec fn count_copies(passages: [Passage], number: Int) -> Int {
   passages.count(passage => passage.number() == number)
 }
@@ -34,6 +41,8 @@ pub type Link<T> {
   copies: Map<Int, Int> = Map(),                 // how many have left, by their number
   // All that was ever put on the link, in order.
   pub readonly past: ProofOnly<List<Passage>> = proof_only([]),
+  // All that had arrived by this time has been handed over.
+  pub readonly emptied_at: ProofOnly<Micros> = proof_only(-1),
 }
   claim every number: Int { (@copies.get(number) else 0) == count_copies(@past, number) }
   claim every number: Int {
@@ -45,11 +54,47 @@ pub type Link<T> {
     passage.trip.parcel.kind == @kind and passage.trip.is_lost == @losses.drops(passage.trip.parcel)
   }
 
+  // What's in flight is just what has left, wasn't lost and hasn't had time to arrive.
+  claim every flight in @in_flight {
+    flight.left_at + @delay > @emptied_at and got_through(@past, flight.number, flight.left_at)
+  }
+
+  claim every passage in @past {
+    if not passage.trip.is_lost and passage.left_at + @delay > @emptied_at {
+      any flight in @in_flight {
+        flight.number == passage.number() and flight.left_at == passage.left_at
+      }
+    }
+  }
+
+  // No two parcels arrive at once.
+  claim every later in 0..@in_flight.size {
+    every earlier in 0..later { @in_flight[earlier].left_at < @in_flight[later].left_at }
+  }
+
+// Whether all that's been put on the link left before this time.
+pub spec fn Link.is_free_at<T>(self, now: Int) -> Bool {
+  @emptied_at <= now and every passage in @past { passage.left_at < now }
+}
+
+// Whether the clock can go on to this time without skipping an arrival.
+pub spec fn Link.can_wait_until<T>(self, now: Int) -> Bool {
+  @emptied_at < now and every flight in @in_flight { now <= flight.left_at + @delay }
+}
+
+// What has been on the link for exactly its delay.
+pub spec fn Link.arriving_at<T>(self, now: Int) -> T? {
+  flight = @in_flight.first() else return none
+  if flight.left_at + @delay == now { flight.cargo } else { none }
+}
+
 pub fn Link.new<T>(kind: Kind, delay: Interval, take losses: Losses) -> Link<T> {
   Link { kind, losses, delay }
 }
 
 pub fn Link.put<T: Copy + Equal>(edit self, now: Micros, number: Int, take cargo: T) -> Trip {
+  proved require @is_free_at(now)
+
   // Its fate depends only on its kind, its number and how many like it went before.
   claim result.parcel.kind == @kind and result.parcel.number == number
   claim result.parcel.copy_number == count_copies(old @past, number) + 1
@@ -61,13 +106,13 @@ pub fn Link.put<T: Copy + Equal>(edit self, now: Micros, number: Int, take cargo
     == if result.is_lost {
       old @in_flight
     } else {
-      old @in_flight + [Flight { cargo, left_at: now }]
+      old @in_flight + [Flight { cargo, number, left_at: now }]
     }
 
   copy_number = (@copies.get(number) else 0) + 1
   @copies[number] = copy_number
   trip = trip_of(Parcel { kind: @kind, number, copy_number }, @losses)
-  if not trip.is_lost { @in_flight.push(Flight { cargo, left_at: now }) }
+  if not trip.is_lost { @in_flight.push(Flight { cargo, number, left_at: now }) }
   @past = proof_only(@past + [Passage { left_at: now, trip }])
   trip
 }
@@ -86,7 +131,10 @@ pub fn Link.latest_trip(self, number: Int) -> Trip? {
 pub fn Link.next_arrival(self) -> Micros? { (try @in_flight.first()).left_at + @delay }
 
 pub fn Link.take_arrived<T: Copy + Equal>(edit self, now: Micros) -> T? {
-  // Nothing is handed over until it has spent the whole delay on the link, and then only once.
+  proved require @can_wait_until(now)
+
+  // Each parcel is handed over as soon as it has spent the whole delay on the link, and only once.
+  claim result == (old self).arriving_at(now) and @emptied_at == now
   claim if result is some(cargo) {
     (old @in_flight).first() is some(flight)
       and flight.cargo == cargo
@@ -96,6 +144,7 @@ pub fn Link.take_arrived<T: Copy + Equal>(edit self, now: Micros) -> T? {
     @in_flight == old @in_flight
   }
 
-  if try @next_arrival() > now { return none }
-  @in_flight.remove(0).cargo
+  has_arrived = @next_arrival() is some(time) and time <= now
+  @emptied_at = proof_only(now)
+  if has_arrived { @in_flight.remove(0).cargo } else { none }
 }

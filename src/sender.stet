@@ -40,6 +40,23 @@ pub fn Sender.new(strategy: Strategy, limits: Limits, take pieces: List<Text>) -
   Sender { strategy, limits, pieces }
 }
 
+// Whether no timer has run out by this time.
+pub spec fn Sender.is_patient_at(self, now: Int) -> Bool {
+  every slot in @slots {
+    if slot is :waiting(deadline) { deadline > now }
+  }
+}
+
+// Whether its own clock gives it nothing to do at this time.
+pub spec fn Sender.is_idle_at(self, now: Int) -> Bool {
+  @is_patient_at(now) and (now < @free_at or not @has_something_to_send())
+}
+
+spec fn Sender.has_something_to_send(self) -> Bool {
+  has_room = @slots.size - @confirmed_through < @limits.window_for(@strategy)
+  (has_room and @slots.size < @pieces.size) or any slot in @slots { slot is :due(_) }
+}
+
 pub fn Sender.is_done(self) -> Bool { @confirmed_through == @pieces.size }
 
 // Returns the pieces that the receipt newly confirms.
@@ -68,6 +85,7 @@ pub fn Sender.check_timers(edit self, now: Micros) -> List<Int> {
   claim @slots.size == old @slots.size
   claim every at, slot in @slots { (slot is :confirmed) == ((old @slots)[at] is :confirmed) }
   claim if every slot in old @slots { not slot.has_run_out(now) } { @slots == old @slots }
+  claim @is_patient_at(now)
 
   var due = List<Int>(), going_back_to: Int? = none
   for at in @confirmed_through..@slots.size {
@@ -105,6 +123,13 @@ pub fn Sender.send(edit self, now: Micros) -> Departure? {
     (slot is :confirmed) == (at < old @slots.size and (old @slots)[at] is :confirmed)
   }
 
+  // It sends as soon as it can, and then has nothing more to do at this instant.
+  claim if (old self).is_patient_at(now) {
+    (result is none) == (old self).is_idle_at(now) and @is_idle_at(now)
+  }
+
+  claim if result is none { identical(self, old self) }
+
   if now < @free_at { return none }
   at = try @next_to_send()
   knowledge = if @slots.get(at) is some(:due(overdue)) { some(@knowledge(overdue)) } else { none }
@@ -117,6 +142,8 @@ pub fn Sender.send(edit self, now: Micros) -> Departure? {
 
 // Returns the position of the oldest piece that's due, or else of a new one that fits the window.
 fn Sender.next_to_send(self) -> Size? {
+  claim (result is not none) == @has_something_to_send()
+
   for at in @confirmed_through..@slots.size {
     if @slots[at] is :due(_) { return at }
   }
@@ -141,6 +168,10 @@ fn Sender.knowledge(self, overdue: Int) -> Knowledge {
 
 // When the sender will next have something to do, if no receipt comes first. Ask after `send`.
 pub fn Sender.next_wake(self) -> Micros? {
+  claim every now: Int {
+    @is_idle_at(now) == (result is none or (result is some(wake) and now < wake))
+  }
+
   var times = @slots[@confirmed_through..].filter_map(slot => {
     if slot is :waiting(deadline) { some(deadline) } else { none }
   })

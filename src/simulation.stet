@@ -74,6 +74,7 @@ pub fn simulate_strategy(scenario: Scenario, strategy: Strategy) -> Run {
   var events = List<Event>(), now = 0
   loop {
     invariant world.sender.pieces == scenario.pieces
+    invariant world.can_wait_until(now)
 
     for action in take world.step(now) { events.push(Event { at: now, action }) }
     if world.is_over() { break }
@@ -86,44 +87,70 @@ pub fn simulate_strategy(scenario: Scenario, strategy: Strategy) -> Run {
   Run { strategy, events, delivered: world.receiver.delivered }
 }
 
+// Whether the clock can go on to this time without skipping an arrival or a deadline.
+spec fn World.can_wait_until(self, now: Int) -> Bool {
+  @envelopes.can_wait_until(now)
+    and @envelopes.is_free_at(now)
+    and @receipts.can_wait_until(now)
+    and @receipts.is_free_at(now)
+    and @sender.is_patient_at(now - 1)
+}
+
+// Whether all that was due by this time has happened, and nothing later.
+spec fn World.is_settled_at(self, now: Int) -> Bool {
+  @envelopes.emptied_at == now
+    and @envelopes.is_free_at(now + 1)
+    and @receipts.emptied_at == now
+    and @receipts.is_free_at(now + 1)
+    and @sender.is_idle_at(now)
+}
+
 // Arrivals come before timers, so a receipt that arrives right at the deadline is in time.
 fn World.step(edit self, now: Micros) -> List<Action> {
+  proved require @can_wait_until(now)
+  claim @is_settled_at(now)
   claim @sender.pieces == old @sender.pieces
 
   var actions = List<Action>()
-  while @pass_envelope(now, edit actions) {}
-  while @pass_receipt(now, edit actions) {}
+  @pass_envelope(now, edit actions)
+  @pass_receipt(now, edit actions)
   for number in @sender.check_timers(now) { actions.push(:fell_due(number)) }
   @let_sender_send(now, edit actions)
   actions
 }
 
-// Returns false if no envelope has arrived.
-fn World.pass_envelope(edit self, now: Micros, edit actions: List<Action>) -> Bool {
+fn World.pass_envelope(edit self, now: Micros, edit actions: List<Action>) {
+  proved require @envelopes.can_wait_until(now) and @receipts.is_free_at(now)
+  proved require @receipts.can_wait_until(now)
+  claim @envelopes.emptied_at == now and @envelopes.past == old @envelopes.past
+  claim @receipts.can_wait_until(now) and @receipts.is_free_at(now + 1)
+
   // What happens at the far end tells the sender nothing.
   claim identical(@sender, old @sender)
 
-  envelope = @envelopes.take_arrived(now) else return false
+  envelope = @envelopes.take_arrived(now) else return
   had = @receiver.delivered.size
   answer = @receiver.receive(envelope)
   actions.push(:arrived(envelope.number, answer.outcome))
   for at in had..@receiver.delivered.size { actions.push(:delivered(at + 1)) }
   actions.push(:sent(@receipts.put(now, answer.receipt.number, answer.receipt)))
-  true
 }
 
-// Returns false if no receipt has arrived.
-fn World.pass_receipt(edit self, now: Micros, edit actions: List<Action>) -> Bool {
+fn World.pass_receipt(edit self, now: Micros, edit actions: List<Action>) {
+  proved require @receipts.can_wait_until(now)
+  claim @receipts.emptied_at == now and @receipts.past == old @receipts.past
   claim @sender.pieces == old @sender.pieces
 
-  receipt = @receipts.take_arrived(now) else return false
+  receipt = @receipts.take_arrived(now) else return
   had = @sender.confirmed_through
   for number in @sender.hear(receipt) { actions.push(:confirmed(number)) }
   if @sender.confirmed_through > had { actions.push(:window_moved(@sender.confirmed_through + 1)) }
-  true
 }
 
 fn World.let_sender_send(edit self, now: Micros, edit actions: List<Action>) {
+  proved require @envelopes.is_free_at(now) and @sender.is_patient_at(now)
+  claim @envelopes.emptied_at == old @envelopes.emptied_at and @envelopes.is_free_at(now + 1)
+  claim @sender.is_idle_at(now)
   claim @sender.pieces == old @sender.pieces
 
   departure = @sender.send(now) else return
@@ -158,6 +185,10 @@ fn World.is_over(self) -> Bool {
 }
 
 fn World.next_time(self) -> Micros? {
+  claim every now: Int {
+    if @is_settled_at(now) and result is some(next) { next > now and @can_wait_until(next) }
+  }
+
   [@sender.next_wake(), @envelopes.next_arrival(), @receipts.next_arrival()]
     .filter_map(t => t)
     .min()
