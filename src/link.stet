@@ -88,6 +88,15 @@ pub spec fn Link.arriving_at<T>(self, now: Int) -> T? {
   if flight.left_at + @delay == now { flight.cargo } else { none }
 }
 
+// Whether all that's been put on the link since `before` is one parcel with this number, or
+// nothing.
+pub spec fn Link.has_taken<T>(self, number: Int?, before: [Passage]) -> Bool {
+  if number is none { return @past == before }
+  @past.size == before.size + 1
+    and @past[..before.size] == before
+    and @past[before.size].number() == number
+}
+
 pub fn Link.new<T>(kind: Kind, delay: Interval, take losses: Losses) -> Link<T> {
   Link { kind, losses, delay }
 }

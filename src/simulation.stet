@@ -1,5 +1,6 @@
 // Runs one strategy to its end, and records what happened. Only this module sees both ends and the
 // link, and all that it passes from one end to the other goes through the link.
+import ./alone
 import ./link { Link, Trip }
 import ./losses { Losses }
 import ./protocol { Envelope, Interval, Limits, Micros, Receipt, Strategy, is_genuine }
@@ -110,6 +111,19 @@ fn World.step(edit self, now: Micros) -> List<Action> {
   proved require @can_wait_until(now)
   claim @is_settled_at(now)
   claim @sender.pieces == old @sender.pieces
+
+  // The receiver changes, and answers, only by an envelope that has just arrived.
+  spec far = alone.receiver_turn(old @receiver, (old @envelopes).arriving_at(now))
+  claim identical(@receiver, far.end) and @receipts.has_taken(far.sends, old @receipts.past)
+
+  // The sender changes, and sends, only by its own clock and a receipt that has just arrived.
+  spec near = alone.sender_turn(old @sender, now, (old @receipts).arriving_at(now))
+  claim identical(@sender, near.end) and @envelopes.has_taken(near.sends, old @envelopes.past)
+
+  // Nor does the sender learn anything from being woken because of an arrival at the far end.
+  claim if (old @sender).is_idle_at(now) and (old @receipts).arriving_at(now) is none {
+    identical(@sender, old @sender) and @envelopes.past == old @envelopes.past
+  }
 
   var actions = List<Action>()
   @pass_envelope(now, edit actions)
