@@ -72,6 +72,10 @@ pub type Link<T> {
     every earlier in 0..later { @in_flight[earlier].left_at < @in_flight[later].left_at }
   }
 
+pub spec fn Link.is_set_up<T>(self, kind: Kind, delay: Int, losses: Losses) -> Bool {
+  @kind == kind and @delay == delay and @losses == losses
+}
+
 // Whether all that's been put on the link left before this time.
 pub spec fn Link.is_free_at<T>(self, now: Int) -> Bool {
   @emptied_at <= now and every passage in @past { passage.left_at < now }

@@ -16,6 +16,9 @@ pub type Percent = Int where 0 <= it <= 99, "has to be from 0 to 99"
 pub type Losses = scripted(List<Entry>) | seeded(seed: Int, percent: Percent)
 
 pub fn Losses.drops(self, parcel: Parcel) -> Bool {
+  claim never panics
+  claim terminates
+
   // A script loses the copies that it names, and no others.
   claim if self is :scripted(entries) {
     result == any entry in entries {
@@ -38,7 +41,7 @@ fn Entry.names(self, parcel: Parcel) -> Bool {
 
 // Returns a number from 0 to 99.
 fn roll(seed: Int, parcel: Parcel) -> Int {
-  var for_parcel = random.stream(seed, 2 * parcel.number + Int(parcel.kind))
+  var for_parcel = random.stream(seed, 2 *% parcel.number +% Int(parcel.kind))
   var for_copy = random.stream(for_parcel.next(), parcel.copy_number)
   for_copy.below(100)
 }

@@ -28,6 +28,7 @@ pub type Sender {
 }
   claim @confirmed_through <= @slots.size <= @pieces.size
   claim every at in 0..@confirmed_through { @slots[at] is :confirmed }
+  claim @slots.get(@confirmed_through) is not some(:confirmed)
   claim @slots.size - @confirmed_through <= @limits.window_for(@strategy)
 
 // Unconfirmed pieces never outnumber the window.
@@ -38,6 +39,20 @@ pub proof fn keeps_to_window(sender: Sender) {
 
 pub fn Sender.new(strategy: Strategy, limits: Limits, take pieces: List<Text>) -> Sender {
   Sender { strategy, limits, pieces }
+}
+
+pub spec fn Sender.has_confirmed(self, number: Int) -> Bool {
+  1 <= number <= @slots.size and @slots[number - 1] is :confirmed
+}
+
+pub spec fn Sender.has_due(self, number: Int) -> Bool {
+  1 <= number <= @slots.size and @slots[number - 1] is :due(_)
+}
+
+pub spec fn is_rising(numbers: [Int]) -> Bool {
+  every later in 0..numbers.size {
+    every earlier in 0..later { numbers[earlier] < numbers[later] }
+  }
 }
 
 // Whether no timer has run out by this time.
@@ -67,6 +82,11 @@ pub fn Sender.hear(edit self, receipt: Receipt) -> List<Int> {
     slot == if receipt.covers(at + 1, @strategy) { :confirmed } else { (old @slots)[at] }
   }
 
+  claim is_rising(result)
+  claim every number: Int {
+    result.has(number) == (@has_confirmed(number) and not (old self).has_confirmed(number))
+  }
+
   var confirmed = List<Int>()
   for at in @confirmed_through..@slots.size {
     if @slots[at] is not :confirmed and receipt.covers(at + 1, @strategy) {
@@ -86,6 +106,9 @@ pub fn Sender.check_timers(edit self, now: Micros) -> List<Int> {
   claim every at, slot in @slots { (slot is :confirmed) == ((old @slots)[at] is :confirmed) }
   claim if every slot in old @slots { not slot.has_run_out(now) } { @slots == old @slots }
   claim @is_patient_at(now)
+  claim every number: Int {
+    @has_due(number) == ((old self).has_due(number) or result.has(number))
+  }
 
   var due = List<Int>(), going_back_to: Int? = none
   for at in @confirmed_through..@slots.size {

@@ -1,8 +1,10 @@
 // Runs one strategy to its end, and records what happened. Only this module sees both ends and the
 // link, and all that it passes from one end to the other goes through the link.
 import ./alone
+import ./history { History }
 import ./link { Link, Trip }
 import ./losses { Losses }
+import ./onlooker { Terms, add_up, is_faithful }
 import ./protocol { Envelope, Interval, Limits, Micros, Receipt, Strategy, is_genuine }
 import ./receiver { Outcome, Receiver }
 import ./sender { Knowledge, Sender }
@@ -42,6 +44,7 @@ type World {
   receiver: Receiver,
   envelopes: Link<Envelope>,
   receipts: Link<Receipt>,
+  history: History,
 }
   claim @receiver.original == @sender.pieces and @receiver.strategy == @sender.strategy
   claim every flight in @envelopes.in_flight { is_genuine(flight.cargo, @sender.pieces) }
@@ -51,6 +54,29 @@ type World {
     if slot is :confirmed { @receiver.has(at + 1) }
   }
 
+  // All the parts work under the same terms.
+  claim @history.terms.strategy == @sender.strategy
+  claim @history.terms.scenario.limits == @sender.limits
+    and @history.terms.scenario.pieces == @sender.pieces
+  claim @envelopes.is_set_up(
+    :envelope, @history.terms.scenario.delay, @history.terms.scenario.losses,
+  )
+  claim @receipts.is_set_up(:receipt, @history.terms.scenario.delay, @history.terms.scenario.losses)
+  claim every flight in @envelopes.in_flight { flight.number == flight.cargo.number }
+  claim every flight in @receipts.in_flight { flight.number == flight.cargo.number }
+
+  // The recorded events add up to the state of the link and of both ends.
+  claim @history.past.envelopes == @envelopes.past and @history.past.receipts == @receipts.past
+  claim @history.past.delivered == @receiver.delivered.size
+  claim every number: Int {
+    @history.past.kept.has(number) == (number >= 1 and @receiver.has(number))
+  }
+  claim every number: Int {
+    @history.past.confirmed.has(number) == @sender.has_confirmed(number)
+  }
+  claim every number: Int { @history.past.due.has(number) == @sender.has_due(number) }
+  claim @history.past.window_start == @sender.confirmed_through + 1
+
 spec fn is_honest(receipt: Receipt, receiver: Receiver) -> Bool {
   every number: Int {
     if receipt.covers(number, receiver.strategy) { receiver.has(number) }
@@ -58,26 +84,38 @@ spec fn is_honest(receipt: Receipt, receiver: Receiver) -> Bool {
 }
 
 pub fn simulate_all(scenario: Scenario) -> List<Run> {
+  // Every strategy is run, and all under the same delay, limits and losses.
+  claim result.map(run => run.strategy) == [:one_at_a_time, :resend_all, :resend_missing]
+  claim every run in result {
+    is_faithful(run.events, Terms { scenario, strategy: run.strategy })
+  }
+
   Strategy.all.map(strategy => simulate_strategy(scenario, strategy))
 }
 
 pub fn simulate_strategy(scenario: Scenario, strategy: Strategy) -> Run {
   // A run that ends has delivered the whole message.
-  claim result.delivered == scenario.pieces
+  claim result.delivered == scenario.pieces and result.strategy == strategy
+
+  // Its events keep the rules, and they too end with every piece delivered and confirmed.
+  claim is_faithful(result.events, Terms { scenario, strategy })
+  claim add_up(result.events).delivered == scenario.pieces.size
+  claim every number in 1..=scenario.pieces.size { add_up(result.events).confirmed.has(number) }
 
   var world = World {
     sender: Sender(strategy, scenario.limits, scenario.pieces),
     receiver: Receiver(strategy, proof_only(scenario.pieces)),
     envelopes: Link.new<Envelope>(:envelope, scenario.delay, scenario.losses),
     receipts: Link.new<Receipt>(:receipt, scenario.delay, scenario.losses),
+    history: History(proof_only(Terms { scenario, strategy })),
   }
 
-  var events = List<Event>(), now = 0
+  var now = 0
   loop {
-    invariant world.sender.pieces == scenario.pieces
+    invariant world.history.terms == Terms { scenario, strategy }
     invariant world.can_wait_until(now)
 
-    for action in take world.step(now) { events.push(Event { at: now, action }) }
+    world.step(now)
     if world.is_over() { break }
     now = world.next_time() else panic("an unconfirmed piece has a timer, or is about to be sent")
   }
@@ -85,7 +123,7 @@ pub fn simulate_strategy(scenario: Scenario, strategy: Strategy) -> Run {
   // If a piece were missing, the first such would be confirmed but neither delivered nor held.
   spec next = world.receiver.delivered.size
   prove if next < scenario.pieces.size { world.sender.slots[next] is :confirmed }
-  Run { strategy, events, delivered: world.receiver.delivered }
+  Run { strategy, events: world.history.events, delivered: world.receiver.delivered }
 }
 
 // Whether the clock can go on to this time without skipping an arrival or a deadline.
@@ -95,6 +133,7 @@ spec fn World.can_wait_until(self, now: Int) -> Bool {
     and @receipts.can_wait_until(now)
     and @receipts.is_free_at(now)
     and @sender.is_patient_at(now - 1)
+    and @history.past.now <= now
 }
 
 // Whether all that was due by this time has happened, and nothing later.
@@ -104,13 +143,14 @@ spec fn World.is_settled_at(self, now: Int) -> Bool {
     and @receipts.emptied_at == now
     and @receipts.is_free_at(now + 1)
     and @sender.is_idle_at(now)
+    and @history.past.now <= now
 }
 
 // Arrivals come before timers, so a receipt that arrives right at the deadline is in time.
-fn World.step(edit self, now: Micros) -> List<Action> {
+fn World.step(edit self, now: Micros) {
   proved require @can_wait_until(now)
   claim @is_settled_at(now)
-  claim @sender.pieces == old @sender.pieces
+  claim @history.terms == old @history.terms and @history.past.now <= now
 
   // The receiver changes, and answers, only by an envelope that has just arrived.
   spec far = alone.receiver_turn(old @receiver, (old @envelopes).arriving_at(now))
@@ -125,19 +165,20 @@ fn World.step(edit self, now: Micros) -> List<Action> {
     identical(@sender, old @sender) and @envelopes.past == old @envelopes.past
   }
 
-  var actions = List<Action>()
-  @pass_envelope(now, edit actions)
-  @pass_receipt(now, edit actions)
-  for number in @sender.check_timers(now) { actions.push(:fell_due(number)) }
-  @let_sender_send(now, edit actions)
-  actions
+  @pass_envelope(now)
+  @pass_receipt(now)
+  @check_timers(now)
+  @let_sender_send(now)
 }
 
-fn World.pass_envelope(edit self, now: Micros, edit actions: List<Action>) {
+fn World.pass_envelope(edit self, now: Micros) {
+  proved require @history.past.now <= now
   proved require @envelopes.can_wait_until(now) and @receipts.is_free_at(now)
   proved require @receipts.can_wait_until(now)
   claim @envelopes.emptied_at == now and @envelopes.past == old @envelopes.past
   claim @receipts.can_wait_until(now) and @receipts.is_free_at(now + 1)
+
+  claim @history.terms == old @history.terms and @history.past.now <= now
 
   // What happens at the far end tells the sender nothing.
   claim identical(@sender, old @sender)
@@ -145,36 +186,48 @@ fn World.pass_envelope(edit self, now: Micros, edit actions: List<Action>) {
   envelope = @envelopes.take_arrived(now) else return
   had = @receiver.delivered.size
   answer = @receiver.receive(envelope)
-  actions.push(:arrived(envelope.number, answer.outcome))
-  for at in had..@receiver.delivered.size { actions.push(:delivered(at + 1)) }
-  actions.push(:sent(@receipts.put(now, answer.receipt.number, answer.receipt)))
+  @history.add(now, :arrived(envelope.number, answer.outcome))
+  @history.add_deliveries(now, had, @receiver.delivered.size)
+  @history.add(now, :sent(@receipts.put(now, answer.receipt.number, answer.receipt)))
 }
 
-fn World.pass_receipt(edit self, now: Micros, edit actions: List<Action>) {
+fn World.pass_receipt(edit self, now: Micros) {
+  proved require @history.past.now <= now
   proved require @receipts.can_wait_until(now)
   claim @receipts.emptied_at == now and @receipts.past == old @receipts.past
-  claim @sender.pieces == old @sender.pieces
+  claim @history.terms == old @history.terms and @history.past.now <= now
 
   receipt = @receipts.take_arrived(now) else return
   had = @sender.confirmed_through
-  for number in @sender.hear(receipt) { actions.push(:confirmed(number)) }
-  if @sender.confirmed_through > had { actions.push(:window_moved(@sender.confirmed_through + 1)) }
+  @history.add_confirmations(now, @sender.hear(receipt))
+  if @sender.confirmed_through > had {
+    @history.add(now, :window_moved(@sender.confirmed_through + 1))
+  }
 }
 
-fn World.let_sender_send(edit self, now: Micros, edit actions: List<Action>) {
+fn World.check_timers(edit self, now: Micros) {
+  proved require @history.past.now <= now
+  claim @history.terms == old @history.terms and @history.past.now <= now
+  claim @sender.is_patient_at(now)
+
+  @history.add_timeouts(now, @sender.check_timers(now))
+}
+
+fn World.let_sender_send(edit self, now: Micros) {
+  proved require @history.past.now <= now
   proved require @envelopes.is_free_at(now) and @sender.is_patient_at(now)
   claim @envelopes.emptied_at == old @envelopes.emptied_at and @envelopes.is_free_at(now + 1)
   claim @sender.is_idle_at(now)
-  claim @sender.pieces == old @sender.pieces
+  claim @history.terms == old @history.terms and @history.past.now <= now
 
   departure = @sender.send(now) else return
   number = departure.envelope.number
   if departure.knowledge is some(knowledge) {
     truth = truth_about(number, @receiver, @envelopes, @receipts)
-    actions.push(:resent(Resend { number, knowledge, truth }))
+    @history.add(now, :resent(Resend { number, knowledge, truth }))
   }
 
-  actions.push(:sent(@envelopes.put(now, number, departure.envelope)))
+  @history.add(now, :sent(@envelopes.put(now, number, departure.envelope)))
 }
 
 fn truth_about(

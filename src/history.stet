@@ -1,0 +1,104 @@
+// The record of a run, from which the picture, the comparison and the captions are made. An event
+// can only be added if it's proved that the events before it bear it out.
+import ./onlooker { Past, Terms, add_up, blank, hears_of, is_faithful }
+import ./protocol { Micros }
+import ./sender { is_rising }
+import ./simulation { Action, Event }
+
+pub type History {
+  pub readonly events: List<Event> = [],
+  pub readonly terms: ProofOnly<Terms>,
+  pub readonly past: ProofOnly<Past> = proof_only(blank()),
+}
+  claim identical(@past, add_up(@events)) and is_faithful(@events, @terms)
+
+pub fn History.new(terms: ProofOnly<Terms>) -> History { History { terms } }
+
+pub fn History.add(edit self, at: Micros, action: Action) {
+  proved require @past.bears_out(Event { at, action }, @terms)
+  claim identical(@past, (old @past).after(Event { at, action }))
+
+  event = Event { at, action }
+  proof one_more(@events, event, @terms)
+  @past = proof_only(@past.after(event))
+  @events.push(event)
+}
+
+proof fn one_more(events: [Event], event: Event, terms: Terms) {
+  claim identical(add_up(events + [event]), add_up(events).after(event))
+  claim is_faithful(events + [event], terms)
+    == (is_faithful(events, terms) and add_up(events).bears_out(event, terms))
+
+  prove identical((events + [event])[..events.size], events)
+}
+
+// The text has grown from `had` pieces to `has`.
+pub fn History.add_deliveries(edit self, at: Micros, had: Size, has: Size) {
+  proved require @past.now == at and @past.has_arrival_at(at) and @past.delivered == had <= has
+  proved require every number in had + 1..=has { @past.kept.has(number) }
+  claim identical(@past, Past { ..old @past, delivered: has })
+
+  for count in had..has {
+    invariant identical(@past, Past { ..old @past, delivered: count })
+
+    @add(at, :delivered(count + 1))
+  }
+}
+
+pub fn History.add_confirmations(edit self, at: Micros, numbers: [Int]) {
+  proved require @past.now <= at and is_rising(numbers)
+  proved require every number in numbers {
+    not @past.confirmed.has(number) and hears_of(@past.receipts, number, at, @terms)
+  }
+
+  claim @past.now <= at
+  claim identical(@past, Past {
+    ..old @past,
+    now: @past.now,
+    confirmed: @past.confirmed,
+    due: @past.due,
+  })
+
+  claim every number: Int {
+    @past.confirmed.has(number) == ((old @past).confirmed.has(number) or numbers.has(number))
+      and @past.due.has(number) == ((old @past).due.has(number) and not numbers.has(number))
+  }
+
+  for done, confirmed in numbers {
+    invariant @past.now <= at
+    invariant identical(@past, Past {
+      ..old @past,
+      now: @past.now,
+      confirmed: @past.confirmed,
+      due: @past.due,
+    })
+
+    invariant every number: Int {
+      @past.confirmed.has(number)
+          == ((old @past).confirmed.has(number) or numbers[..done].has(number))
+        and @past.due.has(number)
+          == ((old @past).due.has(number) and not numbers[..done].has(number))
+    }
+
+    @add(at, :confirmed(confirmed))
+  }
+}
+
+pub fn History.add_timeouts(edit self, at: Micros, numbers: [Int]) {
+  proved require @past.now <= at
+  claim @past.now <= at
+  claim identical(@past, Past { ..old @past, now: @past.now, due: @past.due })
+  claim every number: Int {
+    @past.due.has(number) == ((old @past).due.has(number) or numbers.has(number))
+  }
+
+  for done, due in numbers {
+    invariant @past.now <= at
+    invariant identical(@past, Past { ..old @past, now: @past.now, due: @past.due })
+    invariant every number: Int {
+      @past.due.has(number) == ((old @past).due.has(number) or numbers[..done].has(number))
+    }
+
+    @add(at, :fell_due(due))
+  }
+}
