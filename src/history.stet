@@ -86,6 +86,7 @@ pub fn History.add_confirmations(edit self, at: Micros, numbers: [Int]) {
 
 pub fn History.add_timeouts(edit self, at: Micros, numbers: [Int]) {
   proved require @past.now <= at
+  proved require every number in numbers { @past.may_fall_due(number, at, @terms) }
   claim @past.now <= at
   claim identical(@past, Past { ..old @past, now: @past.now, due: @past.due })
   claim every number: Int {

@@ -1,6 +1,6 @@
 // The rules that a run's events have to keep. They see nothing of either end's state, so they judge
 // a run as an onlooker would. Only claims use them.
-import ./link { Passage, Trip, count_copies, got_through }
+import ./link { Passage, Trip, count_copies, got_through, latest }
 import ./protocol { Strategy }
 import ./receiver { Outcome }
 import ./simulation { Event, Scenario }
@@ -95,7 +95,7 @@ pub spec fn Past.bears_out(self, event: Event, terms: Terms) -> Bool {
       and outcome == @outcome_for(number, terms)
     :delivered(number) => number == @delivered + 1 and @kept.has(number) and @has_arrival_at(at)
     :confirmed(number) => not @confirmed.has(number) and hears_of(@receipts, number, at, terms)
-    :fell_due(_) => true
+    :fell_due(number) => @may_fall_due(number, at, terms)
     :window_moved(first) => @is_oldest_unconfirmed(first)
   }
 }
@@ -135,6 +135,24 @@ pub spec fn hears_of(receipts: [Passage], piece: Int, at: Int, terms: Terms) -> 
     not receipt.trip.is_lost
       and terms.covers(receipt.number(), piece)
       and receipt.left_at + terms.scenario.delay == at
+  }
+}
+
+// Whether one piece's timeout can send another again. Only going back reaches the pieces after it.
+pub spec fn Terms.can_blame(self, overdue: Int, piece: Int) -> Bool {
+  overdue == piece or (@strategy is :resend_all and overdue < piece)
+}
+
+// Whether a whole timeout has passed, at just this time, since an unconfirmed piece last left.
+pub spec fn Past.times_out(self, piece: Int, at: Int, terms: Terms) -> Bool {
+  not @confirmed.has(piece)
+    and latest(@envelopes, piece) is some(envelope)
+    and envelope.left_at + terms.scenario.limits.timeout == at
+}
+
+pub spec fn Past.may_fall_due(self, piece: Int, at: Int, terms: Terms) -> Bool {
+  not @confirmed.has(piece) and latest(@envelopes, piece) is not none and any overdue: Int {
+    terms.can_blame(overdue, piece) and @times_out(overdue, at, terms)
   }
 }
 

@@ -49,6 +49,10 @@ pub spec fn Sender.has_due(self, number: Int) -> Bool {
   1 <= number <= @slots.size and @slots[number - 1] is :due(_)
 }
 
+pub spec fn Sender.is_waiting(self, number: Int) -> Bool {
+  1 <= number <= @slots.size and @slots[number - 1] is :waiting(_)
+}
+
 pub spec fn is_rising(numbers: [Int]) -> Bool {
   every later in 0..numbers.size {
     every earlier in 0..later { numbers[earlier] < numbers[later] }
@@ -110,8 +114,26 @@ pub fn Sender.check_timers(edit self, now: Micros) -> List<Int> {
     @has_due(number) == ((old self).has_due(number) or result.has(number))
   }
 
+  // A piece falls due when its own timer has run out, or when going back, an earlier piece's.
+  claim every number in result { (old self).is_waiting(number) and @has_due(number) }
+  claim every at, slot in @slots {
+    slot == (old @slots)[at] or (result.has(at + 1) and (old self).may_become(at + 1, slot, now))
+  }
+
   var due = List<Int>(), going_back_to: Int? = none
   for at in @confirmed_through..@slots.size {
+    invariant @slots.size == old @slots.size
+    invariant if going_back_to is some(overdue) {
+      not @strategy.is_selective()
+        and @confirmed_through < overdue <= at
+        and (old self).is_overdue(overdue, now)
+    }
+
+    invariant every other, slot in @slots {
+      slot == (old @slots)[other]
+        or (other < at and due.has(other + 1) and (old self).may_become(other + 1, slot, now))
+    }
+
     if @slots[at] is not :waiting(_) { continue }
     if going_back_to is none and not @slots[at].has_run_out(now) { continue }
 
@@ -122,6 +144,17 @@ pub fn Sender.check_timers(edit self, now: Micros) -> List<Int> {
   }
 
   due
+}
+
+pub spec fn Sender.is_overdue(self, number: Int, now: Int) -> Bool {
+  1 <= number <= @slots.size and @slots[number - 1] is :waiting(deadline) and deadline <= now
+}
+
+// Whether the timers can put a piece in this state.
+pub spec fn Sender.may_become(self, number: Int, slot: Slot, now: Int) -> Bool {
+  slot is :due(overdue)
+    and @is_overdue(overdue, now)
+    and (overdue == number or (@strategy is :resend_all and overdue < number))
 }
 
 fn Slot.has_run_out(self, now: Micros) -> Bool { self is :waiting(deadline) and deadline <= now }

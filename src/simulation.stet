@@ -2,7 +2,7 @@
 // link, and all that it passes from one end to the other goes through the link.
 import ./alone
 import ./history { History }
-import ./link { Link, Trip }
+import ./link { Link, Trip, latest }
 import ./losses { Losses }
 import ./onlooker { Terms, add_up, is_faithful }
 import ./protocol { Envelope, Interval, Limits, Micros, Receipt, Strategy, is_genuine }
@@ -76,6 +76,16 @@ type World {
   }
   claim every number: Int { @history.past.due.has(number) == @sender.has_due(number) }
   claim @history.past.window_start == @sender.confirmed_through + 1
+
+  // A piece has a slot once it has left, and its timer runs from when it last did.
+  claim every number: Int {
+    (latest(@envelopes.past, number) is not none) == (1 <= number <= @sender.slots.size)
+  }
+  claim every at, slot in @sender.slots {
+    if slot is :waiting(deadline) {
+      latest(@envelopes.past, at + 1)?.left_at == deadline - @sender.limits.timeout
+    }
+  }
 
 spec fn is_honest(receipt: Receipt, receiver: Receiver) -> Bool {
   every number: Int {
@@ -206,7 +216,7 @@ fn World.pass_receipt(edit self, now: Micros) {
 }
 
 fn World.check_timers(edit self, now: Micros) {
-  proved require @history.past.now <= now
+  proved require @history.past.now <= now and @sender.is_patient_at(now - 1)
   claim @history.terms == old @history.terms and @history.past.now <= now
   claim @sender.is_patient_at(now)
 
