@@ -35,6 +35,7 @@ proof fn one_more(events: [Event], event: Event, terms: Terms) {
 // The text has grown from `had` pieces to `has`.
 pub fn History.add_deliveries(edit self, at: Micros, had: Size, has: Size) {
   proved require @past.now == at and @past.has_arrival_at(at) and @past.delivered == had <= has
+  proved require @past.explained is none
   proved require every number in had + 1..=has { @past.kept.has(number) }
   claim identical(@past, Past { ..old @past, delivered: has })
 
@@ -46,7 +47,7 @@ pub fn History.add_deliveries(edit self, at: Micros, had: Size, has: Size) {
 }
 
 pub fn History.add_confirmations(edit self, at: Micros, numbers: [Int]) {
-  proved require @past.now <= at and is_rising(numbers)
+  proved require @past.now <= at and @past.explained is none and is_rising(numbers)
   proved require every number in numbers {
     not @past.confirmed.has(number) and hears_of(@past.receipts, number, at, @terms)
   }
@@ -85,7 +86,7 @@ pub fn History.add_confirmations(edit self, at: Micros, numbers: [Int]) {
 }
 
 pub fn History.add_timeouts(edit self, at: Micros, numbers: [Int]) {
-  proved require @past.now <= at
+  proved require @past.now <= at and @past.explained is none
   proved require every number in numbers { @past.may_fall_due(number, at, @terms) }
   claim @past.now <= at
   claim identical(@past, Past { ..old @past, now: @past.now, due: @past.due })

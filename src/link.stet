@@ -11,6 +11,10 @@ pub data Passage { left_at: Micros, trip: Trip }
 
 pub spec fn Passage.number(self) -> Int { @trip.parcel.number }
 
+pub spec fn Passage.is_on_way(self, at: Int, delay: Int) -> Bool {
+  not @trip.is_lost and @left_at + delay > at
+}
+
 // The last of some passages that has this number.
 pub spec fn latest(passages: [Passage], number: Int) -> Passage? {
   claim if result is some(passage) { passage.number() == number and passages.has(passage) }
@@ -60,7 +64,7 @@ pub type Link<T> {
   }
 
   claim every passage in @past {
-    if not passage.trip.is_lost and passage.left_at + @delay > @emptied_at {
+    if passage.is_on_way(@emptied_at, @delay) {
       any flight in @in_flight {
         flight.number == passage.number() and flight.left_at == passage.left_at
       }

@@ -3,7 +3,8 @@
 import ./link { Passage, Trip, count_copies, got_through, latest }
 import ./protocol { Strategy }
 import ./receiver { Outcome }
-import ./simulation { Event, Scenario }
+import ./sender { Knowledge }
+import ./simulation { Event, Resend, Scenario, Truth }
 
 pub data Terms { scenario: Scenario, strategy: Strategy }
 
@@ -29,6 +30,7 @@ pub spec data Past {
   confirmed: SpecSet<Int>,
   due: SpecSet<Int>,
   window_start: Int,
+  explained: Int?,  // the piece whose resend the very last event explained
 }
 
 pub spec fn blank() -> Past {
@@ -42,11 +44,12 @@ pub spec fn blank() -> Past {
     confirmed: SpecSet<Int>(),
     due: SpecSet<Int>(),
     window_start: 1,
+    explained: none,
   }
 }
 
 pub spec fn Past.after(self, event: Event) -> Past {
-  past = Past { ..self, now: event.at }
+  past = Past { ..self, now: event.at, explained: none }
   match event.action {
     :sent(trip) => {
       passage = Passage { left_at: event.at, trip }
@@ -59,7 +62,7 @@ pub spec fn Past.after(self, event: Event) -> Past {
         :receipt => Past { ..past, receipts: @receipts + [passage] }
       }
     }
-    :resent(_) => past
+    :resent(resend) => Past { ..past, explained: resend.number }
     :arrived(number, outcome) => Past {
       ..past,
       arrivals: @arrivals + [Arrival { at: event.at, number, outcome }],
@@ -84,19 +87,30 @@ pub spec fn add_up(events: [Event]) -> Past {
 // Whether an event may come next.
 pub spec fn Past.bears_out(self, event: Event, terms: Terms) -> Bool {
   at = event.at
-  at >= @now and match event.action {
+  at >= @now and @explains(event) and match event.action {
     :sent(trip) => match trip.parcel.kind {
       :envelope => has_its_fate(trip, @envelopes, terms) and @may_send(trip.parcel.number, terms)
       :receipt =>
         has_its_fate(trip, @receipts, terms) and @may_answer(trip.parcel.number, at, terms)
     }
-    :resent(_) => true
+    :resent(resend) => @has_reason_for(resend, at, terms)
+      and @is_known(resend.knowledge, at, terms)
+      and @is_true(resend.truth, resend.number, at, terms)
     :arrived(number, outcome) => got_through(@envelopes, number, at - terms.scenario.delay)
       and outcome == @outcome_for(number, terms)
     :delivered(number) => number == @delivered + 1 and @kept.has(number) and @has_arrival_at(at)
     :confirmed(number) => not @confirmed.has(number) and hears_of(@receipts, number, at, terms)
     :fell_due(number) => @may_fall_due(number, at, terms)
     :window_moved(first) => @is_oldest_unconfirmed(first)
+  }
+}
+
+// Each repeated envelope comes straight after its explanation, and nothing else does.
+pub spec fn Past.explains(self, event: Event) -> Bool {
+  if event.action is :sent(trip) and trip.parcel.kind is :envelope and trip.parcel.copy_number > 1 {
+    @explained == trip.parcel.number and event.at == @now
+  } else {
+    @explained is none
   }
 }
 
@@ -158,6 +172,82 @@ pub spec fn Past.may_fall_due(self, piece: Int, at: Int, terms: Terms) -> Bool {
 
 pub spec fn Past.is_oldest_unconfirmed(self, number: Int) -> Bool {
   not @confirmed.has(number) and every earlier in 1..number { @confirmed.has(earlier) }
+}
+
+pub spec fn Past.has_reason_for(self, resend: Resend, at: Int, terms: Terms) -> Bool {
+  overdue = resend.knowledge.overdue
+  @due.has(resend.number)
+    and terms.can_blame(overdue, resend.number)
+    and went_unanswered(@envelopes, @receipts, overdue, at, terms)
+}
+
+// Whether, by this time, a copy of a piece had waited a whole timeout with no receipt for it.
+pub spec fn went_unanswered(
+  envelopes: [Passage],
+  receipts: [Passage],
+  piece: Int,
+  by: Int,
+  terms: Terms,
+) -> Bool {
+  any envelope in envelopes {
+    deadline = envelope.left_at + terms.scenario.limits.timeout
+    envelope.number() == piece
+      and deadline <= by
+      and not was_heard_of(receipts, piece, deadline, terms)
+  }
+}
+
+// Whether a receipt for this piece had reached the sender by this time.
+pub spec fn was_heard_of(receipts: [Passage], piece: Int, by: Int, terms: Terms) -> Bool {
+  any receipt in receipts {
+    not receipt.trip.is_lost
+      and terms.covers(receipt.number(), piece)
+      and receipt.left_at + terms.scenario.delay <= by
+  }
+}
+
+// The sender is said to know of just the pieces whose receipts have reached it.
+pub spec fn Past.is_known(self, knowledge: Knowledge, at: Int, terms: Terms) -> Bool {
+  every piece: Int {
+    (1 <= piece <= knowledge.confirmed_through or knowledge.confirmed_beyond.has(piece))
+      == was_heard_of(@receipts, piece, at, terms)
+  }
+}
+
+// Whether this is what has really become of a piece.
+pub spec fn Past.is_true(self, truth: Truth, piece: Int, at: Int, terms: Terms) -> Bool {
+  delay = terms.scenario.delay
+  is_copy_coming = any envelope in @envelopes {
+    envelope.number() == piece and envelope.is_on_way(at, delay)
+  }
+
+  last_copy = latest(@envelopes, piece) else return false
+  match truth {
+    :envelope_on_way => not @kept.has(piece) and is_copy_coming
+    :envelope_lost => not @kept.has(piece) and not is_copy_coming and last_copy.trip.is_lost
+    :envelope_discarded =>
+      not @kept.has(piece) and not is_copy_coming and @threw_away(last_copy, delay)
+    :receipt_on_way => @kept.has(piece) and any receipt in @receipts {
+      terms.covers(receipt.number(), piece) and receipt.is_on_way(at, delay)
+    }
+    :receipt_lost => @kept.has(piece)
+      and was_answered(@receipts, piece, terms)
+      and every receipt in @receipts {
+        if terms.covers(receipt.number(), piece) { receipt.trip.is_lost }
+      }
+  }
+}
+
+pub spec fn Past.threw_away(self, envelope: Passage, delay: Int) -> Bool {
+  any arrival in @arrivals {
+    arrival.at == envelope.left_at + delay
+      and arrival.number == envelope.number()
+      and arrival.outcome is :discarded
+  }
+}
+
+pub spec fn was_answered(receipts: [Passage], piece: Int, terms: Terms) -> Bool {
+  any receipt in receipts { terms.covers(receipt.number(), piece) }
 }
 
 // Whether each event is borne out by those before it.

@@ -24,6 +24,8 @@ pub type Receiver {
     @delivered.size + 1 < number <= @original.size and text == @original[number - 1]
   }
 
+  claim @strategy.is_selective() or every number: Int { not @held.has(number) }
+
 pub fn Receiver.new(strategy: Strategy, original: ProofOnly<List<Text>>) -> Receiver {
   Receiver { strategy, original }
 }

@@ -29,6 +29,12 @@ pub type Sender {
   claim @confirmed_through <= @slots.size <= @pieces.size
   claim every at in 0..@confirmed_through { @slots[at] is :confirmed }
   claim @slots.get(@confirmed_through) is not some(:confirmed)
+  claim every at, slot in @slots {
+    if slot is :due(overdue) {
+      overdue == at + 1 or (@strategy is :resend_all and overdue <= at)
+    }
+  }
+
   claim @slots.size - @confirmed_through <= @limits.window_for(@strategy)
 
 // Unconfirmed pieces never outnumber the window.
@@ -210,8 +216,9 @@ fn Sender.next_to_send(self) -> Size? {
 
 fn Sender.knowledge(self, overdue: Int) -> Knowledge {
   // It names all the confirmed pieces, and no others.
-  claim every at, slot in @slots {
-    (slot is :confirmed) == (at < result.confirmed_through or result.confirmed_beyond.has(at + 1))
+  claim every number: Int {
+    @has_confirmed(number)
+      == (1 <= number <= result.confirmed_through or result.confirmed_beyond.has(number))
   }
 
   var confirmed_beyond = List<Int>()

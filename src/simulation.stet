@@ -4,7 +4,7 @@ import ./alone
 import ./history { History }
 import ./link { Link, Trip, latest }
 import ./losses { Losses }
-import ./onlooker { Terms, add_up, is_faithful }
+import ./onlooker { Past, Terms, add_up, is_faithful, was_answered, was_heard_of, went_unanswered }
 import ./protocol { Envelope, Interval, Limits, Micros, Receipt, Strategy, is_genuine }
 import ./receiver { Outcome, Receiver }
 import ./sender { Knowledge, Sender }
@@ -87,6 +87,35 @@ type World {
     }
   }
 
+  claim @history.past.explained is none
+  claim every number: Int {
+    if @history.past.kept.has(number) {
+      number <= @sender.slots.size and was_answered(@receipts.past, number, @history.terms)
+    }
+  }
+
+  // Nothing that has arrived has been overlooked.
+  claim every envelope in @envelopes.past {
+    if not envelope.trip.is_lost
+        and not envelope.is_on_way(@envelopes.emptied_at, @envelopes.delay) {
+      @history.past.kept.has(envelope.number())
+        or @history.past.threw_away(envelope, @envelopes.delay)
+    }
+  }
+
+  claim every number: Int {
+    @sender.has_confirmed(number)
+      == was_heard_of(@receipts.past, number, @receipts.emptied_at, @history.terms)
+  }
+
+  claim every slot in @sender.slots {
+    if slot is :due(overdue) {
+      went_unanswered(
+        @envelopes.past, @receipts.past, overdue, @receipts.emptied_at, @history.terms,
+      )
+    }
+  }
+
 spec fn is_honest(receipt: Receipt, receiver: Receiver) -> Bool {
   every number: Int {
     if receipt.covers(number, receiver.strategy) { receiver.has(number) }
@@ -109,6 +138,7 @@ pub fn simulate_strategy(scenario: Scenario, strategy: Strategy) -> Run {
 
   // Its events keep the rules, and they too end with every piece delivered and confirmed.
   claim is_faithful(result.events, Terms { scenario, strategy })
+  claim add_up(result.events).explained is none
   claim add_up(result.events).delivered == scenario.pieces.size
   claim every number in 1..=scenario.pieces.size { add_up(result.events).confirmed.has(number) }
 
@@ -217,6 +247,7 @@ fn World.pass_receipt(edit self, now: Micros) {
 
 fn World.check_timers(edit self, now: Micros) {
   proved require @history.past.now <= now and @sender.is_patient_at(now - 1)
+  proved require @receipts.emptied_at == now
   claim @history.terms == old @history.terms and @history.past.now <= now
   claim @sender.is_patient_at(now)
 
@@ -226,6 +257,7 @@ fn World.check_timers(edit self, now: Micros) {
 fn World.let_sender_send(edit self, now: Micros) {
   proved require @history.past.now <= now
   proved require @envelopes.is_free_at(now) and @sender.is_patient_at(now)
+  proved require @envelopes.emptied_at == now and @receipts.emptied_at == now
   claim @envelopes.emptied_at == old @envelopes.emptied_at and @envelopes.is_free_at(now + 1)
   claim @sender.is_idle_at(now)
   claim @history.terms == old @history.terms and @history.past.now <= now
