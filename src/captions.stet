@@ -10,15 +10,38 @@ pub const knew_label = "The sender knew:"
 pub const hidden_label = "It couldn't see:"
 
 pub fn for_run(run: Run, timeout: Micros) -> List<Caption> {
+  // Each resend has one caption, at its own time.
+  claim result.map(caption => caption.at)
+    == run.events.filter(event => event.action is :resent(_)).map(event => event.at)
+
   run.events.filter_map(event => {
     :resent(resend) = event.action else return none
-    some(Caption {
-      at: event.at,
-      heading: "Piece {resend.number} goes again at {wording.time(event.at)}",
-      knew: "{reason(resend, run.strategy, timeout)} {confirmations(resend.knowledge)}",
-      hidden: explain(resend.truth),
-    })
+    some(for_resend(event.at, resend, run.strategy, timeout))
   })
+}
+
+fn for_resend(at: Micros, resend: Resend, strategy: Strategy, timeout: Micros) -> Caption {
+  Caption {
+    at,
+    heading: "Piece {resend.number} goes again at {wording.time(at)}",
+    knew: "{reason(resend, strategy, timeout)} {confirmations(resend.knowledge)}",
+    hidden: explain(resend.truth),
+  }
+}
+
+// What the sender is said to know can't give away what it couldn't see, and the other half of the
+// caption never uses one truth's words for another.
+pub proof fn keeps_the_truth_apart(
+  at: Micros,
+  resend: Resend,
+  other: Truth,
+  strategy: Strategy,
+  timeout: Micros,
+) {
+  spec real = for_resend(at, resend, strategy, timeout)
+  spec imagined = for_resend(at, Resend { ..resend, truth: other }, strategy, timeout)
+  claim real.heading == imagined.heading and real.knew == imagined.knew
+  claim (real.hidden == imagined.hidden) == (resend.truth == other)
 }
 
 fn reason(resend: Resend, strategy: Strategy, timeout: Micros) -> Text {
