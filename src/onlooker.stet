@@ -171,7 +171,9 @@ pub spec fn Past.may_fall_due(self, piece: Int, at: Int, terms: Terms) -> Bool {
 }
 
 pub spec fn Past.is_oldest_unconfirmed(self, number: Int) -> Bool {
-  not @confirmed.has(number) and every earlier in 1..number { @confirmed.has(earlier) }
+  number >= 1
+    and not @confirmed.has(number)
+    and every earlier in 1..number { @confirmed.has(earlier) }
 }
 
 pub spec fn Past.has_reason_for(self, resend: Resend, at: Int, terms: Terms) -> Bool {
