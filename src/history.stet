@@ -19,17 +19,8 @@ pub fn History.add(edit self, at: Micros, action: Action) {
   claim identical(@past, (old @past).after(Event { at, action }))
 
   event = Event { at, action }
-  proof one_more(@events, event, @terms)
   @past = proof_only(@past.after(event))
   @events.push(event)
-}
-
-proof fn one_more(events: [Event], event: Event, terms: Terms) {
-  claim identical(add_up(events + [event]), add_up(events).after(event))
-  claim is_faithful(events + [event], terms)
-    == (is_faithful(events, terms) and add_up(events).bears_out(event, terms))
-
-  prove identical((events + [event])[..events.size], events)
 }
 
 // The text has grown from `had` pieces to `has`.
@@ -65,21 +56,13 @@ pub fn History.add_confirmations(edit self, at: Micros, numbers: [Int]) {
       and @past.due.has(number) == ((old @past).due.has(number) and not numbers.has(number))
   }
 
-  for done, confirmed in numbers {
-    invariant @past.now <= at
+  for confirmed in numbers {
     invariant identical(@past, Past {
       ..old @past,
       now: @past.now,
       confirmed: @past.confirmed,
       due: @past.due,
     })
-
-    invariant every number: Int {
-      @past.confirmed.has(number)
-          == ((old @past).confirmed.has(number) or numbers[..done].has(number))
-        and @past.due.has(number)
-          == ((old @past).due.has(number) and not numbers[..done].has(number))
-    }
 
     @add(at, :confirmed(confirmed))
   }
@@ -94,12 +77,8 @@ pub fn History.add_timeouts(edit self, at: Micros, numbers: [Int]) {
     @past.due.has(number) == ((old @past).due.has(number) or numbers.has(number))
   }
 
-  for done, due in numbers {
-    invariant @past.now <= at
+  for due in numbers {
     invariant identical(@past, Past { ..old @past, now: @past.now, due: @past.due })
-    invariant every number: Int {
-      @past.due.has(number) == ((old @past).due.has(number) or numbers[..done].has(number))
-    }
 
     @add(at, :fell_due(due))
   }

@@ -128,16 +128,10 @@ pub fn Sender.check_timers(edit self, now: Micros) -> List<Int> {
 
   var due = List<Int>(), going_back_to: Int? = none
   for at in @confirmed_through..@slots.size {
-    invariant @slots.size == old @slots.size
     invariant if going_back_to is some(overdue) {
       not @strategy.is_selective()
         and @confirmed_through < overdue <= at
         and (old self).is_overdue(overdue, now)
-    }
-
-    invariant every other, slot in @slots {
-      slot == (old @slots)[other]
-        or (other < at and due.has(other + 1) and (old self).may_become(other + 1, slot, now))
     }
 
     if @slots[at] is not :waiting(_) { continue }

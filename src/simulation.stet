@@ -152,7 +152,7 @@ pub fn simulate_strategy(scenario: Scenario, strategy: Strategy) -> Run {
 
   var now = 0
   loop {
-    invariant world.history.terms == Terms { scenario, strategy }
+    // The clock jumps from one instant to the next, and never past anything that was due.
     invariant world.can_wait_until(now)
 
     world.step(now)
