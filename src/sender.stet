@@ -92,6 +92,7 @@ pub fn Sender.hear(edit self, receipt: Receipt) -> List<Int> {
     slot == if receipt.covers(at + 1, @strategy) { :confirmed } else { (old @slots)[at] }
   }
 
+  // It returns each of those once, unless it was confirmed already.
   claim is_rising(result)
   claim every number: Int {
     result.has(number) == (@has_confirmed(number) and not (old self).has_confirmed(number))

@@ -4,7 +4,7 @@ import ./alone
 import ./history { History }
 import ./link { Link, Trip, latest }
 import ./losses { Losses }
-import ./onlooker { Past, Terms, add_up, is_faithful, was_answered, was_heard_of, went_unanswered }
+import ./onlooker { Terms, add_up, is_faithful, was_answered, was_heard_of, went_unanswered }
 import ./protocol { Envelope, Interval, Limits, Micros, Receipt, Strategy, is_genuine }
 import ./receiver { Outcome, Receiver }
 import ./sender { Knowledge, Sender }
@@ -87,14 +87,17 @@ type World {
     }
   }
 
+  // No explanation is left waiting for its envelope.
   claim @history.past.explained is none
+
+  // Each piece that the receiver has was sent, and was answered.
   claim every number: Int {
     if @history.past.kept.has(number) {
       number <= @sender.slots.size and was_answered(@receipts.past, number, @history.terms)
     }
   }
 
-  // Nothing that has arrived has been overlooked.
+  // No envelope that has arrived has been overlooked.
   claim every envelope in @envelopes.past {
     if not envelope.trip.is_lost
         and not envelope.is_on_way(@envelopes.emptied_at, @envelopes.delay) {
@@ -103,11 +106,13 @@ type World {
     }
   }
 
+  // The sender counts a piece as confirmed just if a receipt for it has got there.
   claim every number: Int {
     @sender.has_confirmed(number)
       == was_heard_of(@receipts.past, number, @receipts.emptied_at, @history.terms)
   }
 
+  // A piece that's due names one that really did time out.
   claim every slot in @sender.slots {
     if slot is :due(overdue) {
       went_unanswered(
@@ -186,7 +191,8 @@ spec fn World.is_settled_at(self, now: Int) -> Bool {
     and @history.past.now <= now
 }
 
-// Arrivals come before timers, so a receipt that arrives right at the deadline is in time.
+// Arrivals come before timers, so a receipt that arrives right at the deadline is in time. At most
+// one parcel arrives at each end, since no two leave one at the same instant.
 fn World.step(edit self, now: Micros) {
   proved require @can_wait_until(now)
   claim @is_settled_at(now)
@@ -217,7 +223,6 @@ fn World.pass_envelope(edit self, now: Micros) {
   proved require @receipts.can_wait_until(now)
   claim @envelopes.emptied_at == now and @envelopes.past == old @envelopes.past
   claim @receipts.can_wait_until(now) and @receipts.is_free_at(now + 1)
-
   claim @history.terms == old @history.terms and @history.past.now <= now
 
   // What happens at the far end tells the sender nothing.
