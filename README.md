@@ -43,20 +43,51 @@ first example is under 0.5 MB and plays for a minute, while 2,000 pieces make ab
 
 ## What's proved
 
-These hold of the simulation, for every message, setting and pattern of losses.
+These hold for every message, setting and pattern of losses, in any run that ends without a panic.
+
+Of the two ends and the link:
 - The pieces join up to exactly the message. The receiver's text is always an exact beginning of
   them, and a run that ends has delivered them all.
 - Unconfirmed pieces never outnumber the window, which is 1 for one piece at a time.
-- The sender never counts a piece as confirmed unless the receiver has it.
-- The link hands a parcel over only once, and only after the whole delay. It never hands over a
-  lost one. An envelope's arrival changes nothing in the sender, and gives the receiver no piece
-  but the one that it carries.
+- At each instant, the receiver changes and answers only by an envelope that has just arrived. The
+  sender changes and sends only by its own clock and a receipt that has just arrived.
+- The sender counts a piece as confirmed just if a receipt for it has arrived, and so never unless
+  the receiver has it.
+- The link hands each parcel over once, exactly one delay after it left, unless it's lost.
+- It loses just the copies that the script's entries name, or that the seed picks. The same copy of
+  the same parcel has the same fate under all three strategies.
+
+Of the recorded events, from which the picture, the table and the captions are made:
+- After each instant, they add up to the true state: what has been sent and lost, which pieces the
+  receiver has, how many are in the text, which are confirmed or overdue, and where the window is.
+- They're in order of time, and keep the rules themselves. Pieces join the text once and in order,
+  none leaves outside the window, and nothing arrives or is confirmed without a parcel that left one
+  delay before and wasn't lost. A piece is only overdue a whole timeout after it last left, or the
+  piece that the sender goes back to did.
+- Every repeat has one caption, and no first copy has any.
+- The facts in a caption are true. The piece that it blames went a whole timeout without a receipt,
+  the sender knew of just the pieces whose receipts had arrived, and what it couldn't see is what
+  had really become of the piece. The words after "The sender knew:" don't depend on that.
+
+The proofs stop at the events and the captions' facts. They start from the settings and the script
+once those have been read. src/onlooker.stet has the rules for events, and src/promises.stet proves
+from them that the harms can't appear.
 
 ## What's only tested
 
-- Runs end, and send just what a separate, plain model of the three strategies sends.
-- Neither end reacts to a loss before news of it could have got there.
-- Every resend has a caption, whose facts agree with what crossed the link.
-- The pacing and the picture. test/frames.py plays the SVG, and checks the text, the window, the
-  captions, and that nothing is received or confirmed without a parcel that brought it.
-- Reading the options and the script, a seed's share of losses, and the comparison's figures.
+- Runs end without a panic, and send just what a separate, plain model of the three strategies
+  sends, such as which piece goes next.
+- A caption's words say what its facts do.
+- The picture and its pacing. For a dozen lessons, test/frames.py plays the built program's SVG, and
+  compares every frame with a second model, at the time on the picture's own clock: each parcel's
+  place and label, the cells, timers, window and counts, the text, the captions, the race, and the
+  notes on the pace. It uses a small player of its own and not a browser, so nothing checks fonts,
+  or whether things overlap.
+- The comparison's figures, against that model.
+- Reading the options and the script, and a seed's share of losses.
+
+## What's checked as it runs
+
+Options are checked as they're read. Where the compiler can't rule out an overflow or an index out
+of range, it leaves a test that stops the program. None of the rules above rests on a check of the
+program's own answer.
