@@ -30,6 +30,18 @@ test "the transcript has the comparison, and then each strategy's captions" with
   })
 }
 
+// The receipt leaves at 100 ms, and is drawn on its way until 150 ms.
+test "a caption doesn't call a receipt lost while it's still seen flying" with scenarios {
+  with_tool(() => {
+    result = run_command("a --lose r1 --timeout 120ms --text")
+    expect result.stdout.lines()[8..11] == [
+      "  Piece 1 goes again at 120 ms",
+      "    The sender knew: No receipt for piece 1 came within 120 ms. Nothing was confirmed yet.",
+      "    It couldn't see: The piece did arrive, but its receipt is about to be lost.",
+    ]
+  })
+}
+
 test "the picture is printed or saved, and the comparison goes beside it" with scenarios {
   with_tool(() => {
     printed = run_command("abcd --window 3 --lose 2")
