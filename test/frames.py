@@ -217,6 +217,21 @@ def figures(text):
     return [model.micros(number + unit) if unit else int(number.replace(",", "")) for number, unit in found]
 
 
+def check_hidden(words, repeat, run):
+    """What the sender couldn't see is what the viewer can, during the pause for this repeat."""
+    has_arrived = repeat.number in run.state_at(repeat.left_at).kept
+    if has_arrived:
+        told_of = [each for each in run.parcels if each.kind == "receipt" and run.covers(each.number, repeat.number)]
+    else:
+        told_of = [each for each in run.envelopes if each.number == repeat.number and each.copy < repeat.copy]
+    in_view = [each for each in told_of if each in run.on_link_at(repeat.left_at)]
+    if in_view:
+        fate = "about to be lost" if all(each.is_lost for each in in_view) else "still on its way"
+    else:
+        fate = "is lost" if has_arrived or told_of[-1].is_lost else "threw it away"
+    assert fate in words and ("did arrive" in words) == ("receipt" in words) == has_arrived, (words, fate)
+
+
 def check_caption(lane, frame, run, captions):
     (card,) = lane.of_kind("caption")
     heading, *lines = card.texts()
@@ -228,6 +243,7 @@ def check_caption(lane, frame, run, captions):
     elif repeats:
         assert figures(heading) == [repeats[-1].number, repeats[-1].left_at]
         assert f"{heading} {body}" == captions[len(repeats) - 1]
+        check_hidden(body.partition("It couldn't see:")[2], repeats[-1], run)
     else:
         assert heading == "How it works"
         assert ("in a buffer" in body, "only that piece" in body) == (run.is_selective, run.is_selective)
@@ -350,3 +366,7 @@ check("Long pieces are cut short in a cell.", "--piece 12 --lose 1,r2x2 --delay 
 check("</text><script>&\"'é👩‍🚀\t\n\x01", "--lose 1", shown="</text><script>&\"'é👩‍🚀␉↵␁")
 for seed in range(3):
     check("Random losses", f"--seed {seed} --loss 30")
+
+# Repeats leave at each stage of a lost parcel's way, and just as it gets to the middle.
+for timeout in range(1, 11):
+    check("abc", f"--delay 4us --timeout {timeout}us --seed {timeout} --loss 40")

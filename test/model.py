@@ -116,6 +116,9 @@ class Run:
         self.parcels.append(Parcel(kind, number, nth, is_lost, now, now + in_view))
         return self.parcels[-1]
 
+    def covers(self, receipt, number):
+        return number == receipt if self.is_selective else number <= receipt
+
     def in_window(self, state):
         numbers = range(1, len(self.settings.pieces) + 1)
         oldest = min(set(numbers) - state.confirmed, default=len(numbers) + 1)
