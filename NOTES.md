@@ -26,7 +26,8 @@
   up room in it. Piece numbers never wrap around.
 - A wait is dull when nothing is in flight in any lane, and it then plays for at most a second. Once
   only one strategy is left, play goes at double speed. The heading says when either happens.
-- A lost parcel is drawn as far as the middle of the link.
+- A lost parcel is drawn as far as the middle of the link. Until it gets there, a caption says that
+  it's "about to be lost".
 - A piece never splits a character that a reader sees as one. Cells and envelopes show up to five
   columns of it, with ␣ for a space. Control characters are drawn as signs, such as ↵.
 - A viewer that can't animate shows the last frame.

@@ -77,8 +77,8 @@ from them that the harms can't appear.
 
 - Runs end without a panic, and send just what a separate, plain model of the three strategies
   sends, such as which piece goes next.
-- A caption's words say what its facts do.
-- The picture and its pacing. For a dozen lessons, test/frames.py plays the built program's SVG, and
+- A caption's words say what its facts do, and agree with what's drawn on the link.
+- The picture and its pacing. For some twenty lessons, test/frames.py plays the program's SVG, and
   compares every frame with a second model, at the time on the picture's own clock: each parcel's
   place and label, the cells, timers, window and counts, the text, the captions, the race, and the
   notes on the pace. It uses a small player of its own and not a browser, so nothing checks fonts,

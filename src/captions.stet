@@ -1,7 +1,9 @@
 // Explains a resend. What the sender knew is kept apart from what only an onlooker can see.
-import ./protocol { Micros, Strategy }
+import ./losses { Parcel }
+import ./pacing
+import ./protocol { Interval, Micros, Receipt, Strategy }
 import ./sender { Knowledge }
-import ./simulation { Resend, Run, Truth }
+import ./simulation { Event, Resend, Run, Scenario, Truth }
 import ./wording
 
 pub data Caption { at: Micros, heading: Text, knew: Text, hidden: Text }
@@ -9,23 +11,59 @@ pub data Caption { at: Micros, heading: Text, knew: Text, hidden: Text }
 pub const knew_label = "The sender knew:"
 pub const hidden_label = "It couldn't see:"
 
-pub fn for_run(run: Run, timeout: Micros) -> List<Caption> {
+pub fn for_run(run: Run, scenario: Scenario) -> List<Caption> {
   // Each resend has one caption, at its own time.
   claim result.map(caption => caption.at)
     == run.events.filter(event => event.action is :resent(_)).map(event => event.at)
 
-  run.events.filter_map(event => {
-    :resent(resend) = event.action else return none
-    some(for_resend(event.at, resend, run.strategy, timeout))
-  })
+  var captions = List<Caption>()
+  for index, event in run.events {
+    :resent(resend) = event.action else continue
+    is_ahead = is_loss_ahead(run.events[..index], event.at, resend, run.strategy, scenario.delay)
+    captions.push(for_resend(event.at, resend, is_ahead, run.strategy, scenario.limits.timeout))
+  }
+
+  captions
 }
 
-fn for_resend(at: Micros, resend: Resend, strategy: Strategy, timeout: Micros) -> Caption {
+// A parcel's fate is settled as it leaves, but a lost one is seen to fly for a while first.
+fn is_loss_ahead(
+  earlier: [Event],
+  at: Micros,
+  resend: Resend,
+  strategy: Strategy,
+  delay: Interval,
+) -> Bool {
+  if resend.truth is not :envelope_lost | :receipt_lost { return false }
+  for event in reverse earlier {
+    if event.action is :sent(trip) and is_about(resend, trip.parcel, strategy) {
+      return at < event.at + pacing.time_in_view(trip, delay)
+    }
+  }
+
+  panic("what's lost has been sent")
+}
+
+fn is_about(resend: Resend, parcel: Parcel, strategy: Strategy) -> Bool {
+  match parcel.kind {
+    :envelope => resend.truth is :envelope_lost and parcel.number == resend.number
+    :receipt => resend.truth is :receipt_lost
+      and Receipt { number: parcel.number }.covers(resend.number, strategy)
+  }
+}
+
+fn for_resend(
+  at: Micros,
+  resend: Resend,
+  is_ahead: Bool,
+  strategy: Strategy,
+  timeout: Micros,
+) -> Caption {
   Caption {
     at,
     heading: "Piece {resend.number} goes again at {wording.time(at)}",
     knew: "{reason(resend, strategy, timeout)} {confirmations(resend.knowledge)}",
-    hidden: explain(resend.truth),
+    hidden: explain(resend.truth, is_ahead),
   }
 }
 
@@ -35,13 +73,16 @@ pub proof fn keeps_the_truth_apart(
   at: Micros,
   resend: Resend,
   other: Truth,
+  is_ahead: Bool,
+  is_other_ahead: Bool,
   strategy: Strategy,
   timeout: Micros,
 ) {
-  spec real = for_resend(at, resend, strategy, timeout)
-  spec imagined = for_resend(at, Resend { ..resend, truth: other }, strategy, timeout)
+  spec real = for_resend(at, resend, is_ahead, strategy, timeout)
+  spec imagined =
+    for_resend(at, Resend { ..resend, truth: other }, is_other_ahead, strategy, timeout)
   claim real.heading == imagined.heading and real.knew == imagined.knew
-  claim (real.hidden == imagined.hidden) == (resend.truth == other)
+  claim if real.hidden == imagined.hidden { resend.truth == other }
 }
 
 fn reason(resend: Resend, strategy: Strategy, timeout: Micros) -> Text {
@@ -69,10 +110,13 @@ fn confirmations(knowledge: Knowledge) -> Text {
   }
 }
 
-table explain(truth: Truth) -> Str {
-  :envelope_lost      => "The last copy is lost, so this repeat is needed."
-  :envelope_discarded => "The last copy arrived out of order, and the receiver threw it away."
-  :envelope_on_way    => "An earlier copy was still on its way."
-  :receipt_lost       => "The piece did arrive. It's the receipt that is lost."
-  :receipt_on_way     => "The piece did arrive, and a receipt for it was still on its way."
+// `is_ahead` is whether the loss has yet to be seen.
+table explain(truth: Truth, is_ahead: Bool) -> Str {
+  :envelope_lost      | true  => "The last copy is about to be lost, so this repeat is needed."
+  :envelope_lost      | false => "The last copy is lost, so this repeat is needed."
+  :envelope_discarded | _     => "The last copy arrived out of order, and the receiver threw it away."
+  :envelope_on_way    | _     => "An earlier copy was still on its way."
+  :receipt_lost       | true  => "The piece did arrive, but its receipt is about to be lost."
+  :receipt_lost       | false => "The piece did arrive. It's the receipt that is lost."
+  :receipt_on_way     | _     => "The piece did arrive, and a receipt for it was still on its way."
 }

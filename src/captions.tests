@@ -1,7 +1,8 @@
 import ./helpers { Sample, scripted }
 
 fn captions(script: Str, strategy: Strategy, timeout_ms: Int = 300) -> List<Caption> {
-  for_run(simulation.simulate_strategy(scripted(script, timeout_ms), strategy), timeout_ms * 1000)
+  scenario = scripted(script, timeout_ms)
+  for_run(simulation.simulate_strategy(scenario, strategy), scenario)
 }
 
 test "going back explains the overdue piece, and then those behind it" {
@@ -45,10 +46,12 @@ test "a hasty repeat says what was still on its way" {
 fn meaning(hidden: Str) -> Truth {
   if hidden.starts_with("The piece did arrive") {
     if hidden.ends_with("the receipt that is lost.") { return :receipt_lost }
+    if hidden.ends_with("its receipt is about to be lost.") { return :receipt_lost }
     if hidden.ends_with("a receipt for it was still on its way.") { return :receipt_on_way }
   }
 
   if hidden.starts_with("The last copy is lost") { return :envelope_lost }
+  if hidden.starts_with("The last copy is about to be lost") { return :envelope_lost }
   if hidden.ends_with("the receiver threw it away.") { return :envelope_discarded }
   if hidden.ends_with("copy was still on its way.") { return :envelope_on_way }
   panic("these words say nothing that's known: {hidden}")
@@ -69,7 +72,7 @@ fn pieces_named(sentence: Str) -> List<Int> {
 
 test "a caption's words say just what its facts do" (sample: Sample, strategy: Strategy) {
   run = simulation.simulate_strategy(sample.scenario(), strategy)
-  explained = for_run(run, sample.timeout)
+  explained = for_run(run, sample.scenario())
   for index, event in run.events.filter(event => event.action is :resent(_)) {
     :resent(Resend { number, knowledge, truth }) = event.action else panic("these are resends")
     caption = explained[index]
@@ -103,5 +106,6 @@ test "every repeated envelope has a caption, and no other does" (
     event.action is :sent(trip) and trip.parcel.kind is :envelope and trip.parcel.copy_number > 1
   })
 
-  expect for_run(run, sample.timeout).map(caption => caption.at) == repeats.map(event => event.at)
+  expect for_run(run, sample.scenario()).map(caption => caption.at)
+    == repeats.map(event => event.at)
 }

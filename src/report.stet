@@ -66,7 +66,7 @@ pub fn transcript(scenario: Scenario, runs: [Run]) -> Text {
   var text = comparison(scenario, runs)
   for run in runs {
     text.add("\n{run.strategy.title} ({run.strategy.textbook_name})\n")
-    explained = captions.for_run(run, scenario.limits.timeout)
+    explained = captions.for_run(run, scenario)
     if explained.is_empty() { text.add("  Nothing is sent twice.\n") }
     for caption in explained {
       text.add("  {caption.heading}\n")

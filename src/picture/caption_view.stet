@@ -22,7 +22,7 @@ data Card { at: Seconds, heading: Text, hue: Hue, lines: List<Line> }
 
 // Returns the drawing, and how far down it reaches.
 pub fn draw(stage: Stage, run: Run, top: Int) -> (Html, Int) {
-  explained = captions.for_run(run, stage.scenario.limits.timeout)
+  explained = captions.for_run(run, stage.scenario)
   cards = [opening_card(run.strategy)]
     + explained.map(caption => resend_card(stage, caption))
     + [closing_card(stage, run)]
