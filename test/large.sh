@@ -21,3 +21,6 @@ code=0
 "$PROGRAM" "$(printf 'caf\351')" 2> error || code=$?
 [ "$code" = 2 ]
 grep -q "the message isn't UTF-8" error
+
+# U+10FEE9 is a character like any other, though arguments use it to stand for the byte above.
+"$PROGRAM" "$(printf 'caf\364\217\273\251')" --text | grep -q '^4 pieces,'
