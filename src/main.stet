@@ -49,11 +49,10 @@ fn Options.losses(self, piece_count: Int) -> Losses {
 }
 
 fn Options.scenario(self) -> Scenario {
-  if system.raw_name_bytes(@message) != @message.bytes {
-    fail cli.invalid("retries", "the message isn't UTF-8")
-  }
+  typed = system.raw_name_bytes(@message).into_text()
+    else fail cli.invalid("retries", "the message isn't UTF-8")
 
-  pieces = message.split(@message, @piece else message.usual_piece_size(@message))
+  pieces = message.split(typed, @piece else message.usual_piece_size(typed))
   delay = @delay.micros()
   limits = Limits {
     window: @window,
