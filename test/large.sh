@@ -17,10 +17,21 @@ check "$(words 2000)" --piece 1 --seed 1
 check "$(words 100)" --piece 1 --seed 1 --window 100 --gap 1ms
 check abcdefgh --seed 1 --loss 90 --delay 100h
 
-code=0
-"$PROGRAM" "$(printf 'caf\351')" 2> error || code=$?
-[ "$code" = 2 ]
-grep -q "the message isn't UTF-8" error
+# Checks that a command line is refused, for a reason. That takes a fraction of a second, and the
+# time limit stops a run that would fill the memory.
+refuse() {
+  reason=$1
+  shift
+  code=0
+  timeout 8 "$PROGRAM" "$@" > output 2> error || code=$?
+  [ "$code" = 2 ] || { echo "exit $code, where it should say: $reason"; exit 1; }
+  [ ! -s output ]
+  grep -q "$reason" error
+}
+
+refuse 'more than 250,000 repeats' abc --lose 2x1000000000 --text
+refuse 'more than 250,000 repeats' abc --delay 100h --timeout 1us --gap 1us --text
+refuse "the message isn't UTF-8" "$(printf 'caf\351')"
 
 # U+10FEE9 is a character like any other, though arguments use it to stand for the byte above.
 "$PROGRAM" "$(printf 'caf\364\217\273\251')" --text | grep -q '^4 pieces,'
