@@ -39,6 +39,10 @@ pub data Event { at: Micros, action: Action }
 // The events are in order of time.
 pub data Run { strategy: Strategy, events: List<Event>, delivered: List<Text> }
 
+pub spec fn count_repeats(events: [Event]) -> Int {
+  events.count(event => event.action is :resent(_))
+}
+
 type World {
   sender: Sender,
   receiver: Receiver,
@@ -127,6 +131,10 @@ spec fn is_honest(receipt: Receipt, receiver: Receiver) -> Bool {
   }
 }
 
+// A script or a hasty timer can ask for more repeats than any memory holds. This is room for a
+// message of eight pieces at a loss of 99%, which takes about 80,000.
+pub const max_repeats = 250_000
+
 pub fn simulate_all(scenario: Scenario) -> List<Run> {
   // Every strategy is run, and all under the same delay, limits and losses.
   claim result.map(run => run.strategy) == [:one_at_a_time, :resend_all, :resend_missing]
@@ -147,6 +155,9 @@ pub fn simulate_strategy(scenario: Scenario, strategy: Strategy) -> Run {
   claim add_up(result.events).delivered == scenario.pieces.size
   claim every number in 1..=scenario.pieces.size { add_up(result.events).confirmed.has(number) }
 
+  // No run is longer than the limit allows.
+  claim count_repeats(result.events) <= max_repeats
+
   var world = World {
     sender: Sender(strategy, scenario.limits, scenario.pieces),
     receiver: Receiver(strategy, proof_only(scenario.pieces)),
@@ -159,6 +170,9 @@ pub fn simulate_strategy(scenario: Scenario, strategy: Strategy) -> Run {
   loop {
     // The clock jumps from one instant to the next, and never past anything that was due.
     invariant world.can_wait_until(now)
+
+    // Nor does one that never ends go on piling up repeats.
+    invariant count_repeats(world.history.events) <= max_repeats
 
     world.step(now)
     if world.is_over() { break }
