@@ -31,6 +31,7 @@
 - A piece never splits a character that a reader sees as one. Cells and envelopes show up to five
   columns of it, with ␣ for a space. Control characters are drawn as signs, such as ↵.
 - A viewer that can't animate shows the last frame.
-- Times are from 1us to 100h, which keeps the clock far from overflowing. A seed loses at most 99%,
-  since at 100% no run would end.
-- A mistake on the command line exits with 2, and output that can't be written exits with 1.
+- Times are from 1us to 100h. With the limit on repeats, that keeps the clock far from overflowing.
+  A seed loses at most 99%, since at 100% no run would end.
+- A mistake on the command line exits with 2, as does a lesson that's too large, and nothing is
+  written. Output that can't be written exits with 1.

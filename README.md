@@ -40,10 +40,12 @@ A script lists what to lose, with spaces or commas between its entries. Pieces a
 
 With neither a script nor a seed, nothing is lost. The file grows with the number of envelopes: the
 first example is under 0.5 MB and plays for a minute, while 2,000 pieces make about 50 MB.
+A lesson is refused if any strategy would take more than 250,000 repeats.
 
 ## What's proved
 
-These hold for every message, setting and pattern of losses, in any run that ends without a panic.
+These hold for every message, setting and pattern of losses, in any run that ends without a panic
+and isn't refused.
 
 Of the two ends and the link:
 - The pieces join up to exactly the message. The receiver's text is always an exact beginning of
@@ -76,7 +78,7 @@ from them that the harms can't appear.
 ## What's only tested
 
 - Runs end without a panic, and send just what a separate, plain model of the three strategies
-  sends, such as which piece goes next.
+  sends, such as which piece goes next. A run is only refused if that model has too many repeats.
 - A caption's words say what its facts do, and agree with what's drawn on the link.
 - The picture and its pacing. For some twenty lessons, test/frames.py plays the program's SVG, and
   compares every frame with a second model, at the time on the picture's own clock: each parcel's
@@ -88,6 +90,6 @@ from them that the harms can't appear.
 
 ## What's checked as it runs
 
-Options are checked as they're read. Where the compiler can't rule out an overflow or an index out
-of range, it leaves a test that stops the program. None of the rules above rests on a check of the
-program's own answer.
+Options are checked as they're read, and the number of repeats after each instant of a run. Where
+the compiler can't rule out an overflow or an index out of range, it leaves a test that stops the
+program. None of the proved rules rests on a check of the program's own answer.

@@ -3,14 +3,16 @@
 import ./onlooker { Past, Terms, add_up, blank, hears_of, is_faithful }
 import ./protocol { Micros }
 import ./sender { is_rising }
-import ./simulation { Action, Event }
+import ./simulation { Action, Event, count_repeats }
 
 pub type History {
   pub readonly events: List<Event> = [],
+  pub readonly repeats: Int = 0,
   pub readonly terms: ProofOnly<Terms>,
   pub readonly past: ProofOnly<Past> = proof_only(blank()),
 }
   claim identical(@past, add_up(@events)) and is_faithful(@events, @terms)
+  claim @repeats == count_repeats(@events)
 
 pub fn History.new(terms: ProofOnly<Terms>) -> History { History { terms } }
 
@@ -21,6 +23,7 @@ pub fn History.add(edit self, at: Micros, action: Action) {
   event = Event { at, action }
   @past = proof_only(@past.after(event))
   @events.push(event)
+  if action is :resent(_) { @repeats += 1 }
 }
 
 // The text has grown from `had` pieces to `has`.

@@ -66,7 +66,16 @@ fn Options.scenario(self) -> Scenario {
 fn main() -> u8 {
   options = cli.read<Options>("retries") catch e { return cli.report(e) }
   scenario = options.scenario() catch e { return cli.report(e) }
-  runs = simulation.simulate_all(scenario)
+  runs = simulation.simulate_all(scenario) catch e {
+    limit = system.unquoted_line(simulation.max_repeats.with_commas())
+    return cli.report(
+      cli.invalid(
+        "retries",
+        "{e.strategy.title} would take more than {limit} repeats. Lose less, or give a longer --timeout",
+      )
+    )
+  }
+
   output = if options.text {
     report.transcript(scenario, runs)
   } else {

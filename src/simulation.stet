@@ -135,28 +135,43 @@ spec fn is_honest(receipt: Receipt, receiver: Receiver) -> Bool {
 // message of eight pieces at a loss of 99%, which takes about 80,000.
 pub const max_repeats = 250_000
 
+pub data TooManyRepeats { strategy: Strategy }
+
 pub fn simulate_all(scenario: Scenario) -> List<Run> {
   // Every strategy is run, and all under the same delay, limits and losses.
-  claim result.map(run => run.strategy) == [:one_at_a_time, :resend_all, :resend_missing]
-  claim every run in result {
-    is_faithful(run.events, Terms { scenario, strategy: run.strategy })
+  claim if succeeds {
+    result.map(run => run.strategy) == [:one_at_a_time, :resend_all, :resend_missing]
+  }
+
+  claim if succeeds {
+    every run in result {
+      is_faithful(run.events, Terms { scenario, strategy: run.strategy })
+    }
   }
 
   Strategy.all.map(strategy => simulate_strategy(scenario, strategy))
 }
 
-pub fn simulate_strategy(scenario: Scenario, strategy: Strategy) -> Run {
+pub fn simulate_strategy(
+  scenario: Scenario,
+  strategy: Strategy,
+  repeat_limit: Size = max_repeats,
+) -> Run {
   // A run that ends has delivered the whole message.
-  claim result.delivered == scenario.pieces and result.strategy == strategy
+  claim if succeeds {
+    result.delivered == scenario.pieces and result.strategy == strategy
+  }
 
   // Its events keep the rules, and they too end with every piece delivered and confirmed.
-  claim is_faithful(result.events, Terms { scenario, strategy })
-  claim add_up(result.events).explained is none
-  claim add_up(result.events).delivered == scenario.pieces.size
-  claim every number in 1..=scenario.pieces.size { add_up(result.events).confirmed.has(number) }
+  claim if succeeds { is_faithful(result.events, Terms { scenario, strategy }) }
+  claim if succeeds { add_up(result.events).explained is none }
+  claim if succeeds { add_up(result.events).delivered == scenario.pieces.size }
+  claim if succeeds {
+    every number in 1..=scenario.pieces.size { add_up(result.events).confirmed.has(number) }
+  }
 
   // No run is longer than the limit allows.
-  claim count_repeats(result.events) <= max_repeats
+  claim if succeeds { count_repeats(result.events) <= repeat_limit }
 
   var world = World {
     sender: Sender(strategy, scenario.limits, scenario.pieces),
@@ -172,9 +187,10 @@ pub fn simulate_strategy(scenario: Scenario, strategy: Strategy) -> Run {
     invariant world.can_wait_until(now)
 
     // Nor does one that never ends go on piling up repeats.
-    invariant count_repeats(world.history.events) <= max_repeats
+    invariant count_repeats(world.history.events) <= repeat_limit
 
     world.step(now)
+    if world.history.repeats > repeat_limit { fail TooManyRepeats { strategy } }
     if world.is_over() { break }
     now = world.next_time() else panic("an unconfirmed piece has a timer, or is about to be sent")
   }

@@ -106,6 +106,18 @@ test "a run sends just what a plain model does" (sample: Sample, strategy: Strat
   expect simulate_strategy(scenario, strategy).log() == model(scenario, strategy)
 }
 
+test "a run is given up just if the model has more repeats than the limit" (
+  sample: Sample,
+  strategy: Strategy,
+) {
+  scenario = sample.scenario()
+  repeats = model(scenario, strategy).count(each => each.kind is :envelope) - sample.piece_count
+  expect simulate_strategy(scenario, strategy, repeats) == simulate_strategy(scenario, strategy)
+  if repeats > 0 {
+    expect simulate_strategy(scenario, strategy, repeats - 1) fails TooManyRepeats { strategy }
+  }
+}
+
 test "the recorded events keep the rules" (sample: Sample, strategy: Strategy) {
   scenario = sample.scenario()
   run = simulate_strategy(scenario, strategy)
