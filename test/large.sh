@@ -17,6 +17,10 @@ check "$(words 2000)" --piece 1 --seed 1
 check "$(words 100)" --piece 1 --seed 1 --window 100 --gap 1ms
 check abcdefgh --seed 1 --loss 90 --delay 100h
 
+# A link with 120,000 parcels in flight takes about a second, and not minutes.
+timeout 30 "$PROGRAM" a --delay 120s --timeout 1ms --gap 1ms --text > transcript
+[ "$(grep -c 'goes again at' transcript)" = $((3 * 239999)) ]
+
 # Checks that a command line is refused, for a reason. That takes a fraction of a second, and the
 # time limit stops a run that would fill the memory.
 refuse() {
