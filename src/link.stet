@@ -41,8 +41,8 @@ pub type Link<T> {
   pub readonly kind: Kind,
   pub readonly losses: Losses,
   pub readonly delay: Interval,
-  pub readonly in_flight: List<Flight<T>> = [],  // The oldest is first. Lost ones are left out.
-  copies: Map<Int, Int> = Map(),                 // how many have left, by their number
+  pub readonly in_flight: Deque<Flight<T>> = Deque(),  // oldest first, without the lost ones
+  copies: Map<Int, Int> = Map(),                       // how many have left, by their number
   // All that was ever put on the link, in order.
   pub readonly past: ProofOnly<List<Passage>> = proof_only([]),
   // All that had arrived by this time has been handed over.
@@ -73,7 +73,9 @@ pub type Link<T> {
 
   // No two parcels arrive at once.
   claim every later in 0..@in_flight.size {
-    every earlier in 0..later { @in_flight[earlier].left_at < @in_flight[later].left_at }
+    every earlier in 0..later {
+      @in_flight.items()[earlier].left_at < @in_flight.items()[later].left_at
+    }
   }
 
 pub spec fn Link.is_set_up<T>(self, kind: Kind, delay: Int, losses: Losses) -> Bool {
@@ -119,17 +121,17 @@ pub fn Link.put<T: Copy + Equal>(edit self, now: Micros, number: Int, take cargo
   claim @past == old @past + [Passage { left_at: now, trip: result }]
 
   // What's lost is never in flight, so it can never arrive.
-  claim @in_flight
+  claim @in_flight.items()
     == if result.is_lost {
-      old @in_flight
+      old @in_flight.items()
     } else {
-      old @in_flight + [Flight { cargo, number, left_at: now }]
+      old @in_flight.items() + [Flight { cargo, number, left_at: now }]
     }
 
   copy_number = (@copies.get(number) else 0) + 1
   @copies[number] = copy_number
   trip = trip_of(Parcel { kind: @kind, number, copy_number }, @losses)
-  if not trip.is_lost { @in_flight.push(Flight { cargo, number, left_at: now }) }
+  if not trip.is_lost { @in_flight.push_back(Flight { cargo, number, left_at: now }) }
   @past = proof_only(@past + [Passage { left_at: now, trip }])
   trip
 }
@@ -156,12 +158,12 @@ pub fn Link.take_arrived<T: Copy + Equal>(edit self, now: Micros) -> T? {
     (old @in_flight).first() is some(flight)
       and flight.cargo == cargo
       and flight.left_at + @delay <= now
-      and @in_flight == (old @in_flight)[1..]
+      and @in_flight.items() == (old @in_flight.items())[1..]
   } else {
-    @in_flight == old @in_flight
+    @in_flight.items() == old @in_flight.items()
   }
 
   has_arrived = @next_arrival() is some(time) and time <= now
   @emptied_at = proof_only(now)
-  if has_arrived { @in_flight.remove(0).cargo } else { none }
+  if has_arrived { @in_flight.pop_front()?.cargo } else { none }
 }

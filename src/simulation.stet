@@ -257,6 +257,7 @@ fn World.pass_envelope(edit self, now: Micros) {
 
   // What happens at the far end tells the sender nothing.
   claim identical(@sender, old @sender)
+  claim @receipts.arriving_at(now) == (old @receipts).arriving_at(now)
 
   envelope = @envelopes.take_arrived(now) else return
   had = @receiver.delivered.size
