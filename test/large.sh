@@ -35,6 +35,8 @@ refuse() {
 
 refuse 'more than 250,000 repeats' abc --lose 2x1000000000 --text
 refuse 'more than 250,000 repeats' abc --delay 100h --timeout 1us --gap 1us --text
+refuse 'over 250 MB' abcdefgh --delay 1s --timeout 1ms --gap 1ms
+refuse 'over 250 MB' abcdefgh --seed 1 --loss 99
 refuse "the message isn't UTF-8" "$(printf 'caf\351')"
 
 # U+10FEE9 is a character like any other, though arguments use it to stand for the byte above.
