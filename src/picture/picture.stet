@@ -15,7 +15,12 @@ import ./stage { Hue, Stage, bold, faint, ink, label, left_edge, picture_width }
 const lane_spacing = 10
 const legend_height = 28
 
+// This is far more than a browser can play, and making it takes about a gigabyte of memory.
+pub const max_bytes = 250_000_000
+
 pub fn draw(scenario: Scenario, runs: [Run], speed: F64) -> Text {
+  claim result.size <= max_bytes
+
   plan = pacing.plan(runs, scenario.delay)
   stage = Stage { scenario, reel: Reel { length: plan.length(), speed }, pacing: plan }
 
