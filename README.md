@@ -38,9 +38,10 @@ A script lists what to lose, with spaces or commas between its entries. Pieces a
 | `r3`, `r3x2`, `r3@2` | the same, for receipts that say "got 3" or "got 1–3" |
 | `r0` | the first receipt that says "got none" |
 
-With neither a script nor a seed, nothing is lost. The file grows with the number of envelopes: the
-first example is under 0.5 MB and plays for a minute, while 2,000 pieces make about 50 MB.
-A lesson is refused if any strategy would take more than 250,000 repeats.
+With neither a script nor a seed, nothing is lost. The file grows with the number of envelopes, and
+faster if many are in flight during each pause. The first example is under 0.5 MB and plays for a
+minute, while 2,000 pieces make about 50 MB, which can be more than a browser will open. A lesson is
+refused if any strategy would take more than 250,000 repeats, and a picture if it's over 250 MB.
 
 ## What's proved
 
@@ -86,10 +87,12 @@ from them that the harms can't appear.
   notes on the pace. It uses a small player of its own and not a browser, so nothing checks fonts,
   or whether things overlap.
 - The comparison's figures, against that model.
+- A picture is only refused if it's over the limit, and one far over it isn't drawn first.
 - Reading the options and the script, and a seed's share of losses.
 
 ## What's checked as it runs
 
-Options are checked as they're read, and the number of repeats after each instant of a run. Where
-the compiler can't rule out an overflow or an index out of range, it leaves a test that stops the
-program. None of the proved rules rests on a check of the program's own answer.
+Options are checked as they're read, the number of repeats after each instant of a run, and the
+picture's size before it's written. Where the compiler can't rule out an overflow or an index out of
+range, it leaves a test that stops the program. None of the proved rules above rests on a check of
+the program's own answer.

@@ -63,23 +63,26 @@ fn Options.scenario(self) -> Scenario {
   Scenario { losses: @losses(pieces.size), pieces, delay, limits }
 }
 
+fn refuse(reason: Str) -> u8 {
+  cli.report(cli.invalid("retries", system.unquoted_line(reason)))
+}
+
 fn main() -> u8 {
   options = cli.read<Options>("retries") catch e { return cli.report(e) }
   scenario = options.scenario() catch e { return cli.report(e) }
   runs = simulation.simulate_all(scenario) catch e {
-    limit = system.unquoted_line(simulation.max_repeats.with_commas())
-    return cli.report(
-      cli.invalid(
-        "retries",
-        "{e.strategy.title} would take more than {limit} repeats. Lose less, or give a longer --timeout",
-      )
-    )
+    excess =
+      "{e.strategy.title} would take more than {simulation.max_repeats.with_commas()} repeats"
+    return refuse("{excess}. Lose less, or give a longer --timeout")
   }
 
   output = if options.text {
     report.transcript(scenario, runs)
   } else {
-    picture.draw(scenario, runs, options.speed)
+    picture.draw(scenario, runs, options.speed) catch _ {
+      excess = "the picture would be over {picture.max_bytes / 1_000_000} MB"
+      return refuse("{excess}. Send fewer envelopes, or use --text")
+    }
   }
 
   io.save_or_print(options.out?.path(), add => add(output)) catch e {

@@ -114,6 +114,12 @@ fn Stretch.seconds_at(self, time: Micros) -> Seconds {
   @start + (@end - @start) * F64(time - @from) / F64(@to - @from)
 }
 
+// How often the pace changes after leaving `from`, and before reaching `to`.
+pub fn Pacing.turns(self, from: Micros, to: Micros) -> Int {
+  @stretches.partition_point(stretch => stretch.to < to)
+    - @stretches.partition_point(stretch => stretch.to <= from)
+}
+
 // The points between which the link's time runs evenly, from leaving `from` to reaching `to`.
 pub fn Pacing.corners(self, from: Micros, to: Micros) -> List<(Seconds, Micros)> {
   require from < to

@@ -52,5 +52,6 @@ test "a path through a pause stands still for it" {
   pacing = plan(simulation.simulate_all(scenario), scenario.delay)
   corners = pacing.corners(290_000, 310_000)
   expect corners.map(corner => corner.1) == [290_000, 300_000, 300_000, 310_000]
+  expect pacing.turns(290_000, 310_000) == 2 and pacing.turns(300_000, 310_000) == 0
   expect corners[1].0 == pacing.reaches(300_000) and corners[2].0 == pacing.leaves(300_000)
 }

@@ -11,6 +11,7 @@ import ./receiver_view
 import ./reel { Reel }
 import ./sender_view
 import ./stage { Hue, Stage, bold, faint, ink, label, left_edge, picture_width }
+import ./weight
 
 const lane_spacing = 10
 const legend_height = 28
@@ -18,12 +19,21 @@ const legend_height = 28
 // This is far more than a browser can play, and making it takes about a gigabyte of memory.
 pub const max_bytes = 250_000_000
 
-pub fn draw(scenario: Scenario, runs: [Run], speed: F64) -> Text {
-  claim result.size <= max_bytes
+pub type TooLarge {}
+
+pub fn draw(scenario: Scenario, runs: [Run], speed: F64, byte_limit: Int = max_bytes) -> Text {
+  claim if succeeds { result.size <= byte_limit }
 
   plan = pacing.plan(runs, scenario.delay)
-  stage = Stage { scenario, reel: Reel { length: plan.length(), speed }, pacing: plan }
+  if weight.least_bytes(runs, plan, scenario.delay) > byte_limit { fail TooLarge {} }
 
+  stage = Stage { scenario, reel: Reel { length: plan.length(), speed }, pacing: plan }
+  svg = whole(stage, runs)
+  if svg.size > byte_limit { fail TooLarge {} }
+  svg
+}
+
+fn whole(stage: Stage, runs: [Run]) -> Text {
   var parts: List<Html> = [heading_view.draw(stage, runs)], height = heading_view.height
   for run in runs {
     (content, lane_height) = lane(stage, run)
@@ -40,7 +50,7 @@ pub fn draw(scenario: Scenario, runs: [Run], speed: F64) -> Text {
   svg: Html = """
     <svg xmlns='http://www.w3.org/2000/svg' viewBox='0 0 {picture_width} {height}' font-family='Helvetica, Arial, sans-serif'>
     <title>{heading_view.title}</title>
-    <desc>{report.comparison(scenario, runs)}</desc>
+    <desc>{report.comparison(stage.scenario, runs)}</desc>
     <rect width='{picture_width}' height='{height}' fill='#f2f4f7'/>
     {parts}</svg>
 

@@ -1,4 +1,5 @@
 import ../helpers { Sample }
+import ../protocol { Limits }
 
 type Few = Int where 1 <= it <= 3
 
@@ -10,4 +11,33 @@ test "any run can be drawn, with every envelope and caption" (sample: Sample, pi
   expect svg.count("class='envelope'") == runs.sum(run => report.tally(run).envelopes)
   expect svg.count("goes again at") == runs.sum(run => report.tally(run).repeats)
   expect not svg.contains("NaN")
+}
+
+// If a picture were much larger than its weight, it could fill the memory before it was refused.
+fn check_limit(scenario: Scenario) {
+  runs = simulation.simulate_all(scenario)
+  size = draw(scenario, runs, 1.0).size
+  least = weight.least_bytes(runs, pacing.plan(runs, scenario.delay), scenario.delay)
+  expect least <= size <= 3 * least + 20_000
+  expect draw(scenario, runs, 1.0, size).size == size
+  expect draw(scenario, runs, 1.0, size - 1) fails TooLarge {}
+}
+
+test "a picture is refused just if it's over the limit, and its weight is near its size" (
+  sample: Sample,
+  piece_count: Few,
+) {
+  set_time_limit(120s)
+  check_limit(Sample { ..sample, piece_count }.scenario())
+}
+
+test "the weight keeps up with a picture that has very many pauses, or very many pieces" {
+  set_time_limit(120s)
+  (piece_count, delay, timeout) = each((1, 120, 1), (200, 1, 3))
+  check_limit(Scenario {
+    pieces: List.filled(piece_count, "a"),
+    delay,
+    limits: Limits { window: 200, timeout, gap: 1 },
+    losses: :scripted([]),
+  })
 }
