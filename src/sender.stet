@@ -216,6 +216,10 @@ fn Sender.knowledge(self, overdue: Int) -> Knowledge {
       == (1 <= number <= result.confirmed_through or result.confirmed_beyond.has(number))
   }
 
+  // It names each one once, and in order.
+  claim is_rising(result.confirmed_beyond)
+  claim every number in result.confirmed_beyond { number > result.confirmed_through }
+
   var confirmed_beyond = List<Int>()
   for at in @confirmed_through..@slots.size {
     if @slots[at] is :confirmed { confirmed_beyond.push(at + 1) }
