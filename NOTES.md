@@ -5,6 +5,14 @@
   never reorders, duplicates or damages anything. It loses receipts as well as envelopes.
 - **Which timers does "resending everything" use?** Textbooks differ. Here every piece has its own
   timer under all three strategies, so that they differ only in what a timeout sends again.
+- **How large may a lesson be?** The spec sets no limit. The two in README.md are only there to keep
+  the memory near a gigabyte. A browser gives up much sooner, so should the command warn, or refuse
+  a smaller picture?
+- **Should a second `--lose` add to the first?** As with every option, the last one wins, so
+  `--lose 2 --lose r5` loses only r5. The heading says which script was used.
+- **Must right-to-left messages be drawn right to left?** Each line of the text is laid out from the
+  left. Hebrew and Arabic words read properly, but a final "?" is at the wrong end, and the words on
+  either side of a Latin one change places.
 
 ## Rules that must always hold
 1. The delivered text is always an exact beginning of the original, with nothing doubled or out of
