@@ -60,6 +60,7 @@ pub fn History.add_confirmations(edit self, at: Micros, numbers: [Int]) {
   }
 
   for confirmed in numbers {
+    // The receipts stay as they were, so they still bear out the confirmations to come.
     invariant identical(@past, Past {
       ..old @past,
       now: @past.now,
