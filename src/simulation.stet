@@ -302,7 +302,12 @@ fn World.let_sender_send(edit self, now: Micros) {
   number = departure.envelope.number
   if departure.knowledge is some(knowledge) {
     truth = truth_about(number, @receiver, @envelopes, @receipts)
-    @history.add(now, :resent(Resend { number, knowledge, truth }))
+    resend = Resend { number, knowledge, truth }
+
+    // A caption's facts are quicker to prove one at a time.
+    prove @history.past.has_reason_for(resend, now, @history.terms)
+    prove @history.past.is_known(knowledge, now, @history.terms)
+    @history.add(now, :resent(resend))
   }
 
   @history.add(now, :sent(@envelopes.put(now, number, departure.envelope)))
