@@ -175,6 +175,13 @@ pub fn Sender.send(edit self, now: Micros) -> Departure? {
     }
   }
 
+  // It blames the very timer that made the piece due.
+  claim if result is some(departure) and departure.knowledge is some(known) {
+    number = departure.envelope.number
+    (old @slots).get(number - 1) == Slot.due(known.overdue)
+      and (known.overdue == number or (@strategy is :resend_all and known.overdue < number))
+  }
+
   // Sending confirms nothing.
   claim every at, slot in @slots {
     (slot is :confirmed) == (at < old @slots.size and (old @slots)[at] is :confirmed)

@@ -2,7 +2,7 @@
 // link, and all that it passes from one end to the other goes through the link.
 import ./alone
 import ./history { History }
-import ./link { Link, Trip, latest }
+import ./link { Link, Trip, count_copies, latest }
 import ./losses { Losses }
 import ./onlooker { Terms, add_up, is_faithful, was_answered, was_heard_of, went_unanswered }
 import ./protocol { Envelope, Interval, Limits, Micros, Receipt, Strategy, is_genuine }
@@ -300,14 +300,13 @@ fn World.let_sender_send(edit self, now: Micros) {
 
   departure = @sender.send(now) else return
   number = departure.envelope.number
+
+  // Just the repeats are explained.
+  prove (departure.knowledge is none) == (latest(@envelopes.past, number) is none)
+  prove (departure.knowledge is none) == (count_copies(@envelopes.past, number) == 0)
   if departure.knowledge is some(knowledge) {
     truth = truth_about(number, @receiver, @envelopes, @receipts)
-    resend = Resend { number, knowledge, truth }
-
-    // A caption's facts are quicker to prove one at a time.
-    prove @history.past.has_reason_for(resend, now, @history.terms)
-    prove @history.past.is_known(knowledge, now, @history.terms)
-    @history.add(now, :resent(resend))
+    @history.add(now, :resent(Resend { number, knowledge, truth }))
   }
 
   @history.add(now, :sent(@envelopes.put(now, number, departure.envelope)))
