@@ -1,18 +1,9 @@
 # Notes
 
 ## Open questions about the spec
-- **Does the link do anything but lose things?** The spec gives it a delay and losses, so here it
-  never reorders, duplicates or damages anything. It loses receipts as well as envelopes.
-- **Which timers does "resending everything" use?** Textbooks differ. Here every piece has its own
-  timer under all three strategies, so that they differ only in what a timeout sends again.
-- **How large may a lesson be?** The spec sets no limit. The two in README.md are only there to keep
-  the memory near a gigabyte. A browser gives up much sooner, so should the command warn, or refuse
-  a smaller picture?
-- **Should a second `--lose` add to the first?** As with every option, the last one wins, so
-  `--lose 2 --lose r5` loses only r5. The heading says which script was used.
-- **Must right-to-left messages be drawn right to left?** Each line of the text is laid out from the
-  left. Hebrew and Arabic words read properly, but a final "?" is at the wrong end, and the words on
-  either side of a Latin one change places.
+- **Should a cut ladder hold back a caption that tells a parcel's fate?** With a hasty timer, a repeat
+  before the cut can have a caption that says "about to be lost" or "still on its way" of a parcel
+  that's in flight at the cut. Its arrow shows no fate, but the caption stays whole, by rules 5 and 8.
 
 ## Rules that must always hold
 1. The delivered text is always an exact beginning of the original, with nothing doubled or out of
@@ -22,6 +13,10 @@
 4. A run isn't over until the whole message has been delivered.
 5. Every resend gets a caption, and the caption is true.
 6. The comparison is fair: all three strategies meet the same losses, on the same clock.
+7. The ladder shows everything that happened, once each and at its true time, and nothing else. Its
+   picture, its text and the animation agree.
+8. A cut ladder is exactly the beginning of the whole one.
+9. Leaving a strategy out never changes what happens to the others.
 
 ## Other rules that a user would notice
 - "The same losses" means that the nth envelope or receipt with a given number has the same fate
@@ -33,12 +28,25 @@
 - The window starts at the oldest unconfirmed piece, so confirmed pieces beyond that one still take
   up room in it. Piece numbers never wrap around.
 - A wait is dull when nothing is in flight in any lane, and it then plays for at most a second. Once
-  only one strategy is left, play goes at double speed. The heading says when either happens.
+  only one of several strategies is left, play goes at double speed. The heading says when either
+  happens.
 - A lost parcel is drawn as far as the middle of the link. Until it gets there, a caption says that
   it's "about to be lost".
 - A piece never splits a character that a reader sees as one. Cells and envelopes show up to five
   columns of it, with ␣ for a space. Control characters are drawn as signs, such as ↵.
 - A viewer that can't animate shows the last frame.
+- Within an instant, a ladder's order is: an envelope is lost, a receipt is lost, an envelope arrives,
+  its receipt leaves, a receipt arrives, a piece times out, an envelope leaves.
+- Only a piece whose own timer ran out "times out", and it does so even if it's confirmed before it
+  can leave again. A ladder goes on after the last confirmation, until the link is empty.
+- On a ladder, a lost parcel ends in a cross half a delay after it left, rounded up to a microsecond.
+  It slopes like any other, so at a delay of a few microseconds the cross is past the middle.
+- A ladder's scale skips where nothing happens and nothing is in flight, in any strategy shown, for
+  over four delays.
+- A cut ladder has all that happens at the instant of the cut, and never the comparison, even if the
+  cut is after the end. Standard error and the limit on repeats go by the whole run, and the limit on
+  a picture's size by what's written.
+- `--only` takes no spaces around its names. A strategy that it leaves out isn't run.
 - Times are from 1us to 100h. With the limit on repeats, that keeps the clock far from overflowing.
   A seed loses at most 99%, since at 100% no run would end.
 - A mistake on the command line exits with 2, as does a lesson that's too large, and nothing is

@@ -43,6 +43,18 @@ faster if many are in flight during each pause. The first example is under 0.5 M
 minute, while 2,000 pieces make about 50 MB, which can be more than a browser will open. A lesson is
 refused if any strategy would take more than 250,000 repeats, and a picture if it's over 250 MB.
 
+## What it assumes
+
+- The link only loses things, both envelopes and receipts. It never reorders, duplicates or damages
+  them.
+- Every piece has its own timer under all three strategies, so they differ only in what a timeout
+  sends again.
+- The two limits on size are only there to keep the memory near a gigabyte. There's no warning below
+  them, though a browser gives up much sooner.
+- The last `--lose` wins, as with every option, so `--lose 2 --lose r5` loses only r5.
+- Text is laid out from the left. Hebrew and Arabic words read properly, but a final "?" is at the
+  wrong end, and the words on either side of a Latin one change places.
+
 ## What's proved
 
 These hold for every message, setting and pattern of losses, in any run that ends without a panic
