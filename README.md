@@ -28,6 +28,10 @@ envelopes arrived, but were duplicates or were thrown away. `--text` writes this
 caption in place of the SVG. `--help` has the other options, for the window, the size of a piece,
 the gap between envelopes and the speed of play.
 
+`--only stop-and-wait,go-back-N` shows just those strategies, and the third is `selective-repeat`.
+The names can be in any order and letter case. One that's left out takes no room or playing time,
+and can't get a lesson refused.
+
 A script lists what to lose, with spaces or commas between its entries. Pieces are numbered from 1.
 
 | Entry | Loses |

@@ -1,11 +1,11 @@
-// Reads the command line, runs the three strategies, and writes the animation or the transcript.
+// Reads the command line, runs the strategies, and writes the animation or the transcript.
 import cli
 import io
 import system
 import ./losses { Losses, Percent }
 import ./message { PieceSize }
 import ./picture/picture
-import ./protocol { Limits, Window }
+import ./protocol { Limits, Strategy, Window }
 import ./report
 import ./simulation { Scenario }
 
@@ -20,6 +20,7 @@ data Options {
   message: Message,
   out: cli.File?,  // where to save it, in place of standard output
   text: Bool,  // write the comparison and every caption as text, in place of the SVG
+  only: Text?,  // show just these, with commas between: stop-and-wait, go-back-N, selective-repeat
   speed: Speed = 1.0,  // how fast the animation plays
   delay: Span = 100ms,  // how long the link takes, one way
   lose: Text?,  // what to lose: 3 is envelope 3, r3 its receipt, 3x2 two copies, 3@2 the second
@@ -34,7 +35,11 @@ data Options {
     loss is none or seed is not none, "--loss needs a --seed"
 
 Options is cli.Cli {
-  message as "MESSAGE", out as "-o --out", lose as "--lose SCRIPT", loss as "--loss PERCENT"
+  message as "MESSAGE",
+  out as "-o --out",
+  lose as "--lose SCRIPT",
+  loss as "--loss PERCENT",
+  only as "--only NAMES"
 }
 
 const usual_loss: Percent = 20
@@ -63,6 +68,17 @@ fn Options.scenario(self) -> Scenario {
   Scenario { losses: @losses(pieces.size), pieces, delay, limits }
 }
 
+fn Options.strategies(self) -> List<Strategy> {
+  names = @only else return Strategy.all
+  names.split(',').map(name => {
+    Strategy.all.first_where(strategy => strategy.option_name.equals_no_case_ascii(name))
+      else fail cli.invalid(
+        "retries",
+        "--only: each name has to be stop-and-wait, go-back-N or selective-repeat",
+      )
+  })
+}
+
 fn refuse(reason: Str) -> u8 {
   cli.report(cli.invalid("retries", system.unquoted_line(reason)))
 }
@@ -70,7 +86,8 @@ fn refuse(reason: Str) -> u8 {
 fn main() -> u8 {
   options = cli.read<Options>("retries") catch e { return cli.report(e) }
   scenario = options.scenario() catch e { return cli.report(e) }
-  runs = simulation.simulate_all(scenario) catch e {
+  chosen = options.strategies() catch e { return cli.report(e) }
+  runs = simulation.simulate_all(scenario, chosen) catch e {
     excess =
       "{e.strategy.title} would take more than {simulation.max_repeats.with_commas()} repeats"
     return refuse("{excess}. Lose less, or give a longer --timeout")

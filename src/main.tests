@@ -64,18 +64,50 @@ test "a picture that can't be saved is an error" with scenarios {
   })
 }
 
-table Mistake     | arguments: Str            | complaint: Str {
-  empty_message   | "''"                      | "MESSAGE: can't be empty"
-  no_delay        | "abc --delay 0s"          | "--delay: has to be from 1us to 100h"
-  long_timeout    | "abc --timeout 101h"      | "--timeout: has to be from 1us to 100h"
-  no_speed        | "abc --speed 0"           | "--speed: has to be from 0.01 to 100"
-  no_window       | "abc --window 0"          | "--window: has to be at least 1"
-  empty_piece     | "abc --piece 0"           | "--piece: has to be at least 1"
-  total_loss      | "abc --seed 1 --loss 100" | "--loss: has to be from 0 to 99"
-  loss_alone      | "abc --loss 5"            | "--loss needs a --seed"
-  script_and_seed | "abc --seed 1 --lose 1"   | "give --lose or --seed, but not both"
-  bad_script      | "abc --lose two"          | "--lose: can't read two. Write entries such as 3, r3, 3x2 or 3@2"
-  no_such_piece   | "abc --lose r4"           | "--lose: \"r4\" names no piece, since they're numbered from 1 to 3"
+test "--only shows each strategy that it names once, in the usual order" with scenarios {
+  expected = """
+    3 pieces, delay 100 ms, timeout 300 ms, window 4, losing 2
+
+    Strategy                Delivered  Confirmed  Envelopes  Repeats  Wasted
+    One piece at a time        800 ms     900 ms          4        1       0
+    Resend what is missing     425 ms     525 ms          4        1       0
+
+    One piece at a time (stop-and-wait)
+      Piece 2 goes again at 500 ms
+        The sender knew: No receipt for piece 2 came within 300 ms. Piece 1 was confirmed.
+        It couldn't see: The last copy is lost, so this repeat is needed.
+
+    Resend what is missing (selective repeat)
+      Piece 2 goes again at 325 ms
+        The sender knew: No receipt for piece 2 came within 300 ms, so it repeats just that one. Pieces 1 and 3 were confirmed.
+        It couldn't see: The last copy is lost, so this repeat is needed.
+
+    """
+
+  with_tool(() => {
+    names =
+      each("selective-repeat,stop-and-wait,selective-repeat", "Stop-And-Wait,SELECTIVE-REPEAT")
+    expect run_command("abc --lose 2 --only {names} --text") == CommandResult { stdout: expected }
+  })
+}
+
+const unknown_name = "--only: each name has to be stop-and-wait, go-back-N or selective-repeat"
+
+table Mistake     | arguments: Str             | complaint: Str {
+  empty_message   | "''"                       | "MESSAGE: can't be empty"
+  no_delay        | "abc --delay 0s"           | "--delay: has to be from 1us to 100h"
+  long_timeout    | "abc --timeout 101h"       | "--timeout: has to be from 1us to 100h"
+  no_speed        | "abc --speed 0"            | "--speed: has to be from 0.01 to 100"
+  no_window       | "abc --window 0"           | "--window: has to be at least 1"
+  empty_piece     | "abc --piece 0"            | "--piece: has to be at least 1"
+  total_loss      | "abc --seed 1 --loss 100"  | "--loss: has to be from 0 to 99"
+  loss_alone      | "abc --loss 5"             | "--loss needs a --seed"
+  script_and_seed | "abc --seed 1 --lose 1"    | "give --lose or --seed, but not both"
+  bad_script      | "abc --lose two"           | "--lose: can't read two. Write entries such as 3, r3, 3x2 or 3@2"
+  no_such_piece   | "abc --lose r4"            | "--lose: \"r4\" names no piece, since they're numbered from 1 to 3"
+  no_names        | "abc --only ''"            | unknown_name
+  empty_name      | "abc --only go-back-N,"    | unknown_name
+  other_name      | "abc --only go-back-N,tcp" | unknown_name
 }
 
 test "a mistake on the command line is explained" with scenarios {

@@ -8,7 +8,7 @@ pub type Seconds = F64
 
 pub type Pace =
   | normal
-  | hurried    // Only one strategy is still running.
+  | hurried    // Only one of several strategies is still running.
   | shortened  // Nothing is on any link.
   | paused     // The link's time stands still, so that something can be read.
 
@@ -63,7 +63,7 @@ pub fn plan(runs: [Run], delay: Interval) -> Pacing {
   pacing.extend(:paused, 0, opening_pause)
   for entry in find_marks(runs, delay).entry_list().sorted_by(entry => entry.key) {
     if entry.key > now {
-      is_hurried = running == 1
+      is_hurried = running == 1 and runs.size > 1
       length = crossing * F64(entry.key - now) / F64(delay) / if is_hurried { 2.0 } else { 1.0 }
       if parcels == 0 and length > longest_dull_wait {
         pacing.extend(:shortened, entry.key, longest_dull_wait)

@@ -23,6 +23,12 @@ test "a long wait is shortened, each resend gets a pause, and the last runner is
   ]
 }
 
+test "a strategy that's shown alone is never hurried" {
+  scenario = scripted("")
+  expect outline(plan(simulation.simulate_all(scenario, [:one_at_a_time]), scenario.delay))
+    == ["paused to 0 in 1.5", "normal to 800 in 12.8", "paused to 800 in 6.0"]
+}
+
 test "the viewer's time only moves forward, and no parcel is in view during a shortened wait" (
   sample: Sample,
 ) {

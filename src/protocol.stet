@@ -6,10 +6,10 @@ pub type Micros = Int
 // Pieces are numbered from 1, in the order that they have in the message.
 pub type PieceNumber = Int where it >= 1
 
-pub table Strategy | title: Str               | textbook_name: Str {
-  one_at_a_time    | "One piece at a time"    | "stop-and-wait"
-  resend_all       | "Resend everything"      | "go-back-N"
-  resend_missing   | "Resend what is missing" | "selective repeat"
+pub table Strategy | title: Str               | textbook_name: Str | option_name: Str {
+  one_at_a_time    | "One piece at a time"    | "stop-and-wait"    | "stop-and-wait"
+  resend_all       | "Resend everything"      | "go-back-N"        | "go-back-N"
+  resend_missing   | "Resend what is missing" | "selective repeat" | "selective-repeat"
 }
 
 // Whether each piece is kept and confirmed by itself. If not, the receiver only accepts the next

@@ -137,10 +137,12 @@ pub const max_repeats = 250_000
 
 pub data TooManyRepeats { strategy: Strategy }
 
-pub fn simulate_all(scenario: Scenario) -> List<Run> {
-  // Every strategy is run, and all under the same delay, limits and losses.
+pub fn simulate_all(scenario: Scenario, chosen: [Strategy] = Strategy.all) -> List<Run> {
+  // Each chosen strategy is run once, in the usual order, and all under the same delay, limits and
+  // losses.
+  spec usual_order = [Strategy.one_at_a_time, Strategy.resend_all, Strategy.resend_missing]
   claim if succeeds {
-    result.map(run => run.strategy) == [:one_at_a_time, :resend_all, :resend_missing]
+    result.map(run => run.strategy) == usual_order.filter(strategy => chosen.has(strategy))
   }
 
   claim if succeeds {
@@ -149,7 +151,9 @@ pub fn simulate_all(scenario: Scenario) -> List<Run> {
     }
   }
 
-  Strategy.all.map(strategy => simulate_strategy(scenario, strategy))
+  Strategy.all
+    .filter(strategy => chosen.has(strategy))
+    .map(strategy => simulate_strategy(scenario, strategy))
 }
 
 pub fn simulate_strategy(

@@ -118,6 +118,14 @@ test "a run is given up just if the model has more repeats than the limit" (
   }
 }
 
+test "leaving a strategy out changes nothing for the others" (
+  sample: Sample,
+  chosen: List<Strategy>,
+) {
+  expect simulate_all(sample.scenario(), chosen)
+    == simulate_all(sample.scenario()).filter(run => chosen.has(run.strategy))
+}
+
 test "the recorded events keep the rules" (sample: Sample, strategy: Strategy) {
   scenario = sample.scenario()
   run = simulate_strategy(scenario, strategy)

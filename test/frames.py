@@ -277,7 +277,7 @@ def check_pace(frame, runs):
         assert frame.notes == ["Paused for a resend"] * is_resending
         return
 
-    is_hurried = sum(run.ended_at > frame.time for run in runs) == 1
+    is_hurried = sum(run.ended_at > frame.time for run in runs) == 1 < len(runs)
     usual = CROSSING_SECONDS * frame.step / runs[0].settings.delay / (2 if is_hurried else 1)
     if frame.notes and frame.notes[0].startswith("Nothing in flight"):
         assert is_quiet(runs, frame.time) and frame.step_seconds < usual
@@ -305,7 +305,7 @@ def check_legend(picture):
 def check_against_model(film, frames, settings, transcript):
     if settings.is_seeded:
         settings.lost = seeded_losses(film)
-    runs = [model.Run(settings, strategy) for strategy in model.STRATEGIES]
+    runs = [model.Run(settings, strategy) for strategy in settings.strategies]
     heading, table, *sections = transcript.split("\n\n")
     assert figures(heading)[:4] == [len(settings.pieces), settings.delay, settings.timeout, settings.window]
     assert frames[-1].time == max(run.ended_at for run in runs)
@@ -350,8 +350,9 @@ def check(message, options, shown=None):
     window = int(re.search(r"window (\d+)", heading)[1])
     pictures = [frame.picture for frame in frames] + [film.still()]
     lanes = list(zip(*(map(Lane, picture.of_kind("lane")) for picture in pictures)))
-    assert len(lanes) == len(sections) == 3
-    for (*played, still), allowed, section in zip(lanes, [1, window, window], sections):
+    assert len(lanes) == len(sections) == len(frames[0].race) == len(settings.strategies)
+    windows = [1 if strategy == model.ONE_AT_A_TIME else window for strategy in settings.strategies]
+    for (*played, still), allowed, section in zip(lanes, windows, sections):
         check_rules(played, still, shown or message, allowed, re.findall(r"Piece \d+ goes again at .*", section))
 
 
@@ -364,6 +365,8 @@ check("abcdef", "--delay 1us --seed 5 --window 9223372036854775807")
 check("A longer message takes several rows of cells, and two lines.", "--piece 3 --seed 1 --window 6")
 check("Long pieces are cut short in a cell.", "--piece 12 --lose 1,r2x2 --delay 3ms --speed 2.5")
 check("</text><script>&\"'é👩‍🚀\t\n\x01", "--lose 1", shown="</text><script>&\"'é👩‍🚀␉↵␁")
+for names in [*model.NAMES, "selective-repeat,Go-Back-N", "selective-repeat,stop-and-wait"]:
+    check("Only some", f"--lose 2,r4 --timeout 1s --only {names}")
 for seed in range(3):
     check("Random losses", f"--seed {seed} --loss 30")
 

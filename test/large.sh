@@ -41,3 +41,8 @@ refuse "the message isn't UTF-8" "$(printf 'caf\351')"
 
 # U+10FEE9 is a character like any other, though arguments use it to stand for the byte above.
 "$PROGRAM" "$(printf 'caf\364\217\273\251')" --text | grep -q '^4 pieces,'
+
+# Going back repeats three more pieces each time, but that only counts if it's shown.
+refuse 'Resend everything would take more' abcd --lose 1x100000 --text
+"$PROGRAM" abcd --lose 1x100000 --only stop-and-wait,selective-repeat --text > transcript
+[ "$(grep -c 'goes again at' transcript)" = 200000 ]

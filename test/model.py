@@ -5,6 +5,7 @@ from dataclasses import dataclass, field
 
 ONE_AT_A_TIME, RESEND_ALL, RESEND_MISSING = STRATEGIES = range(3)
 TITLES = ["One piece at a time", "Resend everything", "Resend what is missing"]
+NAMES = ["stop-and-wait", "go-back-n", "selective-repeat"]
 UNITS = {"us": 1, "ms": 1000, "s": 1_000_000, "h": 3_600_000_000}
 
 
@@ -25,6 +26,8 @@ class Settings:
         self.window = int(given.get("--window", 4))
         self.speed = float(given.get("--speed", 1))
         self.is_seeded = "--seed" in given
+        chosen = given.get("--only", ",".join(NAMES)).lower().split(",")
+        self.strategies = [strategy for strategy in STRATEGIES if NAMES[strategy] in chosen]
 
         # Each lost parcel's kind, number and copy.
         self.lost = set()

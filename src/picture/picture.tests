@@ -1,5 +1,5 @@
 import ../helpers { Sample }
-import ../protocol { Limits }
+import ../protocol { Limits, Strategy }
 
 type Few = Int where 1 <= it <= 3
 
@@ -14,8 +14,8 @@ test "any run can be drawn, with every envelope and caption" (sample: Sample, pi
 }
 
 // If a picture were much larger than its weight, it could fill the memory before it was refused.
-fn check_limit(scenario: Scenario) {
-  runs = simulation.simulate_all(scenario)
+fn check_limit(scenario: Scenario, chosen: [Strategy] = Strategy.all) {
+  runs = simulation.simulate_all(scenario, chosen)
   size = draw(scenario, runs, 1.0).size
   least = weight.least_bytes(runs, pacing.plan(runs, scenario.delay), scenario.delay)
   expect least <= size <= 3 * least + 20_000
@@ -31,13 +31,25 @@ test "a picture is refused just if it's over the limit, and its weight is near i
   check_limit(Sample { ..sample, piece_count }.scenario())
 }
 
+test "a picture of one strategy is refused just if it's over the limit" (
+  sample: Sample,
+  piece_count: Few,
+  strategy: Strategy,
+) {
+  set_time_limit(120s)
+  check_limit(Sample { ..sample, piece_count }.scenario(), [strategy])
+}
+
 test "the weight keeps up with a picture that has very many pauses, or very many pieces" {
   set_time_limit(120s)
   (piece_count, delay, timeout) = each((1, 120, 1), (200, 1, 3))
-  check_limit(Scenario {
+  scenario = Scenario {
     pieces: List.filled(piece_count, "a"),
     delay,
     limits: Limits { window: 200, timeout, gap: 1 },
     losses: :scripted([]),
-  })
+  }
+
+  check_limit(scenario)
+  for strategy in Strategy.all { check_limit(scenario, [strategy]) }
 }
