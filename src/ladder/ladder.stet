@@ -1,0 +1,91 @@
+// What one strategy's ladder shows, both in the picture and in the text. A run's events settle a
+// parcel's fate as it leaves, and here that fate is put at the time when it's seen.
+import ../captions { Caption }
+import ../link { Trip }
+import ../losses { Parcel }
+import ../pacing
+import ../protocol { Micros, Strategy }
+import ../receiver { Outcome }
+import ../simulation { Event, Run, Scenario }
+
+pub type Deed =
+  | left(Trip)
+  | lost(Parcel)
+  | envelope_arrived(number: Int, Outcome, delivered: List<Int>)
+  | receipt_arrived(number: Int, confirmed: List<Int>)
+  | timed_out(number: Int)
+
+pub data Happening { at: Micros, deed: Deed }
+
+// The nth caption explains the nth repeat.
+pub data Ladder { strategy: Strategy, happenings: List<Happening>, captions: List<Caption> }
+
+pub fn Ladder.of(run: Run, scenario: Scenario) -> Ladder {
+  Ladder {
+    strategy: run.strategy,
+    happenings: happenings(run.events, scenario),
+    captions: captions.for_run(run, scenario),
+  }
+}
+
+pub fn Deed.is_repeat(self) -> Bool {
+  self is :left(trip) and trip.parcel.kind is :envelope and trip.parcel.copy_number > 1
+}
+
+// The order within an instant.
+fn Deed.rank(self) -> Int {
+  match self {
+    :lost(parcel) => if parcel.kind is :envelope { 1 } else { 2 }
+    :envelope_arrived(_, _, _) => 3
+    :left(trip) => if trip.parcel.kind is :receipt { 4 } else { 7 }
+    :receipt_arrived(_, _) => 5
+    :timed_out(_) => 6
+  }
+}
+
+fn happenings(events: [Event], scenario: Scenario) -> List<Happening> {
+  (delivered, confirmed) = progress(events)
+  var found = List<Happening>(), last_left = Map<Int, Micros>()
+  for event in events {
+    at = event.at
+    match event.action {
+      :sent(trip) => {
+        parcel = trip.parcel
+        gone_at = at + pacing.time_in_view(trip, scenario.delay)
+        found.push(Happening { at, deed: :left(trip) })
+        if parcel.kind is :envelope { last_left[parcel.number] = at }
+
+        // An envelope's arrival is an event of its own, but a receipt's isn't.
+        if trip.is_lost {
+          found.push(Happening { at: gone_at, deed: :lost(parcel) })
+        } else if parcel.kind is :receipt {
+          pieces = confirmed.get(gone_at) else []
+          found.push(Happening { at: gone_at, deed: :receipt_arrived(parcel.number, pieces) })
+        }
+      }
+      :arrived(number, outcome) => {
+        pieces = delivered.get(at) else []
+        found.push(Happening { at, deed: :envelope_arrived(number, outcome, pieces) })
+      }
+      // A piece also falls due when the sender goes back to an earlier one.
+      :fell_due(number) => if last_left.get(number) == at - scenario.limits.timeout {
+        found.push(Happening { at, deed: :timed_out(number) })
+      }
+      :resent(_) | :delivered(_) | :confirmed(_) | :window_moved(_) => {}
+    }
+  }
+
+  found.sorted_by(happening => (happening.at, happening.deed.rank()))
+}
+
+// The pieces that are delivered at each instant, and those that are confirmed. At most one parcel
+// arrives at each end at once, so they're all its doing.
+fn progress(events: [Event]) -> (Map<Micros, List<Int>>, Map<Micros, List<Int>>) {
+  var delivered = Map<Micros, List<Int>>(), confirmed = Map<Micros, List<Int>>()
+  for event in events {
+    if event.action is :delivered(number) { delivered.get_or_insert(event.at, []).push(number) }
+    if event.action is :confirmed(number) { confirmed.get_or_insert(event.at, []).push(number) }
+  }
+
+  (delivered, confirmed)
+}
