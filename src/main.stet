@@ -1,13 +1,15 @@
-// Reads the command line, runs the strategies, and writes the animation or the transcript.
+// Reads the command line, runs the strategies, and writes the animation, the ladder or their text.
 import cli
 import io
 import system
+import ./ladder/answer_key
+import ./ladder/ladder { Ladder }
 import ./losses { Losses, Percent }
 import ./message { PieceSize }
 import ./picture/picture
 import ./protocol { Limits, Strategy, Window }
 import ./report
-import ./simulation { Scenario }
+import ./simulation { Run, Scenario }
 
 // The upper limit keeps a run's clock far from overflowing.
 type Span = Duration where 1us <= it <= 100h, "has to be from 1us to 100h"
@@ -20,6 +22,7 @@ data Options {
   message: Message,
   out: cli.File?,  // where to save it, in place of standard output
   text: Bool,  // write the comparison and every caption as text, in place of the SVG
+  ladder: Bool,  // write a still time-sequence diagram, or with --text a line for each happening
   only: Text?,  // show just these, with commas between: stop-and-wait, go-back-N, selective-repeat
   speed: Speed = 1.0,  // how fast the animation plays
   delay: Span = 100ms,  // how long the link takes, one way
@@ -32,7 +35,8 @@ data Options {
   piece: PieceSize?,  // characters in each piece (enough to make at most 8 if not given)
 }
   where lose is none or seed is none, "give --lose or --seed, but not both",
-    loss is none or seed is not none, "--loss needs a --seed"
+    loss is none or seed is not none, "--loss needs a --seed",
+    text or not ladder, "--ladder needs --text"
 
 Options is cli.Cli {
   message as "MESSAGE",
@@ -79,6 +83,15 @@ fn Options.strategies(self) -> List<Strategy> {
   })
 }
 
+fn Options.output(self, scenario: Scenario, runs: [Run]) -> Text {
+  match (@ladder, @text) {
+    (false, false) => picture.draw(scenario, runs, @speed)
+    (false, true) => report.transcript(scenario, runs)
+    (true, _) =>
+      answer_key.write(report.comparison(scenario, runs), runs.map(run => Ladder.of(run, scenario)))
+  }
+}
+
 fn refuse(reason: Str) -> u8 {
   cli.report(cli.invalid("retries", system.unquoted_line(reason)))
 }
@@ -93,13 +106,9 @@ fn main() -> u8 {
     return refuse("{excess}. Lose less, or give a longer --timeout")
   }
 
-  output = if options.text {
-    report.transcript(scenario, runs)
-  } else {
-    picture.draw(scenario, runs, options.speed) catch _ {
-      excess = "the picture would be over {picture.max_bytes / 1_000_000} MB"
-      return refuse("{excess}. Send fewer envelopes, or use --text")
-    }
+  output = options.output(scenario, runs) catch _ {
+    excess = "the picture would be over {picture.max_bytes / 1_000_000} MB"
+    return refuse("{excess}. Send fewer envelopes, or use --text")
   }
 
   io.save_or_print(options.out?.path(), add => add(output)) catch e {

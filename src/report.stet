@@ -1,7 +1,7 @@
 // Compares the runs in plain text.
 import unicode
-import ./captions
-import ./protocol { Micros }
+import ./captions { Caption }
+import ./protocol { Micros, Strategy }
 import ./simulation { Event, Run, Scenario }
 import ./wording
 
@@ -65,15 +65,22 @@ pub fn comparison(scenario: Scenario, runs: [Run]) -> Text {
 pub fn transcript(scenario: Scenario, runs: [Run]) -> Text {
   var text = comparison(scenario, runs)
   for run in runs {
-    text.add("\n{run.strategy.title} ({run.strategy.textbook_name})\n")
+    text.add(section_title(run.strategy))
     explained = captions.for_run(run, scenario)
     if explained.is_empty() { text.add("  Nothing is sent twice.\n") }
     for caption in explained {
       text.add("  {caption.heading}\n")
-      text.add("    {captions.knew_label} {caption.knew}\n")
-      text.add("    {captions.hidden_label} {caption.hidden}\n")
+      text.add(explanation(caption))
     }
   }
 
   text
+}
+
+pub fn section_title(strategy: Strategy) -> Text {
+  "\n{strategy.title} ({strategy.textbook_name})\n"
+}
+
+pub fn explanation(caption: Caption) -> Text {
+  "    {captions.knew_label} {caption.knew}\n    {captions.hidden_label} {caption.hidden}\n"
 }

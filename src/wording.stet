@@ -1,5 +1,5 @@
-// Puts times and lists of pieces into words.
-import ./protocol { Micros }
+// Puts times, receipts and lists of pieces into words.
+import ./protocol { Micros, Strategy }
 
 // Times are exact, and stay in milliseconds for long enough that most runs need only one unit.
 pub fn time(micros: Micros) -> Text {
@@ -8,6 +8,11 @@ pub fn time(micros: Micros) -> Text {
   var fraction = (micros % unit).zero_pad(places)
   while fraction.ends_with("0") { _ = fraction.pop() }
   if fraction.is_empty() { "{whole} {name}" } else { "{whole}.{fraction} {name}" }
+}
+
+pub fn receipt(strategy: Strategy, number: Int) -> Text {
+  if number == 0 { return "got none" }
+  if strategy.is_selective() or number == 1 { "got {number}" } else { "got 1–{number}" }
 }
 
 // Lists the pieces from 1 to `through` and then those in `beyond`, as in "1–2, 4 and 6–8".

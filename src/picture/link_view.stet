@@ -4,6 +4,7 @@ import ../link { Trip }
 import ../pacing { Seconds }
 import ../protocol { Micros, Strategy }
 import ../simulation { Run }
+import ../wording
 import ./stage { Hue, Stage, bold, faint, label, piece_label }
 
 const near_end = 520
@@ -38,7 +39,8 @@ fn flight(stage: Stage, strategy: Strategy, left_at: Micros, trip: Trip) -> Html
       hue: Hue = if parcel.copy_number > 1 { :red } else { :blue }
       (envelope_track, near_end, far_end, Html.join([envelope("{parcel.number}", hue), piece]))
     }
-    :receipt => (receipt_track, far_end, near_end, receipt(receipt_words(strategy, parcel.number)))
+    :receipt =>
+      (receipt_track, far_end, near_end, receipt(wording.receipt(strategy, parcel.number)))
   }
 
   gone_at = left_at + pacing.time_in_view(trip, stage.scenario.delay)
@@ -83,12 +85,3 @@ pub fn receipt(words: Str) -> Html {
     <rect x='{-half}' y='-11' width='{2 * half}' height='22' rx='11' fill='{Hue.green.pale}' stroke='{Hue.green.strong}' stroke-width='1.5'/>{label(0, 5, 13, Hue.green.strong, words, :middle)}
     """
 }
-
-fn receipt_words(strategy: Strategy, number: Int) -> Text {
-  if number == 0 { return "got none" }
-  if strategy.is_selective() or number == 1 { "got {number}" } else { "got 1–{number}" }
-}
-
-expect receipt_words(:resend_all, 0) == "got none"
-expect receipt_words(:resend_all, 3) == "got 1–3"
-expect receipt_words(:resend_missing, 3) == "got 3"

@@ -1,0 +1,200 @@
+// These tests run the real main on a simulated machine.
+import server/scenarios { CommandResult, run_command }
+import ../main
+
+fn check_key(arguments: Str, expected: Str) {
+  scenarios.run(main.main, autostart: false, () => {
+    expect run_command("{arguments} --ladder --text") == CommandResult { stdout: expected }
+  })
+}
+
+test "the answer key has the comparison, and then each strategy's happenings" with scenarios {
+  expected = """
+    3 pieces, delay 100 ms, timeout 300 ms, window 4, losing 1
+
+    Strategy                Delivered  Confirmed  Envelopes  Repeats  Wasted
+    One piece at a time        800 ms     900 ms          4        1       0
+    Resend everything          450 ms     550 ms          6        3       2
+    Resend what is missing     400 ms     500 ms          4        1       0
+
+    One piece at a time (stop-and-wait)
+      0 ms: envelope 1 leaves
+      50 ms: envelope 1 is lost
+      300 ms: piece 1 times out
+      300 ms: envelope 1 leaves again
+        The sender knew: No receipt for piece 1 came within 300 ms. Nothing was confirmed yet.
+        It couldn't see: The last copy is lost, so this repeat is needed.
+      400 ms: envelope 1 arrives and delivers 1
+      400 ms: receipt "got 1" leaves
+      500 ms: receipt "got 1" arrives and confirms 1
+      500 ms: envelope 2 leaves
+      600 ms: envelope 2 arrives and delivers 2
+      600 ms: receipt "got 1–2" leaves
+      700 ms: receipt "got 1–2" arrives and confirms 2
+      700 ms: envelope 3 leaves
+      800 ms: envelope 3 arrives and delivers 3
+      800 ms: receipt "got 1–3" leaves
+      900 ms: receipt "got 1–3" arrives and confirms 3
+
+    Resend everything (go-back-N)
+      0 ms: envelope 1 leaves
+      25 ms: envelope 2 leaves
+      50 ms: envelope 1 is lost
+      50 ms: envelope 3 leaves
+      125 ms: envelope 2 arrives and is thrown away
+      125 ms: receipt "got none" leaves
+      150 ms: envelope 3 arrives and is thrown away
+      150 ms: receipt "got none" leaves
+      225 ms: receipt "got none" arrives and confirms nothing new
+      250 ms: receipt "got none" arrives and confirms nothing new
+      300 ms: piece 1 times out
+      300 ms: envelope 1 leaves again
+        The sender knew: No receipt for piece 1 came within 300 ms, so it starts again from there. Nothing was confirmed yet.
+        It couldn't see: The last copy is lost, so this repeat is needed.
+      325 ms: envelope 2 leaves again
+        The sender knew: Piece 1 timed out, so every unconfirmed piece after it goes again too. Nothing was confirmed yet.
+        It couldn't see: The last copy arrived out of order, and the receiver threw it away.
+      350 ms: envelope 3 leaves again
+        The sender knew: Piece 1 timed out, so every unconfirmed piece after it goes again too. Nothing was confirmed yet.
+        It couldn't see: The last copy arrived out of order, and the receiver threw it away.
+      400 ms: envelope 1 arrives and delivers 1
+      400 ms: receipt "got 1" leaves
+      425 ms: envelope 2 arrives and delivers 2
+      425 ms: receipt "got 1–2" leaves
+      450 ms: envelope 3 arrives and delivers 3
+      450 ms: receipt "got 1–3" leaves
+      500 ms: receipt "got 1" arrives and confirms 1
+      525 ms: receipt "got 1–2" arrives and confirms 2
+      550 ms: receipt "got 1–3" arrives and confirms 3
+
+    Resend what is missing (selective repeat)
+      0 ms: envelope 1 leaves
+      25 ms: envelope 2 leaves
+      50 ms: envelope 1 is lost
+      50 ms: envelope 3 leaves
+      125 ms: envelope 2 arrives and waits
+      125 ms: receipt "got 2" leaves
+      150 ms: envelope 3 arrives and waits
+      150 ms: receipt "got 3" leaves
+      225 ms: receipt "got 2" arrives and confirms 2
+      250 ms: receipt "got 3" arrives and confirms 3
+      300 ms: piece 1 times out
+      300 ms: envelope 1 leaves again
+        The sender knew: No receipt for piece 1 came within 300 ms, so it repeats just that one. Pieces 2–3 were confirmed.
+        It couldn't see: The last copy is lost, so this repeat is needed.
+      400 ms: envelope 1 arrives and delivers 1–3
+      400 ms: receipt "got 1" leaves
+      500 ms: receipt "got 1" arrives and confirms 1
+
+    """
+
+  check_key("Hi! --lose 1", expected)
+}
+
+test "a later receipt confirms what a lost one would have" with scenarios {
+  expected = """
+    2 pieces, delay 100 ms, timeout 300 ms, window 4, losing r1
+
+    Strategy             Delivered  Confirmed  Envelopes  Repeats  Wasted
+    One piece at a time     600 ms     700 ms          3        1       1
+    Resend everything       125 ms     225 ms          2        0       0
+
+    One piece at a time (stop-and-wait)
+      0 ms: envelope 1 leaves
+      100 ms: envelope 1 arrives and delivers 1
+      100 ms: receipt "got 1" leaves
+      150 ms: receipt "got 1" is lost
+      300 ms: piece 1 times out
+      300 ms: envelope 1 leaves again
+        The sender knew: No receipt for piece 1 came within 300 ms. Nothing was confirmed yet.
+        It couldn't see: The piece did arrive. It's the receipt that is lost.
+      400 ms: envelope 1 arrives and is a duplicate
+      400 ms: receipt "got 1" leaves
+      500 ms: receipt "got 1" arrives and confirms 1
+      500 ms: envelope 2 leaves
+      600 ms: envelope 2 arrives and delivers 2
+      600 ms: receipt "got 1–2" leaves
+      700 ms: receipt "got 1–2" arrives and confirms 2
+
+    Resend everything (go-back-N)
+      0 ms: envelope 1 leaves
+      25 ms: envelope 2 leaves
+      100 ms: envelope 1 arrives and delivers 1
+      100 ms: receipt "got 1" leaves
+      125 ms: envelope 2 arrives and delivers 2
+      125 ms: receipt "got 1–2" leaves
+      150 ms: receipt "got 1" is lost
+      225 ms: receipt "got 1–2" arrives and confirms 1–2
+
+    """
+
+  check_key("ab --lose r1 --only GO-BACK-N,stop-and-wait", expected)
+}
+
+test "happenings at one instant have a fixed order" with scenarios {
+  expected = """
+    4 pieces, delay 100 ms, timeout 250 ms, window 4, losing 1 r3
+
+    Strategy                Delivered  Confirmed  Envelopes  Repeats  Wasted
+    Resend what is missing     350 ms     550 ms          6        2       1
+
+    Resend what is missing (selective repeat)
+      0 ms: envelope 1 leaves
+      50 ms: envelope 1 is lost
+      50 ms: envelope 2 leaves
+      100 ms: envelope 3 leaves
+      150 ms: envelope 2 arrives and waits
+      150 ms: receipt "got 2" leaves
+      150 ms: envelope 4 leaves
+      200 ms: envelope 3 arrives and waits
+      200 ms: receipt "got 3" leaves
+      250 ms: receipt "got 3" is lost
+      250 ms: envelope 4 arrives and waits
+      250 ms: receipt "got 4" leaves
+      250 ms: receipt "got 2" arrives and confirms 2
+      250 ms: piece 1 times out
+      250 ms: envelope 1 leaves again
+        The sender knew: No receipt for piece 1 came within 250 ms, so it repeats just that one. Piece 2 was confirmed.
+        It couldn't see: The last copy is lost, so this repeat is needed.
+      350 ms: envelope 1 arrives and delivers 1–4
+      350 ms: receipt "got 1" leaves
+      350 ms: receipt "got 4" arrives and confirms 4
+      350 ms: piece 3 times out
+      350 ms: envelope 3 leaves again
+        The sender knew: No receipt for piece 3 came within 250 ms, so it repeats just that one. Pieces 2 and 4 were confirmed.
+        It couldn't see: The piece did arrive. It's the receipt that is lost.
+      450 ms: envelope 3 arrives and is a duplicate
+      450 ms: receipt "got 3" leaves
+      450 ms: receipt "got 1" arrives and confirms 1
+      550 ms: receipt "got 3" arrives and confirms 3
+
+    """
+
+  check_key("abcd --timeout 250ms --gap 50ms --lose '1 r3' --only selective-repeat", expected)
+}
+
+test "a loss is rounded up to a microsecond, and is shown even after the last confirmation"
+    with scenarios {
+  expected = """
+    1 piece, delay 0.005 ms, timeout 0.009 ms, window 4, losing r1@2
+
+    Strategy             Delivered  Confirmed  Envelopes  Repeats  Wasted
+    One piece at a time   0.005 ms    0.01 ms          2        1       1
+
+    One piece at a time (stop-and-wait)
+      0 ms: envelope 1 leaves
+      0.005 ms: envelope 1 arrives and delivers 1
+      0.005 ms: receipt "got 1" leaves
+      0.009 ms: piece 1 times out
+      0.009 ms: envelope 1 leaves again
+        The sender knew: No receipt for piece 1 came within 0.009 ms. Nothing was confirmed yet.
+        It couldn't see: The piece did arrive, and a receipt for it was still on its way.
+      0.01 ms: receipt "got 1" arrives and confirms 1
+      0.014 ms: envelope 1 arrives and is a duplicate
+      0.014 ms: receipt "got 1" leaves
+      0.017 ms: receipt "got 1" is lost
+
+    """
+
+  check_key("a --delay 5us --timeout 9us --lose r1@2 --only stop-and-wait", expected)
+}
