@@ -3,7 +3,6 @@ import cli
 import io
 import system
 import ./ladder/answer_key
-import ./ladder/ladder { Ladder }
 import ./losses { Losses, Percent }
 import ./message { PieceSize }
 import ./picture/picture
@@ -23,6 +22,7 @@ data Options {
   out: cli.File?,  // where to save it, in place of standard output
   text: Bool,  // write the comparison and every caption as text, in place of the SVG
   ladder: Bool,  // write a still time-sequence diagram, or with --text a line for each happening
+  until: Span?,  // cut the ladder after this instant
   only: Text?,  // show just these, with commas between: stop-and-wait, go-back-N, selective-repeat
   speed: Speed = 1.0,  // how fast the animation plays
   delay: Span = 100ms,  // how long the link takes, one way
@@ -36,6 +36,7 @@ data Options {
 }
   where lose is none or seed is none, "give --lose or --seed, but not both",
     loss is none or seed is not none, "--loss needs a --seed",
+    until is none or ladder, "--until needs --ladder",
     text or not ladder, "--ladder needs --text"
 
 Options is cli.Cli {
@@ -87,8 +88,7 @@ fn Options.output(self, scenario: Scenario, runs: [Run]) -> Text {
   match (@ladder, @text) {
     (false, false) => picture.draw(scenario, runs, @speed)
     (false, true) => report.transcript(scenario, runs)
-    (true, _) =>
-      answer_key.write(report.comparison(scenario, runs), runs.map(run => Ladder.of(run, scenario)))
+    (true, _) => answer_key.write(scenario, runs, @until?.micros())
   }
 }
 

@@ -105,6 +105,8 @@ table Mistake     | arguments: Str             | complaint: Str {
   script_and_seed | "abc --seed 1 --lose 1"    | "give --lose or --seed, but not both"
   bad_script      | "abc --lose two"           | "--lose: can't read two. Write entries such as 3, r3, 3x2 or 3@2"
   no_such_piece   | "abc --lose r4"            | "--lose: \"r4\" names no piece, since they're numbered from 1 to 3"
+  cut_alone       | "abc --until 300ms --text" | "--until needs --ladder"
+  early_cut       | "abc --ladder --until 0s"  | "--until: has to be from 1us to 100h"
   no_names        | "abc --only ''"            | unknown_name
   empty_name      | "abc --only go-back-N,"    | unknown_name
   other_name      | "abc --only go-back-N,tcp" | unknown_name

@@ -1,14 +1,21 @@
 // The ladders as text, with a line for each happening.
 import ../losses { Parcel }
-import ../protocol { Strategy }
+import ../protocol { Micros, Strategy }
 import ../receiver { Outcome }
 import ../report
+import ../simulation { Run, Scenario }
 import ../wording
 import ./ladder { Deed, Ladder }
 
-pub fn write(heading: Str, ladders: [Ladder]) -> Text {
-  var text: Text = heading
-  for ladder in ladders {
+pub fn write(scenario: Scenario, runs: [Run], cut: Micros?) -> Text {
+  var text = if cut is none {
+    report.comparison(scenario, runs)
+  } else {
+    "{report.describe(scenario)}\n"
+  }
+
+  for run in runs {
+    ladder = Ladder.of(run, scenario).cut_after(cut)
     text.add(report.section_title(ladder.strategy))
     var repeats = 0
     for happening in ladder.happenings {

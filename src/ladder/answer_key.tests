@@ -1,5 +1,6 @@
 // These tests run the real main on a simulated machine.
 import server/scenarios { CommandResult, run_command }
+import ../helpers { Sample }
 import ../main
 
 fn check_key(arguments: Str, expected: Str) {
@@ -197,4 +198,84 @@ test "a loss is rounded up to a microsecond, and is shown even after the last co
     """
 
   check_key("a --delay 5us --timeout 9us --lose r1@2 --only stop-and-wait", expected)
+}
+
+test "a cut keeps its own instant, and leaves out the comparison" with scenarios {
+  expected = """
+    3 pieces, delay 100 ms, timeout 300 ms, window 4, losing 1 3
+
+    One piece at a time (stop-and-wait)
+      0 ms: envelope 1 leaves
+      50 ms: envelope 1 is lost
+
+    Resend everything (go-back-N)
+      0 ms: envelope 1 leaves
+      25 ms: envelope 2 leaves
+      50 ms: envelope 1 is lost
+      50 ms: envelope 3 leaves
+
+    Resend what is missing (selective repeat)
+      0 ms: envelope 1 leaves
+      25 ms: envelope 2 leaves
+      50 ms: envelope 1 is lost
+      50 ms: envelope 3 leaves
+
+    """
+
+  check_key("Hi! --lose '1 3' --until 50ms", expected)
+}
+
+test "a cut keeps the captions so far, and a strategy that's left out can't get it refused"
+    with scenarios {
+  set_time_limit(120s)
+  expected = """
+    8 pieces, delay 100 ms, timeout 300 ms, window 4, losing 1x100000
+
+    Resend what is missing (selective repeat)
+      0 ms: envelope 1 leaves
+      25 ms: envelope 2 leaves
+      50 ms: envelope 1 is lost
+      50 ms: envelope 3 leaves
+      75 ms: envelope 4 leaves
+      125 ms: envelope 2 arrives and waits
+      125 ms: receipt "got 2" leaves
+      150 ms: envelope 3 arrives and waits
+      150 ms: receipt "got 3" leaves
+      175 ms: envelope 4 arrives and waits
+      175 ms: receipt "got 4" leaves
+      225 ms: receipt "got 2" arrives and confirms 2
+      250 ms: receipt "got 3" arrives and confirms 3
+      275 ms: receipt "got 4" arrives and confirms 4
+      300 ms: piece 1 times out
+      300 ms: envelope 1 leaves again
+        The sender knew: No receipt for piece 1 came within 300 ms, so it repeats just that one. Pieces 2–4 were confirmed.
+        It couldn't see: The last copy is lost, so this repeat is needed.
+
+    """
+
+  check_key("abcdefgh --lose 1x100000 --only selective-repeat --until 300ms", expected)
+}
+
+type Cut = Int where 1 <= it <= 200
+
+test "a cut answer key is the beginning of the whole one" (
+  sample: Sample,
+  strategy: Strategy,
+  cut: Cut,
+) {
+  scenario = sample.scenario()
+  runs = simulation.simulate_all(scenario, [strategy])
+  whole = write(scenario, runs, none).lines()
+  kept = write(scenario, runs, cut).lines()
+
+  // The table and the blank line above it take three lines.
+  rest = whole[kept.size + 3..]
+  expect whole == [kept[0]] + whole[1..4] + kept[1..] + rest
+  expect kept.all(line => time_of(line) is none or time_of(line) is some(at) and at <= cut)
+  expect rest.is_empty() or time_of(rest[0]) is some(at) and at > cut
+}
+
+fn time_of(line: Str) -> Micros? {
+  (time, some(_)) = line.cut_text(" ms: ") else return none
+  ((try time.trim().to_float()) * 1000.0).round().to_int()
 }

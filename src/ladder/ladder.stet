@@ -28,6 +28,16 @@ pub fn Ladder.of(run: Run, scenario: Scenario) -> Ladder {
   }
 }
 
+// Keeps all that happens up to and at this instant, or everything if there's no cut.
+pub fn Ladder.cut_after(take self, cut: Micros?) -> Ladder {
+  until = cut else return self
+  Ladder {
+    strategy: @strategy,
+    happenings: @happenings.filter(happening => happening.at <= until),
+    captions: @captions.filter(caption => caption.at <= until),
+  }
+}
+
 pub fn Deed.is_repeat(self) -> Bool {
   self is :left(trip) and trip.parcel.kind is :envelope and trip.parcel.copy_number > 1
 }
