@@ -2,7 +2,7 @@
 // parcel's fate as it leaves, and here that fate is put at the time when it's seen.
 import ../captions { Caption }
 import ../link { Trip }
-import ../losses { Parcel }
+import ../losses { Kind, Parcel }
 import ../pacing
 import ../protocol { Micros, Strategy }
 import ../receiver { Outcome }
@@ -37,6 +37,8 @@ pub fn Ladder.cut_after(take self, cut: Micros?) -> Ladder {
     captions: @captions.filter(caption => caption.at <= until),
   }
 }
+
+pub fn Deed.sends(self, kind: Kind) -> Bool { self is :left(trip) and trip.parcel.kind == kind }
 
 pub fn Deed.is_repeat(self) -> Bool {
   self is :left(trip) and trip.parcel.kind is :envelope and trip.parcel.copy_number > 1
