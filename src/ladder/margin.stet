@@ -1,0 +1,79 @@
+// Labels go beside an upright line, each level with its own instant. Those that are too close
+// together step out into further columns, so that none covers another.
+import markup
+import ../picture/stage
+import ../protocol { Micros }
+import ./marks { symbol_size }
+
+pub data Label {
+  at: Micros,
+  kind: Literal,
+  symbol: Html? = none,
+  words: Text,
+  is_bold: Bool = false,
+}
+
+const spacing = 4
+
+fn Label.indent(self) -> Int {
+  if @symbol is none { 0 } else { symbol_size + 2 }
+}
+
+fn Label.width(self) -> Int {
+  @indent() + (marks.text_width(@words).ceil().to_int() else panic("a label is short"))
+}
+
+// A label's place only depends on its margin, so it's the same whichever others are drawn.
+pub type Margin { columns: Map<Micros, Int>, column_width: Int, pub readonly width: Int }
+
+// The labels are in order of time, and no two have the same one.
+pub fn plan(labels: [Label], line_time: Micros) -> Margin {
+  columns = assign_columns(labels.map(label => label.at), line_time)
+  column_width = (labels.map(label => label.width()).max() else 0) + spacing
+  count = columns.values().max().map(last => last + 1) else 0
+  Margin { columns, column_width, width: count * column_width }
+}
+
+fn assign_columns(times: [Micros], line_time: Micros) -> Map<Micros, Int> {
+  // `latest` has the time of the latest label in each column, and the column, oldest first.
+  var columns = Map<Micros, Int>(), latest = Deque<(Micros, Int)>()
+  for time in times {
+    if latest.last() is some(newest) and time - newest.0 >= line_time { latest = Deque() }
+
+    var column = latest.size
+    if latest.first() is some(oldest) and time - oldest.0 >= line_time {
+      column = oldest.1
+      _ = latest.pop_front()
+    }
+
+    latest.push_back((time, column))
+    columns[time] = column
+  }
+
+  columns
+}
+
+// How far a label is from the margin's inner edge.
+pub fn Margin.offset(self, label: Label) -> Int {
+  spacing + @column_width * (@columns.get(label.at) else panic("each label was planned"))
+}
+
+pub type Side = left | right
+
+// Draws a label that's this far to one side of the origin. It hides any leader that's behind it.
+pub fn Label.draw(self, side: Side, distance: Int) -> Html {
+  x = if side is :left { -distance - @width() } else { distance }
+  var parts: Html = "<rect x='{x}' y='-5' width='{@width()}' height='10' fill='white'/>"
+  if @symbol is some(symbol) {
+    parts.add("<g transform='translate({x + symbol_size / 2} 0)'>{symbol}</g>")
+  }
+
+  words = marks.text(x + @indent(), 3, @words)
+  parts.add(if @is_bold { stage.bold(words) } else { words })
+  parts
+}
+
+// The thin line that joins a label to its instant.
+pub fn leader(side: Side, distance: Int) -> Html {
+  "<path d='M0 0H{if side is :left { -distance } else { distance }}' stroke='#777' stroke-width='0.5'/>"
+}

@@ -1,0 +1,25 @@
+test "labels step out only while they're crowded" {
+  expect assign_columns([0, 6, 12, 18, 40, 41, 42, 52, 70], 12).values()
+    == [0, 1, 0, 1, 0, 1, 2, 0, 0]
+}
+
+test "a margin with no labels takes no room" { expect plan([], 12).width == 0 }
+
+type Step = Int where 1 <= it <= 15
+
+test "no label covers another, or leaves its margin" (steps: List<Step>) {
+  var labels = List<Label>(), at = 0
+  for step in steps {
+    at += step
+    labels.push(Label { at, kind: "label", words: "1".repeat(step) })
+  }
+
+  margin = plan(labels, 12)
+  for index, label in labels {
+    (start, end) = (margin.offset(label), margin.offset(label) + label.width())
+    expect 0 < start < end <= margin.width
+    for other in labels[..index].filter(other => label.at - other.at < 12) {
+      expect margin.offset(other) > end or margin.offset(other) + other.width() < start
+    }
+  }
+}
