@@ -3,6 +3,7 @@ import cli
 import io
 import system
 import ./ladder/answer_key
+import ./ladder/diagram
 import ./losses { Losses, Percent }
 import ./message { PieceSize }
 import ./picture/picture
@@ -37,7 +38,7 @@ data Options {
   where lose is none or seed is none, "give --lose or --seed, but not both",
     loss is none or seed is not none, "--loss needs a --seed",
     until is none or ladder, "--until needs --ladder",
-    text or not ladder, "--ladder needs --text"
+    text or until is none, "--until needs --text"
 
 Options is cli.Cli {
   message as "MESSAGE",
@@ -88,7 +89,8 @@ fn Options.output(self, scenario: Scenario, runs: [Run]) -> Text {
   match (@ladder, @text) {
     (false, false) => picture.draw(scenario, runs, @speed)
     (false, true) => report.transcript(scenario, runs)
-    (true, _) => answer_key.write(scenario, runs, @until?.micros())
+    (true, false) => diagram.draw(scenario, runs)
+    (true, true) => answer_key.write(scenario, runs, @until?.micros())
   }
 }
 

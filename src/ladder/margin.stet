@@ -1,7 +1,7 @@
 // Labels go beside an upright line, each level with its own instant. Those that are too close
 // together step out into further columns, so that none covers another.
 import markup
-import ../picture/stage
+import ../picture/stage { Anchor }
 import ../protocol { Micros }
 import ./marks { symbol_size }
 
@@ -19,9 +19,7 @@ fn Label.indent(self) -> Int {
   if @symbol is none { 0 } else { symbol_size + 2 }
 }
 
-fn Label.width(self) -> Int {
-  @indent() + (marks.text_width(@words).ceil().to_int() else panic("a label is short"))
-}
+fn Label.width(self) -> Int { @indent() + marks.room_for(@words) }
 
 // A label's place only depends on its margin, so it's the same whichever others are drawn.
 pub type Margin { columns: Map<Micros, Int>, column_width: Int, pub readonly width: Int }
@@ -58,22 +56,26 @@ pub fn Margin.offset(self, label: Label) -> Int {
   spacing + @column_width * (@columns.get(label.at) else panic("each label was planned"))
 }
 
-pub type Side = left | right
+pub table Side | sign: Int | anchor: Anchor {
+  left         | -1        | :end
+  right        | 1         | :start
+}
 
-// Draws a label that's this far to one side of the origin. It hides any leader that's behind it.
+// Draws a label that's this far to one side of the origin, with its symbol at the nearer end. It
+// hides any leader that's behind it.
 pub fn Label.draw(self, side: Side, distance: Int) -> Html {
-  x = if side is :left { -distance - @width() } else { distance }
-  var parts: Html = "<rect x='{x}' y='-5' width='{@width()}' height='10' fill='white'/>"
+  left = min(side.sign * distance, side.sign * (distance + @width()))
+  var parts: Html = "<rect x='{left}' y='-5' width='{@width()}' height='10' fill='white'/>"
   if @symbol is some(symbol) {
-    parts.add("<g transform='translate({x + symbol_size / 2} 0)'>{symbol}</g>")
+    parts.add("<g transform='translate({side.sign * (distance + symbol_size / 2)} 0)'>{symbol}</g>")
   }
 
-  words = marks.text(x + @indent(), 3, @words)
+  words = marks.text(side.sign * (distance + @indent()), 3, @words, side.anchor)
   parts.add(if @is_bold { stage.bold(words) } else { words })
   parts
 }
 
-// The thin line that joins a label to its instant.
+// The dotted line that joins a label to its instant.
 pub fn leader(side: Side, distance: Int) -> Html {
-  "<path d='M0 0H{if side is :left { -distance } else { distance }}' stroke='#777' stroke-width='0.5'/>"
+  "<path d='M0 0H{side.sign * distance}' stroke='#555' stroke-width='0.6' stroke-dasharray='0.8 1.2'/>"
 }

@@ -1,5 +1,6 @@
 // What a ladder is drawn with. It's all black and gray, so things differ by their shapes.
 import markup
+import unicode/wrapping
 import ../losses { Kind }
 import ../picture/reel { decimal }
 import ../picture/stage { Anchor }
@@ -11,8 +12,16 @@ pub fn text(x: Int, y: Int, words: Str, anchor: Anchor = :start) -> Html {
   "<text x='{x}' y='{y}' text-anchor='{anchor}'>{words}</text>"
 }
 
+pub fn room_for(words: Str) -> Int {
+  text_width(words).ceil().to_int() else panic("a label is short")
+}
+
+pub fn wrap(words: Str, width: Int) -> List<Text> {
+  wrapping.at_spaces(words, F64(width), part => text_width(part))
+}
+
 // An SVG can't measure its own text, so this goes by Helvetica's widths, rounded up.
-pub fn text_width(words: Str) -> F64 {
+fn text_width(words: Str) -> F64 {
   var width = 0.0
   for char in words.chars { width += char_width(char) }
   width
@@ -42,7 +51,7 @@ pub fn head(x: F64, y: F64) -> Html {
   "<path d='M0 0L-7 -2.5V2.5Z' transform='rotate({decimal(y.atan2(x).to_degrees(), 1)})'/>"
 }
 
-pub const cross: Html = "<path d='M-4 -4L4 4M-4 4L4 -4' stroke='black' stroke-width='1.8'/>"
+pub const cross: Html = "<path d='M-3 -3L3 3M-3 3L3 -3' stroke='black' stroke-width='1.6'/>"
 
 // Each of these fits in a square of this size around the origin.
 pub const symbol_size = 8

@@ -19,7 +19,7 @@ const legend_height = 28
 // This is far more than a browser can play, and making it takes about a gigabyte of memory.
 pub const max_bytes = 250_000_000
 
-pub type TooLarge {}
+pub data TooLarge {}
 
 pub fn draw(scenario: Scenario, runs: [Run], speed: F64, byte_limit: Int = max_bytes) -> Text {
   claim if succeeds { result.size <= byte_limit }

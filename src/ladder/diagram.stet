@@ -1,0 +1,74 @@
+// Puts the ladders' SVG together: a heading, the scale, and a lane for each strategy.
+import markup
+import ../picture/heading_view { title }
+import ../picture/picture { TooLarge }
+import ../picture/stage { bold }
+import ../report
+import ../simulation { Run, Scenario }
+import ./ladder { Ladder }
+import ./lane_view { Lane, Margins }
+import ./marks { font_size, text }
+import ./scale { line_height }
+import ./scale_view
+import ./sheet { Sheet, page_margin }
+
+const gutter = 14
+const least_span = 88
+
+// Three lanes make 840, which is the width of A4 paper at four units to a millimeter.
+fn usual_width(lane_count: Int) -> Int { 300 + 180 * lane_count }
+
+pub fn draw(scenario: Scenario, runs: [Run], byte_limit: Int = picture.max_bytes) -> Text {
+  claim if succeeds { result.size <= byte_limit }
+
+  svg = whole(scenario, runs, byte_limit)
+  if svg.size > byte_limit { fail TooLarge {} }
+  svg
+}
+
+fn whole(scenario: Scenario, runs: [Run], byte_limit: Int) -> Text {
+  ladders = runs.map(run => Ladder.of(run, scenario))
+  time_scale = scale.plan(ladders, scenario.delay)
+  margins = ladders.map(ladder => Margins.of(ladder, time_scale))
+
+  // The arrows share what room is left, and the page only grows if that's too little.
+  axis = scale_view.axis_x(time_scale)
+  taken = axis + margins.sum(each => gutter + each.width()) + page_margin
+  width = max(usual_width(runs.size), taken + runs.size * least_span)
+  span = (width - taken) / runs.size
+
+  var sheet = Sheet(byte_limit)
+  top = heading(edit sheet, scenario, width) + lane_view.title_height
+  var lanes = List<Lane>()
+  for each in margins {
+    left = (lanes.last()?.right() else axis) + gutter
+    lanes.push(Lane { margins: each, left, top, span })
+  }
+
+  scale_view.draw(edit sheet, time_scale, axis, top, lanes)
+  for index, lane in lanes { lane.draw(edit sheet, ladders[index], time_scale) }
+  height = top + time_scale.height() + page_margin
+
+  svg: Html = """
+    <svg xmlns='http://www.w3.org/2000/svg' viewBox='0 0 {width} {height}' font-family='Helvetica, Arial, sans-serif' font-size='{font_size}'>
+    <title>{title}</title>
+    <rect width='{width}' height='{height}' fill='white'/>
+    {sheet.content}</svg>
+
+    """
+
+  svg.xml()
+}
+
+// Returns how far down it reaches.
+fn heading(edit sheet: Sheet, scenario: Scenario, width: Int) -> Int {
+  var y = page_margin + line_height
+  sheet.add("<g font-size='16'>{bold(text(page_margin, y, title))}</g>\n")
+  y += 3
+  for row in marks.wrap(report.describe(scenario), width - 2 * page_margin) {
+    y += line_height
+    sheet.add("<g class='settings'>{text(page_margin, y, row)}</g>\n")
+  }
+
+  y + 8
+}

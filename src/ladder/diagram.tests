@@ -1,0 +1,31 @@
+import ../helpers { Sample }
+import ../protocol { Strategy }
+
+type Few = Int where 1 <= it <= 3
+
+test "any run can be drawn, with an arrow for every envelope, and an end to every arrow" (
+  sample: Sample,
+  piece_count: Few,
+) {
+  set_time_limit(120s)
+  scenario = Sample { ..sample, piece_count }.scenario()
+  runs = simulation.simulate_all(scenario)
+  svg = draw(scenario, runs)
+  expect svg.count("class='envelope'") == runs.sum(run => report.tally(run).envelopes)
+  expect svg.count("class='envelope'") + svg.count("class='receipt'")
+    == svg.count("class='head'") + svg.count("class='cross'")
+  expect not svg.contains("NaN")
+}
+
+test "a ladder is refused just if it's over the limit" (
+  sample: Sample,
+  piece_count: Few,
+  strategy: Strategy,
+) {
+  set_time_limit(120s)
+  scenario = Sample { ..sample, piece_count }.scenario()
+  runs = simulation.simulate_all(scenario, [strategy])
+  size = draw(scenario, runs).size
+  expect draw(scenario, runs, size).size == size
+  expect draw(scenario, runs, size - 1) fails TooLarge {}
+}

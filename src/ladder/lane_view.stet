@@ -1,0 +1,153 @@
+// One strategy's ladder. From the left, it has the labels of the timeouts and of the envelopes, the
+// sender's line, the arrows, the receiver's line, and its answers.
+import markup
+import ../link { Trip }
+import ../losses { Kind }
+import ../pacing
+import ../picture/stage { bold }
+import ../protocol { Micros, Strategy }
+import ../receiver { Outcome }
+import ../wording
+import ./ladder { Ladder }
+import ./margin { Label, Margin, Side }
+import ./marks { place, text }
+import ./scale { Scale }
+import ./sheet { Sheet }
+
+pub const title_height = 46
+
+table Strip | side: Side {
+  timeouts  | :left
+  envelopes | :left
+  answers   | :right
+}
+
+pub type Margins { timeouts: Margin, envelopes: Margin, answers: Margin }
+
+pub fn Margins.of(ladder: Ladder, scale: Scale) -> Margins {
+  Margins {
+    timeouts: margin.plan(labels(ladder, :timeouts), scale.line_time()),
+    envelopes: margin.plan(labels(ladder, :envelopes), scale.line_time()),
+    answers: margin.plan(labels(ladder, :answers), scale.line_time()),
+  }
+}
+
+pub fn Margins.width(self) -> Int { @timeouts.width + @envelopes.width + @answers.width }
+
+// How far a label is from its upright line.
+fn Margins.distance(self, strip: Strip, label: Label) -> Int {
+  match strip {
+    :timeouts => @envelopes.width + @timeouts.offset(label)
+    :envelopes => @envelopes.offset(label)
+    :answers => @answers.offset(label)
+  }
+}
+
+table letter(strategy: Strategy) -> Str {
+  :one_at_a_time  => "A"
+  :resend_all     => "B"
+  :resend_missing => "C"
+}
+
+// Names the caption of a strategy's nth repeat.
+pub fn reference(strategy: Strategy, nth: Int) -> Text { "[{letter(strategy)}{nth}]" }
+
+fn labels(ladder: Ladder, strip: Strip) -> List<Label> {
+  var found = List<Label>(), repeats = 0, latest_outcome: Outcome? = none
+  for happening in ladder.happenings {
+    at = happening.at
+    match (strip, happening.deed) {
+      (:timeouts, :timed_out(number)) =>
+        found.push(Label { at, kind: "timeout", symbol: marks.hourglass, words: "{number}" })
+      (:envelopes, :left(trip)) if happening.deed.is_repeat() => {
+        repeats += 1
+        words = "{trip.parcel.number} {reference(ladder.strategy, repeats)}"
+        found.push(Label { at, kind: "departure", words, is_bold: true })
+      }
+      (:envelopes, :left(trip)) if trip.parcel.kind is :envelope =>
+        found.push(Label { at, kind: "departure", words: "{trip.parcel.number}" })
+      (:answers, :envelope_arrived(_, outcome, _)) => latest_outcome = outcome
+      (:answers, :left(trip)) if trip.parcel.kind is :receipt => {
+        outcome = latest_outcome else panic("a receipt answers an envelope")
+        words = wording.receipt(ladder.strategy, trip.parcel.number)
+        found.push(Label { at, kind: "answer", symbol: marks.outcome_symbol(outcome), words })
+      }
+      else => {}
+    }
+  }
+
+  found
+}
+
+// `top` is where the scale begins, and `span` is the distance between the upright lines.
+pub data Lane { margins: Margins, left: Int, top: Int, span: Int }
+
+pub fn Lane.sender_x(self) -> Int { @left + @margins.timeouts.width + @margins.envelopes.width }
+
+pub fn Lane.receiver_x(self) -> Int { @sender_x() + @span }
+
+pub fn Lane.right(self) -> Int { @left + @margins.width() + @span }
+
+pub fn Lane.draw(self, edit sheet: Sheet, ladder: Ladder, scale: Scale) {
+  sheet.add(@titles(ladder.strategy))
+  for happening in ladder.happenings {
+    :left(trip) = happening.deed else continue
+    sheet.add(@arrow(happening.at, trip, happening.deed.is_repeat(), scale))
+  }
+
+  // A leader may have to pass behind other labels, so the leaders all come first.
+  for is_leader in [true, false] {
+    for strip in Strip.all {
+      x = F64(if strip.side is :left { @sender_x() } else { @receiver_x() })
+      for label in labels(ladder, strip) {
+        (y, distance) = (F64(@top) + scale.depth(label.at), @margins.distance(strip, label))
+        sheet.add(
+          if is_leader {
+            place("leader", x, y, margin.leader(strip.side, distance))
+          } else {
+            place(label.kind, x, y, label.draw(strip.side, distance))
+          }
+        )
+      }
+    }
+  }
+}
+
+fn Lane.titles(self, strategy: Strategy) -> Html {
+  middle = (@left + @right()) / 2
+  title = bold(text(middle, @top - 34, "{letter(strategy)}: {strategy.title}", :middle))
+  """
+    <g class='titles'><g font-size='12'>{title}</g>{text(middle, @top - 22, strategy.textbook_name, :middle)}{text(@sender_x(), @top - 9, "Sender", :middle)}{text(@receiver_x(), @top - 9, "Receiver", :middle)}</g>
+
+    """
+}
+
+// Every arrow has the same slope, so it doesn't show its fate before its end.
+fn Lane.arrow(self, left_at: Micros, trip: Trip, is_repeat: Bool, scale: Scale) -> Html {
+  kind = trip.parcel.kind
+  (start, across) = match kind {
+    :envelope => (@sender_x(), F64(@span))
+    :receipt => (@receiver_x(), F64(-@span))
+  }
+
+  down = F64(scale.pitch)
+  share = F64(pacing.time_in_view(trip, scale.delay)) / F64(scale.delay)
+  (x, y) = (share * across, share * down)
+  end = if trip.is_lost {
+    place("cross", x, y, marks.cross)
+  } else {
+    place("head", x, y, marks.head(across, down))
+  }
+
+  place(
+    class_of(kind),
+    F64(start),
+    F64(@top) + scale.depth(left_at),
+    "{marks.shaft(kind, is_repeat, x, y)}{end}",
+  )
+}
+
+table class_of(kind: Kind) -> Literal {
+  :envelope => "envelope"
+  :receipt  => "receipt"
+}
