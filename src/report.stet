@@ -40,7 +40,8 @@ pub fn describe(scenario: Scenario) -> Text {
   ].join(", ")
 }
 
-pub fn comparison(scenario: Scenario, runs: [Run]) -> Text {
+// The first row names the columns.
+pub fn comparison_rows(runs: [Run]) -> List<List<Text>> {
   var rows: List<List<Text>> = [
     ["Strategy", "Delivered", "Confirmed", "Envelopes", "Repeats", "Wasted"],
   ]
@@ -57,6 +58,11 @@ pub fn comparison(scenario: Scenario, runs: [Run]) -> Text {
     ])
   }
 
+  rows
+}
+
+pub fn comparison(scenario: Scenario, runs: [Run]) -> Text {
+  rows = comparison_rows(runs)
   columns = unicode.format_table(rows, [:left, :right, :right, :right, :right, :right])
   "{describe(scenario)}\n\n{columns}"
 }

@@ -1,14 +1,14 @@
-// Puts the ladders' SVG together: a heading, the scale, and a lane for each strategy.
+// Puts the ladders' SVG together: a heading, a key, the scale, a lane for each strategy, the
+// captions and the comparison.
 import markup
 import ../picture/heading_view { title }
 import ../picture/picture { TooLarge }
-import ../picture/stage { bold }
-import ../report
 import ../simulation { Run, Scenario }
 import ./ladder { Ladder }
 import ./lane_view { Lane, Margins }
-import ./marks { font_size, text }
-import ./scale { line_height }
+import ./marks { font_size }
+import ./notes_view
+import ./scale
 import ./scale_view
 import ./sheet { Sheet, page_margin }
 
@@ -34,11 +34,13 @@ fn whole(scenario: Scenario, runs: [Run], byte_limit: Int) -> Text {
   // The arrows share what room is left, and the page only grows if that's too little.
   axis = scale_view.axis_x(time_scale)
   taken = axis + margins.sum(each => gutter + each.width()) + page_margin
-  width = max(usual_width(runs.size), taken + runs.size * least_span)
+  table_width = (notes_view.column_edges(runs).last() else panic("there are columns")) + page_margin
+  width = max(max(usual_width(runs.size), table_width), taken + runs.size * least_span)
   span = (width - taken) / runs.size
 
   var sheet = Sheet(byte_limit)
-  top = heading(edit sheet, scenario, width) + lane_view.title_height
+  key_top = notes_view.heading(edit sheet, scenario, width)
+  top = notes_view.key(edit sheet, key_top, width) + lane_view.title_height
   var lanes = List<Lane>()
   for each in margins {
     left = (lanes.last()?.right() else axis) + gutter
@@ -47,7 +49,13 @@ fn whole(scenario: Scenario, runs: [Run], byte_limit: Int) -> Text {
 
   scale_view.draw(edit sheet, time_scale, axis, top, lanes)
   for index, lane in lanes { lane.draw(edit sheet, ladders[index], time_scale) }
-  height = top + time_scale.height() + page_margin
+
+  var bottom = top + time_scale.height() + 10
+  for ladder in ladders {
+    bottom = notes_view.all_captions(edit sheet, ladder, bottom, width)
+  }
+
+  height = notes_view.comparison(edit sheet, runs, bottom) + page_margin
 
   svg: Html = """
     <svg xmlns='http://www.w3.org/2000/svg' viewBox='0 0 {width} {height}' font-family='Helvetica, Arial, sans-serif' font-size='{font_size}'>
@@ -58,17 +66,4 @@ fn whole(scenario: Scenario, runs: [Run], byte_limit: Int) -> Text {
     """
 
   svg.xml()
-}
-
-// Returns how far down it reaches.
-fn heading(edit sheet: Sheet, scenario: Scenario, width: Int) -> Int {
-  var y = page_margin + line_height
-  sheet.add("<g font-size='16'>{bold(text(page_margin, y, title))}</g>\n")
-  y += 3
-  for row in marks.wrap(report.describe(scenario), width - 2 * page_margin) {
-    y += line_height
-    sheet.add("<g class='settings'>{text(page_margin, y, row)}</g>\n")
-  }
-
-  y + 8
 }

@@ -1,9 +1,10 @@
 import ../helpers { Sample }
 import ../protocol { Strategy }
+import ../report
 
 type Few = Int where 1 <= it <= 3
 
-test "any run can be drawn, with an arrow for every envelope, and an end to every arrow" (
+test "any run can be drawn, with every envelope and caption, and an end to every arrow" (
   sample: Sample,
   piece_count: Few,
 ) {
@@ -14,6 +15,7 @@ test "any run can be drawn, with an arrow for every envelope, and an end to ever
   expect svg.count("class='envelope'") == runs.sum(run => report.tally(run).envelopes)
   expect svg.count("class='envelope'") + svg.count("class='receipt'")
     == svg.count("class='head'") + svg.count("class='cross'")
+  expect svg.count("goes again at") == runs.sum(run => report.tally(run).repeats)
   expect not svg.contains("NaN")
 }
 

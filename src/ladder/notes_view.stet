@@ -1,0 +1,109 @@
+// The words around the ladders. The heading and the key go above them, so that a cut keeps those,
+// and the captions and the comparison go underneath. Each function returns how far down it reaches.
+import markup
+import ../captions { Caption }
+import ../losses { Kind }
+import ../picture/heading_view { title }
+import ../picture/stage { bold }
+import ../report
+import ../simulation { Run, Scenario }
+import ./ladder { Ladder }
+import ./lane_view
+import ./marks { outcome_symbol, place, room_for, text }
+import ./scale { line_height }
+import ./scale_view
+import ./sheet { Sheet, page_margin }
+
+pub fn heading(edit sheet: Sheet, scenario: Scenario, width: Int) -> Int {
+  var y = page_margin + line_height
+  sheet.add("<g font-size='16'>{bold(text(page_margin, y, title))}</g>\n")
+  y += 3
+  for row in marks.wrap(report.describe(scenario), width - 2 * page_margin) {
+    y += line_height
+    sheet.add("<g class='settings'>{text(page_margin, y, row)}</g>\n")
+  }
+
+  y
+}
+
+// Each entry has a sample that's centered on the origin, the sample's width, and its meaning.
+fn key_entries() -> List<(Html, Int, Text)> {
+  [
+    (sample_arrow(:envelope, false), 24, "envelope"),
+    (sample_arrow(:envelope, true), 24, "repeat, with its [caption]"),
+    (sample_arrow(:receipt, false), 24, "receipt"),
+    (marks.cross, 8, "lost"),
+    (marks.hourglass, 8, "piece times out"),
+    (outcome_symbol(:delivered), 8, "delivered"),
+    (outcome_symbol(:held), 8, "waits"),
+    (outcome_symbol(:discarded), 8, "thrown away"),
+    (outcome_symbol(:duplicate), 8, "duplicate"),
+    (scale_view.zigzag(14), 12, "time skipped"),
+  ]
+}
+
+fn sample_arrow(kind: Kind, is_repeat: Bool) -> Html {
+  across = if kind is :envelope { 24.0 } else { -24.0 }
+  shaft = place("tail", -across / 2.0, 0.0, marks.shaft(kind, is_repeat, across, 0.0))
+  "{shaft}{place("tip", across / 2.0, 0.0, marks.head(across, 0.0))}"
+}
+
+pub fn key(edit sheet: Sheet, top: Int, width: Int) -> Int {
+  var x = page_margin, y = top + 14
+  for (sample, sample_width, meaning) in key_entries() {
+    entry_width = sample_width + 4 + room_for(meaning)
+    if x + entry_width > width - page_margin { (x, y) = (page_margin, y + 16) }
+    words = text(sample_width / 2 + 4, 3, meaning)
+    sheet.add(place("key", F64(x + sample_width / 2), F64(y), "{sample}{words}"))
+    x += entry_width + 12
+  }
+
+  y + 10
+}
+
+pub fn all_captions(edit sheet: Sheet, ladder: Ladder, top: Int, width: Int) -> Int {
+  var y = top
+  for index, caption in ladder.captions {
+    reference = lane_view.reference(ladder.strategy, index + 1)
+    indent = room_for(reference) + 6
+    var lines: List<Html> = [bold(text(0, line_height, reference))]
+    rows = caption_rows(caption, width - 2 * page_margin - indent)
+    for at, row in rows { lines.push(text(indent, (at + 1) * line_height, row)) }
+    sheet.add(place("caption", F64(page_margin), F64(y), Html.join(lines)))
+    y += rows.size * line_height + 3
+  }
+
+  y
+}
+
+fn caption_rows(caption: Caption, width: Int) -> List<Text> {
+  marks.wrap("{caption.heading}. {captions.knew_label} {caption.knew}", width)
+    + marks.wrap("{captions.hidden_label} {caption.hidden}", width)
+}
+
+const column_gap = 14
+
+// The right edge of each of the comparison's columns.
+pub fn column_edges(runs: [Run]) -> List<Int> {
+  rows = report.comparison_rows(runs)
+  var edges = List<Int>(), x = page_margin - column_gap
+  for column in 0..rows[0].size {
+    x += column_gap + (rows.map(row => room_for(row[column])).max() else panic("there are rows"))
+    edges.push(x)
+  }
+
+  edges
+}
+
+pub fn comparison(edit sheet: Sheet, runs: [Run], top: Int) -> Int {
+  edges = column_edges(runs)
+  var y = top + 4
+  for index, row in report.comparison_rows(runs) {
+    y += line_height
+    var cells = text(page_margin, y, row[0])
+    for column in 1..row.size { cells.add(text(edges[column], y, row[column], :end)) }
+    sheet.add("<g class='row'>{if index == 0 { bold(cells) } else { cells }}</g>\n")
+  }
+
+  y
+}
