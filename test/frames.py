@@ -1,14 +1,13 @@
 #!/usr/bin/env python3
 """Plays the built program's SVG, and checks every frame that a viewer would see: that it keeps the
 rules, and that it shows just what a plain model has at the time on the picture's own clock."""
-import collections
 import itertools
 import os
 import re
 import subprocess
 
 import model
-from player import Film
+from player import Film, seeded_losses
 
 WHITE, BLUE, RED, AMBER, GREEN = "#ffffff", "#dbeafe", "#ffd9d4", "#ffe9b0", "#d3f3dd"
 GLOW = "#fff3cf"
@@ -94,22 +93,6 @@ def check_rules(frames, still, message, window, headings):
     assert seen == ["How it works", *headings, "Done"], seen
     assert frames[0].text == "" and frames[-1].text == message
     assert vars(still) == vars(frames[-1])
-
-
-def seeded_losses(film):
-    """Reads what a seed lost from the wrecks, and checks that no two lanes disagree on a parcel's fate."""
-    fates = {}
-    for lane in (node for node in film.root.children if node.attributes.get("class") == "lane"):
-        copies = collections.Counter()
-        for flight in lane.children:
-            for node in flight.walk():
-                if (kind := node.attributes.get("class")) in ("envelope", "receipt"):
-                    label = next(each.text for each in node.walk() if each.tag == "text")
-                    number = int(re.findall(r"\d+", "0 " + label)[-1])
-                    copies[kind, number] += 1
-                    is_lost = len(flight.children) == 2
-                    assert fates.setdefault((kind, number, copies[kind, number]), is_lost) == is_lost
-    return {parcel for parcel, is_lost in fates.items() if is_lost}
 
 
 def labels(piece, label):

@@ -64,7 +64,7 @@ class Run:
     def __init__(self, settings, strategy):
         self.settings, self.title, self.is_selective = settings, TITLES[strategy], strategy == RESEND_MISSING
         self.window = 1 if strategy == ONE_AT_A_TIME else settings.window
-        self.parcels, self.states = [], []
+        self.parcels, self.states, self.timeouts = [], [], []
         state, free_at = State(), 0
         while True:
             for number in self.arriving("envelope", state.now):
@@ -73,6 +73,7 @@ class Run:
                 state.confirmed |= {number} if self.is_selective else set(range(1, number + 1))
 
             running = {number: at for number, at in state.deadlines.items() if number not in state.confirmed}
+            self.timeouts += [(at, number) for number, at in running.items() if at == state.now]
             goes_back = not self.is_selective and state.now in running.values()
             state.deadlines = {number: at for number, at in running.items() if at > state.now and not goes_back}
 

@@ -1,5 +1,7 @@
 """Plays an animated SVG as a browser would, and lists what's in view, and where, in each frame."""
 import bisect
+import collections
+import re
 import xml.etree.ElementTree as tree
 
 
@@ -90,3 +92,19 @@ class Film:
     def still(self):
         """What a viewer that can't animate shows."""
         return Shape(self.root, None)
+
+
+def seeded_losses(film):
+    """Reads what a seed lost from the wrecks, and checks that no two lanes disagree on a parcel's fate."""
+    fates = {}
+    for lane in (node for node in film.root.children if node.attributes.get("class") == "lane"):
+        copies = collections.Counter()
+        for flight in lane.children:
+            for node in flight.walk():
+                if (kind := node.attributes.get("class")) in ("envelope", "receipt"):
+                    label = next(each.text for each in node.walk() if each.tag == "text")
+                    number = int(re.findall(r"\d+", "0 " + label)[-1])
+                    copies[kind, number] += 1
+                    is_lost = len(flight.children) == 2
+                    assert fates.setdefault((kind, number, copies[kind, number]), is_lost) == is_lost
+    return {parcel for parcel, is_lost in fates.items() if is_lost}
