@@ -37,8 +37,7 @@ data Options {
 }
   where lose is none or seed is none, "give --lose or --seed, but not both",
     loss is none or seed is not none, "--loss needs a --seed",
-    until is none or ladder, "--until needs --ladder",
-    text or until is none, "--until needs --text"
+    until is none or ladder, "--until needs --ladder"
 
 Options is cli.Cli {
   message as "MESSAGE",
@@ -89,7 +88,7 @@ fn Options.output(self, scenario: Scenario, runs: [Run]) -> Text {
   match (@ladder, @text) {
     (false, false) => picture.draw(scenario, runs, @speed)
     (false, true) => report.transcript(scenario, runs)
-    (true, false) => diagram.draw(scenario, runs)
+    (true, false) => diagram.draw(scenario, runs, @until?.micros())
     (true, true) => answer_key.write(scenario, runs, @until?.micros())
   }
 }

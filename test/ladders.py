@@ -4,6 +4,7 @@ their answer keys have just what a plain model has. frames.py holds the animatio
 import itertools
 import math
 import os
+import random
 import re
 import subprocess
 import xml.etree.ElementTree as tree
@@ -12,6 +13,7 @@ import model
 from player import Film, seeded_losses
 
 FIRST_LESSON = "Meet me by the old oak.", "--lose 2,r5,7"
+LONGEST = model.micros("100h")
 OUTCOMES = {"delivered": "delivered", "held": "waits", "discarded": "thrown away", "duplicate": "duplicate"}
 
 # Helvetica's widths, in thousandths of the font's size. Any other character is taken as a digit's.
@@ -202,6 +204,47 @@ def check_page(picture):
         assert a[2] <= b[0] or b[2] <= a[0] or a[3] <= b[1] or b[3] <= a[1], (a, b)
 
 
+def outline(shape):
+    return shape.tag, shape.attributes, shape.words, [outline(child) for child in shape.children]
+
+
+def check_cut(arguments, until, whole, key):
+    """Holds a cut ladder, in both forms, to the whole one."""
+    options = ["--ladder", "--until", f"{until}us", *arguments]
+    heading, table, *sections = key.split("\n\n")
+    kept = [heading]
+    for section in sections:
+        title, *entries = re.split(r"\n(?=  \d)", section.rstrip())
+        kept.append("\n".join([title, *(each for each in entries if model.micros(each.split(":")[0].strip()) <= until)]))
+    assert retries("--text", *options) == ("\n\n".join(kept) + "\n", "")
+
+    svg, error = retries(*options)
+    cut = Picture(svg)
+    assert error == f"{heading}\n\n{table}\n" and cut.attributes == whole.attributes
+
+    # A cut in the skipped time, or after the end, shows as much as one at the tick before it.
+    _, top = max(tick for tick in whole.ticks if tick[0] <= until)
+    after = next((y for time, y in whole.ticks if time > until), None)
+    depth = top if after is None or any(top < y < after for y in whole.breaks) else whole.depth(until)
+
+    def stays(shape):
+        if shape.kind == "caption":
+            return model.micros(re.search(r"again at (.*? m?s)\.", shape.reading())[1]) <= until
+        if shape.kind in ("envelope", "receipt", "leader", "timeout", "departure", "answer"):
+            return shape.y < depth + 0.02
+        return shape.kind != "row"
+
+    for shape, original in zip(cut.children, filter(stays, whole.children), strict=True):
+        if original.kind in ("envelope", "receipt") and original.children[1].y > depth + 0.02:
+            (shaft,), full = shape.children, original.children[0]
+            x, y = float(shaft.get("x2")), float(shaft.get("y2"))
+            assert shape.attributes == original.attributes and is_near(shape.y + y, depth)
+            assert shaft.attributes | {"x2": full.get("x2"), "y2": full.get("y2")} == full.attributes
+            assert abs(x - y * float(full.get("x2")) / float(full.get("y2"))) < 0.1
+        else:
+            assert outline(shape) == outline(original)
+
+
 def check(message, options):
     arguments = [*options.split(), "--", message]
     print(arguments)
@@ -239,6 +282,13 @@ def check(message, options):
     assert len({caption.split()[0] for caption in referred}) == len(referred)
     assert [row.reading().split() for row in picture.of_kind("row")] == [row.split() for row in table.splitlines()]
     assert all(text.y > picture.ticks[-1][1] for each in picture.of_kind("caption", "row") for text in each.texts())
+
+    # Cuts at, and just either side of, some happenings, and long after the last.
+    times = [at for run in runs for at, _ in happenings(run)]
+    chosen = random.Random(options).sample(times, 2)
+    for until in [1, *(at + shift * max(1, settings.delay // 9) for at in chosen for shift in (-1, 0, 1)), LONGEST]:
+        if 1 <= until <= LONGEST:
+            check_cut(arguments, until, picture, key)
     return picture
 
 

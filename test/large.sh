@@ -46,3 +46,11 @@ refuse "the message isn't UTF-8" "$(printf 'caf\351')"
 refuse 'Resend everything would take more' abcd --lose 1x100000 --text
 "$PROGRAM" abcd --lose 1x100000 --only stop-and-wait,selective-repeat --text > transcript
 [ "$(grep -c 'goes again at' transcript)" = 200000 ]
+
+# A ladder has the same limits. A cut doesn't lift the one on repeats, but it makes a smaller picture.
+check "$(words 2000)" --piece 1 --seed 1 --ladder
+check "$(words 2000)" --piece 1 --window 2000 --gap 1us --lose 1000 --ladder
+refuse 'more than 250,000 repeats' abc --lose 2x1000000000 --ladder --until 1ms
+refuse 'over 250 MB' abcd --lose 1x60000 --ladder
+"$PROGRAM" abcd --lose 1x60000 --ladder --until 300ms -o large.svg 2> comparison
+[ "$(grep -c 'goes again at' large.svg)" = 3 ]

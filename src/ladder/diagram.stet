@@ -3,6 +3,7 @@
 import markup
 import ../picture/heading_view { title }
 import ../picture/picture { TooLarge }
+import ../protocol { Micros }
 import ../simulation { Run, Scenario }
 import ./ladder { Ladder }
 import ./lane_view { Lane, Margins }
@@ -18,15 +19,21 @@ const least_span = 88
 // Three lanes make 840, which is the width of A4 paper at four units to a millimeter.
 fn usual_width(lane_count: Int) -> Int { 300 + 180 * lane_count }
 
-pub fn draw(scenario: Scenario, runs: [Run], byte_limit: Int = picture.max_bytes) -> Text {
+pub fn draw(
+  scenario: Scenario,
+  runs: [Run],
+  cut: Micros?,
+  byte_limit: Int = picture.max_bytes,
+) -> Text {
   claim if succeeds { result.size <= byte_limit }
 
-  svg = whole(scenario, runs, byte_limit)
+  svg = page(scenario, runs, cut, byte_limit)
   if svg.size > byte_limit { fail TooLarge {} }
   svg
 }
 
-fn whole(scenario: Scenario, runs: [Run], byte_limit: Int) -> Text {
+// It's laid out for the whole ladders, so a cut moves nothing.
+fn page(scenario: Scenario, runs: [Run], cut: Micros?, byte_limit: Int) -> Text {
   ladders = runs.map(run => Ladder.of(run, scenario))
   time_scale = scale.plan(ladders, scenario.delay)
   margins = ladders.map(ladder => Margins.of(ladder, time_scale))
@@ -48,14 +55,14 @@ fn whole(scenario: Scenario, runs: [Run], byte_limit: Int) -> Text {
   }
 
   scale_view.draw(edit sheet, time_scale, axis, top, lanes)
-  for index, lane in lanes { lane.draw(edit sheet, ladders[index], time_scale) }
+  for index, lane in lanes { lane.draw(edit sheet, ladders[index], time_scale, cut) }
 
   var bottom = top + time_scale.height() + 10
   for ladder in ladders {
-    bottom = notes_view.all_captions(edit sheet, ladder, bottom, width)
+    bottom = notes_view.all_captions(edit sheet, ladder, bottom, width, cut)
   }
 
-  height = notes_view.comparison(edit sheet, runs, bottom) + page_margin
+  height = notes_view.comparison(edit sheet, runs, bottom, cut) + page_margin
 
   svg: Html = """
     <svg xmlns='http://www.w3.org/2000/svg' viewBox='0 0 {width} {height}' font-family='Helvetica, Arial, sans-serif' font-size='{font_size}'>

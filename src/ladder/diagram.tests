@@ -11,7 +11,7 @@ test "any run can be drawn, with every envelope and caption, and an end to every
   set_time_limit(120s)
   scenario = Sample { ..sample, piece_count }.scenario()
   runs = simulation.simulate_all(scenario)
-  svg = draw(scenario, runs)
+  svg = draw(scenario, runs, none)
   expect svg.count("class='envelope'") == runs.sum(run => report.tally(run).envelopes)
   expect svg.count("class='envelope'") + svg.count("class='receipt'")
     == svg.count("class='head'") + svg.count("class='cross'")
@@ -23,11 +23,12 @@ test "a ladder is refused just if it's over the limit" (
   sample: Sample,
   piece_count: Few,
   strategy: Strategy,
+  cut: Few?,
 ) {
   set_time_limit(120s)
   scenario = Sample { ..sample, piece_count }.scenario()
   runs = simulation.simulate_all(scenario, [strategy])
-  size = draw(scenario, runs).size
-  expect draw(scenario, runs, size).size == size
-  expect draw(scenario, runs, size - 1) fails TooLarge {}
+  size = draw(scenario, runs, cut).size
+  expect draw(scenario, runs, cut, size).size == size
+  expect draw(scenario, runs, cut, size - 1) fails TooLarge {}
 }

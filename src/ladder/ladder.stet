@@ -4,7 +4,7 @@ import ../captions { Caption }
 import ../link { Trip }
 import ../losses { Kind, Parcel }
 import ../pacing
-import ../protocol { Micros, Strategy }
+import ../protocol { Interval, Micros, Strategy }
 import ../receiver { Outcome }
 import ../simulation { Event, Run, Scenario }
 
@@ -28,14 +28,24 @@ pub fn Ladder.of(run: Run, scenario: Scenario) -> Ladder {
   }
 }
 
-// Keeps all that happens up to and at this instant, or everything if there's no cut.
-pub fn Ladder.cut_after(take self, cut: Micros?) -> Ladder {
-  until = cut else return self
+// A cut keeps all that happens up to and at its instant.
+pub fn is_shown(at: Micros, cut: Micros?) -> Bool { at <= (cut else at) }
+
+pub fn Ladder.cut_after(self, cut: Micros?) -> Ladder {
   Ladder {
     strategy: @strategy,
-    happenings: @happenings.filter(happening => happening.at <= until),
-    captions: @captions.filter(caption => caption.at <= until),
+    happenings: @happenings.filter(happening => is_shown(happening.at, cut)),
+    captions: @captions.filter(caption => is_shown(caption.at, cut)),
   }
+}
+
+pub type Ending = arrives | is_lost | is_cut
+
+// How long a parcel is seen to fly, and how that ends.
+pub fn flight(left_at: Micros, trip: Trip, delay: Interval, cut: Micros?) -> (Micros, Ending) {
+  time = pacing.time_in_view(trip, delay)
+  if cut is some(until) and until < left_at + time { return (until - left_at, :is_cut) }
+  (time, if trip.is_lost { :is_lost } else { :arrives })
 }
 
 pub fn Deed.sends(self, kind: Kind) -> Bool { self is :left(trip) and trip.parcel.kind == kind }

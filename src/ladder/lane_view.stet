@@ -3,12 +3,11 @@
 import markup
 import ../link { Trip }
 import ../losses { Kind }
-import ../pacing
 import ../picture/stage { bold }
 import ../protocol { Micros, Strategy }
 import ../receiver { Outcome }
 import ../wording
-import ./ladder { Ladder }
+import ./ladder { Ladder, flight }
 import ./margin { Label, Margin, Side }
 import ./marks { place, text }
 import ./scale { Scale }
@@ -88,11 +87,12 @@ pub fn Lane.receiver_x(self) -> Int { @sender_x() + @span }
 
 pub fn Lane.right(self) -> Int { @left + @margins.width() + @span }
 
-pub fn Lane.draw(self, edit sheet: Sheet, ladder: Ladder, scale: Scale) {
+pub fn Lane.draw(self, edit sheet: Sheet, whole: Ladder, scale: Scale, cut: Micros?) {
+  ladder = whole.cut_after(cut)
   sheet.add(@titles(ladder.strategy))
   for happening in ladder.happenings {
     :left(trip) = happening.deed else continue
-    sheet.add(@arrow(happening.at, trip, happening.deed.is_repeat(), scale))
+    sheet.add(@arrow(happening.at, trip, happening.deed.is_repeat(), scale, cut))
   }
 
   // A leader may have to pass behind other labels, so the leaders all come first.
@@ -123,7 +123,14 @@ fn Lane.titles(self, strategy: Strategy) -> Html {
 }
 
 // Every arrow has the same slope, so it doesn't show its fate before its end.
-fn Lane.arrow(self, left_at: Micros, trip: Trip, is_repeat: Bool, scale: Scale) -> Html {
+fn Lane.arrow(
+  self,
+  left_at: Micros,
+  trip: Trip,
+  is_repeat: Bool,
+  scale: Scale,
+  cut: Micros?,
+) -> Html {
   kind = trip.parcel.kind
   (start, across) = match kind {
     :envelope => (@sender_x(), F64(@span))
@@ -131,12 +138,13 @@ fn Lane.arrow(self, left_at: Micros, trip: Trip, is_repeat: Bool, scale: Scale) 
   }
 
   down = F64(scale.pitch)
-  share = F64(pacing.time_in_view(trip, scale.delay)) / F64(scale.delay)
+  (time, ending) = flight(left_at, trip, scale.delay, cut)
+  share = F64(time) / F64(scale.delay)
   (x, y) = (share * across, share * down)
-  end = if trip.is_lost {
-    place("cross", x, y, marks.cross)
-  } else {
-    place("head", x, y, marks.head(across, down))
+  end: Html = match ending {
+    :arrives => place("head", x, y, marks.head(across, down))
+    :is_lost => place("cross", x, y, marks.cross)
+    :is_cut => ""
   }
 
   place(

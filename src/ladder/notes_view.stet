@@ -5,9 +5,10 @@ import ../captions { Caption }
 import ../losses { Kind }
 import ../picture/heading_view { title }
 import ../picture/stage { bold }
+import ../protocol { Micros }
 import ../report
 import ../simulation { Run, Scenario }
-import ./ladder { Ladder }
+import ./ladder { Ladder, is_shown }
 import ./lane_view
 import ./marks { outcome_symbol, place, room_for, text }
 import ./scale { line_height }
@@ -61,15 +62,19 @@ pub fn key(edit sheet: Sheet, top: Int, width: Int) -> Int {
   y + 10
 }
 
-pub fn all_captions(edit sheet: Sheet, ladder: Ladder, top: Int, width: Int) -> Int {
+// Those after the cut are left out, but keep their room.
+pub fn all_captions(edit sheet: Sheet, ladder: Ladder, top: Int, width: Int, cut: Micros?) -> Int {
   var y = top
   for index, caption in ladder.captions {
     reference = lane_view.reference(ladder.strategy, index + 1)
     indent = room_for(reference) + 6
-    var lines: List<Html> = [bold(text(0, line_height, reference))]
     rows = caption_rows(caption, width - 2 * page_margin - indent)
-    for at, row in rows { lines.push(text(indent, (at + 1) * line_height, row)) }
-    sheet.add(place("caption", F64(page_margin), F64(y), Html.join(lines)))
+    if is_shown(caption.at, cut) {
+      var lines = bold(text(0, line_height, reference))
+      for at, row in rows { lines.add(text(indent, (at + 1) * line_height, row)) }
+      sheet.add(place("caption", F64(page_margin), F64(y), lines))
+    }
+
     y += rows.size * line_height + 3
   }
 
@@ -95,11 +100,13 @@ pub fn column_edges(runs: [Run]) -> List<Int> {
   edges
 }
 
-pub fn comparison(edit sheet: Sheet, runs: [Run], top: Int) -> Int {
+// A cut leaves it out, but keeps its room.
+pub fn comparison(edit sheet: Sheet, runs: [Run], top: Int, cut: Micros?) -> Int {
   edges = column_edges(runs)
   var y = top + 4
   for index, row in report.comparison_rows(runs) {
     y += line_height
+    if cut is not none { continue }
     var cells = text(page_margin, y, row[0])
     for column in 1..row.size { cells.add(text(edges[column], y, row[column], :end)) }
     sheet.add("<g class='row'>{if index == 0 { bold(cells) } else { cells }}</g>\n")
