@@ -151,6 +151,14 @@ pub fn simulate_all(scenario: Scenario, chosen: [Strategy] = Strategy.all) -> Li
     }
   }
 
+  // What happens to one doesn't depend on which others are chosen.
+  claim if succeeds {
+    every run in result { run == simulate_strategy(scenario, run.strategy) }
+  }
+
+  // One that's left out is never run, so it can't get a lesson refused.
+  claim before simulate_strategy(_, strategy, _) { chosen.has(strategy) }
+
   Strategy.all
     .filter(strategy => chosen.has(strategy))
     .map(strategy => simulate_strategy(scenario, strategy))

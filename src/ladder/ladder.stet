@@ -18,7 +18,18 @@ pub type Deed =
 pub data Happening { at: Micros, deed: Deed }
 
 // The nth caption explains the nth repeat.
-pub data Ladder { strategy: Strategy, happenings: List<Happening>, captions: List<Caption> }
+pub type Ladder {
+  pub readonly strategy: Strategy,
+  pub readonly happenings: List<Happening>,
+  pub readonly captions: List<Caption>,
+}
+  claim is_in_order(@happenings)
+
+spec fn is_in_order(happenings: [Happening]) -> Bool {
+  every later in 0..happenings.size {
+    every earlier in 0..later { happenings[earlier].at <= happenings[later].at }
+  }
+}
 
 pub fn Ladder.of(run: Run, scenario: Scenario) -> Ladder {
   Ladder {
@@ -32,6 +43,16 @@ pub fn Ladder.of(run: Run, scenario: Scenario) -> Ladder {
 pub fn is_shown(at: Micros, cut: Micros?) -> Bool { at <= (cut else at) }
 
 pub fn Ladder.cut_after(self, cut: Micros?) -> Ladder {
+  // It's exactly the beginning of the whole, and goes just as far as the cut.
+  claim result.strategy == @strategy and result.happenings.size <= @happenings.size
+  claim result.happenings == @happenings[..result.happenings.size]
+  claim every index, happening in @happenings {
+    (index >= result.happenings.size) == (cut is some(until) and happening.at > until)
+  }
+
+  claim result.captions
+    == @captions.filter(caption => not (cut is some(until) and caption.at > until))
+
   Ladder {
     strategy: @strategy,
     happenings: @happenings.filter(happening => is_shown(happening.at, cut)),
@@ -43,6 +64,14 @@ pub type Ending = arrives | is_lost | is_cut
 
 // How long a parcel is seen to fly, and how that ends.
 pub fn flight(left_at: Micros, trip: Trip, delay: Interval, cut: Micros?) -> (Micros, Ending) {
+  // It ends as it really does, unless that's after the cut. Then it stops there, whatever its fate.
+  spec whole = if trip.is_lost { (delay + 1) / 2 } else { delay }
+  claim if cut is some(until) and until < left_at + whole {
+    result.0 == until - left_at and result.1 is :is_cut
+  } else {
+    result.0 == whole and result.1 == if trip.is_lost { Ending.is_lost } else { Ending.arrives }
+  }
+
   time = pacing.time_in_view(trip, delay)
   if cut is some(until) and until < left_at + time { return (until - left_at, :is_cut) }
   (time, if trip.is_lost { :is_lost } else { :arrives })
@@ -66,6 +95,44 @@ fn Deed.rank(self) -> Int {
 }
 
 fn happenings(events: [Event], scenario: Scenario) -> List<Happening> {
+  claim is_in_order(result)
+
+  // Each departure, loss and arrival is there once for each event that it comes from, at its true
+  // time, and there are no others.
+  claim every at: Int, trip: Trip {
+    result.count(each => each.at == at and each.deed == :left(trip))
+      == events.count(event => event.at == at and event.action == :sent(trip))
+  }
+
+  claim every at: Int, parcel: Parcel {
+    result.count(each => each.at == at and each.deed == :lost(parcel)) == events.count(
+      event => event.at + (scenario.delay + 1) / 2 == at
+        and event.action is :sent(trip)
+        and trip.is_lost
+        and trip.parcel == parcel
+    )
+  }
+
+  claim every at: Int, number: Int, outcome: Outcome {
+    result.count(
+      each => each.at == at
+        and each.deed is :envelope_arrived(n, o, _)
+        and n == number
+        and o == outcome
+    ) == events.count(event => event.at == at and event.action == :arrived(number, outcome))
+  }
+
+  claim every at: Int, number: Int {
+    result.count(each => each.at == at and each.deed is :receipt_arrived(n, _) and n == number)
+      == events.count(
+        event => event.at + scenario.delay == at
+          and event.action is :sent(trip)
+          and not trip.is_lost
+          and trip.parcel.kind is :receipt
+          and trip.parcel.number == number
+      )
+  }
+
   (delivered, confirmed) = progress(events)
   var found = List<Happening>(), last_left = Map<Int, Micros>()
   for event in events {
