@@ -1,12 +1,14 @@
 // What one strategy's ladder shows, both in the picture and in the text. A run's events settle a
 // parcel's fate as it leaves, and here that fate is put at the time when it's seen.
 import ../captions { Caption }
-import ../link { Trip }
+import ../link { Trip, latest }
 import ../losses { Kind, Parcel }
+import ../onlooker { add_up }
 import ../pacing
 import ../protocol { Interval, Micros, Strategy }
 import ../receiver { Outcome }
 import ../simulation { Event, Run, Scenario }
+import ./audit
 
 pub type Deed =
   | left(Trip)
@@ -23,13 +25,7 @@ pub type Ladder {
   pub readonly happenings: List<Happening>,
   pub readonly captions: List<Caption>,
 }
-  claim is_in_order(@happenings)
-
-spec fn is_in_order(happenings: [Happening]) -> Bool {
-  every later in 0..happenings.size {
-    every earlier in 0..later { happenings[earlier].at <= happenings[later].at }
-  }
-}
+  claim audit.is_in_order(@happenings)
 
 pub fn Ladder.of(run: Run, scenario: Scenario) -> Ladder {
   Ladder {
@@ -95,47 +91,28 @@ fn Deed.rank(self) -> Int {
 }
 
 fn happenings(events: [Event], scenario: Scenario) -> List<Happening> {
-  claim is_in_order(result)
+  claim audit.is_in_order(result)
 
-  // Each departure, loss and arrival is there once for each event that it comes from, at its true
-  // time, and there are no others.
-  claim every at: Int, trip: Trip {
-    result.count(each => each.at == at and each.deed == :left(trip))
-      == events.count(event => event.at == at and event.action == :sent(trip))
-  }
-
-  claim every at: Int, parcel: Parcel {
-    result.count(each => each.at == at and each.deed == :lost(parcel)) == events.count(
-      event => event.at + (scenario.delay + 1) / 2 == at
-        and event.action is :sent(trip)
-        and trip.is_lost
-        and trip.parcel == parcel
-    )
-  }
-
-  claim every at: Int, number: Int, outcome: Outcome {
-    result.count(
-      each => each.at == at
-        and each.deed is :envelope_arrived(n, o, _)
-        and n == number
-        and o == outcome
-    ) == events.count(event => event.at == at and event.action == :arrived(number, outcome))
-  }
-
-  claim every at: Int, number: Int {
-    result.count(each => each.at == at and each.deed is :receipt_arrived(n, _) and n == number)
-      == events.count(
-        event => event.at + scenario.delay == at
-          and event.action is :sent(trip)
-          and not trip.is_lost
-          and trip.parcel.kind is :receipt
-          and trip.parcel.number == number
-      )
-  }
+  // All that happened is there, once each and at its true time, and nothing else is.
+  claim audit.has_the_departures(result, events)
+  claim audit.has_the_losses(result, events, scenario.delay)
+  claim audit.has_the_envelope_arrivals(result, events)
+  claim audit.has_the_receipt_arrivals(result, events, scenario.delay)
+  claim audit.has_the_timeouts(result, events, scenario.limits.timeout)
+  claim every each in result { audit.is_credited_truly(each, events) }
 
   (delivered, confirmed) = progress(events)
   var found = List<Happening>(), last_left = Map<Int, Micros>()
-  for event in events {
+  for index, event in events {
+    invariant audit.has_the_departures(found, events[..index])
+    invariant audit.has_the_losses(found, events[..index], scenario.delay)
+    invariant audit.has_the_envelope_arrivals(found, events[..index])
+    invariant audit.has_the_receipt_arrivals(found, events[..index], scenario.delay)
+    invariant audit.has_the_timeouts(found, events[..index], scenario.limits.timeout)
+    invariant every number: Int {
+      last_left.get(number) == latest(add_up(events[..index]).envelopes, number)?.left_at
+    }
+
     at = event.at
     match event.action {
       :sent(trip) => {
@@ -170,6 +147,9 @@ fn happenings(events: [Event], scenario: Scenario) -> List<Happening> {
 // The pieces that are delivered at each instant, and those that are confirmed. At most one parcel
 // arrives at each end at once, so they're all its doing.
 fn progress(events: [Event]) -> (Map<Micros, List<Int>>, Map<Micros, List<Int>>) {
+  claim every at: Int { (result.0.get(at) else []) == audit.delivered_at(events, at) }
+  claim every at: Int { (result.1.get(at) else []) == audit.confirmed_at(events, at) }
+
   var delivered = Map<Micros, List<Int>>(), confirmed = Map<Micros, List<Int>>()
   for event in events {
     if event.action is :delivered(number) { delivered.get_or_insert(event.at, []).push(number) }
