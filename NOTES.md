@@ -4,6 +4,8 @@
 - **Should a cut ladder hold back a caption that tells a parcel's fate?** With a hasty timer, a repeat
   before the cut can have a caption that says "about to be lost" or "still on its way" of a parcel
   that's in flight at the cut. Its arrow shows no fate, but the caption stays whole, by rules 5 and 8.
+- **May a cut ladder be written when the whole one is over 250 MB?** The ticket only ties the limit
+  on repeats to the whole run. Here the limit on size goes by what's written, so it may.
 
 ## Rules that must always hold
 1. The delivered text is always an exact beginning of the original, with nothing doubled or out of
@@ -44,8 +46,9 @@
 - A ladder's scale skips where nothing happens and nothing is in flight, in any strategy shown, for
   over four delays.
 - A cut ladder has all that happens at the instant of the cut, and never the comparison, even if the
-  cut is after the end. Standard error and the limit on repeats go by the whole run, and the limit on
-  a picture's size by what's written.
+  cut is after the end. Standard error and the limit on repeats go by the whole run.
+- Captions are lettered A, B and C by strategy, whichever are shown. A ladder ignores `--speed`, but
+  one that's out of range is still a mistake.
 - `--only` takes no spaces around its names. A strategy that it leaves out isn't run.
 - Times are from 1us to 100h. With the limit on repeats, that keeps the clock far from overflowing.
   A seed loses at most 99%, since at 100% no run would end.

@@ -4,7 +4,8 @@
 piece at a time (stop-and-wait), resending everything after a loss (go-back-N), and resending only
 what is missing (selective repeat). It writes an SVG that plays in a loop in a browser, with
 envelopes and receipts in flight, timers draining, early pieces waiting and the text assembling. It
-pauses on each resend to say what the sender knew, and what it couldn't see.
+pauses on each resend to say what the sender knew, and what it couldn't see. It also draws the same
+lesson as a still ladder diagram, for slides, handouts and exercises.
 
 ## Running it
 
@@ -45,7 +46,27 @@ A script lists what to lose, with spaces or commas between its entries. Pieces a
 With neither a script nor a seed, nothing is lost. The file grows with the number of envelopes, and
 faster if many are in flight during each pause. The first example is under 0.5 MB and plays for a
 minute, while 2,000 pieces make about 50 MB, which can be more than a browser will open. A lesson is
-refused if any strategy would take more than 250,000 repeats, and a picture if it's over 250 MB.
+refused if any strategy that's shown would take more than 250,000 repeats, and a picture if it's over 250 MB.
+
+## Ladder diagrams
+
+    out/retries "Meet me by the old oak." --lose "2 r5 7" --ladder -o handout.svg
+    out/retries "Meet me by the old oak." --lose "2 r5 7" --ladder --until 300ms -o exercise.svg
+    out/retries "Meet me by the old oak." --lose "2 r5 7" --ladder --text > answers.txt
+
+`--ladder` writes a still SVG in black and white, and ignores `--speed`. Each strategy has a sender's
+line and a receiver's line, and time runs down one scale, with a tick for each delay and a break for
+each long wait. An arrow is labelled beside its tail, and a lost one ends in a cross. Symbols mark the
+timeouts and what the receiver did with each envelope, as the key at the top explains. A repeat has a
+reference such as [B2] to its caption, and the captions and the comparison go underneath. This lesson
+fits an A4 or Letter page, with its words at about 7 points. A longer or more crowded one makes a
+taller or wider picture.
+
+`--ladder --text` is the answer key, with a line for each happening, in order of time.
+
+`--until TIME` cuts either form after that instant, and leaves out the comparison and the captions
+of later repeats. The picture keeps its size and positions, so a series of cuts makes slides that
+build up. An arrow that's in flight stops at the cut, with no sign of its fate.
 
 ## What it assumes
 
@@ -75,6 +96,7 @@ Of the two ends and the link:
 - The link hands each parcel over once, exactly one delay after it left, unless it's lost.
 - It loses just the copies that the script's entries name, or that the seed picks. The same copy of
   the same parcel has the same fate under all three strategies.
+- Leaving a strategy out changes nothing in the others' runs, and it isn't run itself.
 
 Of the recorded events, from which the picture, the table and the captions are made:
 - After each instant, they add up to the true state: what has been sent and lost, which pieces the
@@ -88,9 +110,17 @@ Of the recorded events, from which the picture, the table and the captions are m
   the sender knew of just the pieces whose receipts had arrived, and what it couldn't see is what
   had really become of the piece. The words after "The sender knew:" don't depend on that.
 
-The proofs stop at the events and the captions' facts. They start from the settings and the script
-once those have been read. src/onlooker.stet has the rules for events, and src/promises.stet proves
-from them that the harms can't appear.
+Of a ladder's list of happenings, from which both its picture and its answer key are made:
+- It's in order of time. It has each departure, loss, arrival and timeout that the events give, once
+  and at its true time, and nothing else. A piece only times out when its own timer ran out.
+- An arrival lists just the pieces that were delivered, or confirmed, at its instant.
+- A cut list is exactly the beginning of the whole one, up to and at the cut, with just the captions
+  up to then. A flight that would end after the cut stops at it, whatever its fate.
+
+The proofs stop at the events, the captions' facts and that list. They start from the settings and
+the script once those have been read. src/onlooker.stet has the rules for events, and
+src/promises.stet proves from them that the harms can't appear. src/ladder/audit.stet has the rules
+for happenings.
 
 ## What's only tested
 
@@ -102,8 +132,12 @@ from them that the harms can't appear.
   place and label, the cells, timers, window and counts, the text, the captions, the race, and the
   notes on the pace. It uses a small player of its own and not a browser, so nothing checks fonts,
   or whether things overlap.
+- The ladder's picture and the words and order of its answer key, whole and cut. For some fifty
+  lessons, test/ladders.py reads each arrow, label and symbol by the picture's own scale and key, and
+  compares them and each line of the text with the model that the animation is held to. It checks the
+  breaks, that a cut moves nothing, and, by Helvetica's widths, that no label covers another.
 - The comparison's figures, against that model.
-- A picture is only refused if it's over the limit, and one far over it isn't drawn first.
+- A picture is only refused if it's over the limit, and one far over it isn't drawn in full first.
 - Reading the options and the script, and a seed's share of losses.
 
 ## What's checked as it runs
