@@ -1,11 +1,10 @@
 # Notes
 
 ## Open questions about the spec
-- **Should a cut ladder hold back a caption that tells a parcel's fate?** With a hasty timer, a repeat
-  before the cut can have a caption that says "about to be lost" or "still on its way" of a parcel
-  that's in flight at the cut. Its arrow shows no fate, but the caption stays whole, by rules 5 and 8.
-- **May a cut ladder be written when the whole one is over 250 MB?** The ticket only ties the limit
-  on repeats to the whole run. Here the limit on size goes by what's written, so it may.
+- **What should happen when `--bits` is too few for the window?** The ticket allows any `--bits` with
+  any `--window`, but then an end can't always tell which piece is meant, and a guess would break
+  rule 1 or 4. Here such a lesson is refused, whatever its losses. The other choices are to narrow
+  the window, or to show the protocol going wrong, which rule 1 forbids.
 
 ## Rules that must always hold
 1. The delivered text is always an exact beginning of the original, with nothing doubled or out of
@@ -19,16 +18,27 @@
    picture, its text and the animation agree.
 8. A cut ladder is exactly the beginning of the whole one.
 9. Leaving a strategy out never changes what happens to the others.
+10. Every number that an envelope or a receipt carries fits in the bits given, and the pictures and
+    the answer key agree on it.
 
 ## Other rules that a user would notice
-- "The same losses" means that the nth envelope or receipt with a given number has the same fate
-  under every strategy. One that sends more copies can meet losses that the others never reach.
+- "The same losses" means that the nth envelope or receipt for a given piece has the same fate under
+  every strategy, whatever number it carries. One that sends more copies can meet losses that the
+  others never reach.
 - The receiver answers every envelope at once, even a duplicate or one that it throws away.
 - Only a timer causes a resend. Repeated receipts don't, and the timeout never backs off.
 - A receipt that arrives right at the deadline is in time. Repeats leave before new pieces, oldest
   first, and one that's confirmed while it waits to leave isn't sent.
 - The window starts at the oldest unconfirmed piece, so confirmed pieces beyond that one still take
-  up room in it. Piece numbers never wrap around.
+  up room in it.
+- With `--bits N`, piece 1 travels as #0, and the numbers start again after 2^N. A receipt carries the
+  number of the last piece that it names, and "got none" the highest. Only the labels of envelopes and
+  receipts show these numbers. All else counts pieces from 1.
+- N bits are enough for go-back-N if the window or the count of pieces is under 2^N, and for selective
+  repeat if the window is at most half of 2^N or there are at most 2^N pieces. One bit is enough for
+  stop-and-wait. Too few for a strategy that's shown is a mistake on the command line.
+- With short numbers, go-back-N's receiver may only know that an envelope isn't the next one. It does
+  the same either way, and "duplicate" or "thrown away" says which it really was.
 - A wait is dull when nothing is in flight in any lane, and it then plays for at most a second. Once
   only one of several strategies is left, play goes at double speed. The heading says when either
   happens.

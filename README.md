@@ -66,7 +66,9 @@ taller or wider picture.
 
 `--until TIME` cuts either form after that instant, and leaves out the comparison and the captions
 of later repeats. The picture keeps its size and positions, so a series of cuts makes slides that
-build up. An arrow that's in flight stops at the cut, with no sign of its fate.
+build up. An arrow that's in flight stops at the cut, with no sign of its fate. A caption
+before the cut stays whole, even if it tells the fate of such an arrow. The limit of 250 MB goes by
+what's written, so a cut ladder may be saved when the whole one is refused.
 
 ## What it assumes
 
