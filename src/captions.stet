@@ -1,7 +1,7 @@
 // Explains a resend. What the sender knew is kept apart from what only an onlooker can see.
 import ./losses { Parcel }
 import ./pacing
-import ./protocol { Interval, Micros, Receipt, Strategy }
+import ./protocol { Interval, Micros, Strategy }
 import ./sender { Knowledge }
 import ./simulation { Event, Resend, Run, Scenario, Truth }
 import ./wording
@@ -47,8 +47,7 @@ fn is_loss_ahead(
 fn is_about(resend: Resend, parcel: Parcel, strategy: Strategy) -> Bool {
   match parcel.kind {
     :envelope => resend.truth is :envelope_lost and parcel.number == resend.number
-    :receipt => resend.truth is :receipt_lost
-      and Receipt { number: parcel.number }.covers(resend.number, strategy)
+    :receipt => resend.truth is :receipt_lost and strategy.covers(parcel.number, resend.number)
   }
 }
 

@@ -2,6 +2,7 @@
 import ./losses { Kind, Losses, Parcel }
 import ./protocol { Interval, Micros }
 
+// `number` is the piece that the cargo is really about. The losses and the record go by it.
 pub data Flight<T> { cargo: T, number: Int, left_at: Micros }
 
 // One parcel's journey, as an onlooker sees it. Neither end is told whether it was lost.
@@ -149,14 +150,13 @@ pub fn Link.latest_trip(self, number: Int) -> Trip? {
 
 pub fn Link.next_arrival(self) -> Micros? { (try @in_flight.first()).left_at + @delay }
 
-pub fn Link.take_arrived<T: Copy + Equal>(edit self, now: Micros) -> T? {
+pub fn Link.take_arrived<T: Copy + Equal>(edit self, now: Micros) -> Flight<T>? {
   proved require @can_wait_until(now)
 
   // Each parcel is handed over as soon as it has spent the whole delay on the link, and only once.
-  claim result == (old self).arriving_at(now) and @emptied_at == now
-  claim if result is some(cargo) {
-    (old @in_flight).first() is some(flight)
-      and flight.cargo == cargo
+  claim result?.cargo == (old self).arriving_at(now) and @emptied_at == now
+  claim if result is some(flight) {
+    (old @in_flight).first() == flight
       and flight.left_at + @delay <= now
       and @in_flight.items() == (old @in_flight.items())[1..]
   } else {
@@ -165,5 +165,5 @@ pub fn Link.take_arrived<T: Copy + Equal>(edit self, now: Micros) -> T? {
 
   has_arrived = @next_arrival() is some(time) and time <= now
   @emptied_at = proof_only(now)
-  if has_arrived { @in_flight.pop_front()?.cargo } else { none }
+  if has_arrived { @in_flight.pop_front() } else { none }
 }

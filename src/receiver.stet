@@ -1,17 +1,19 @@
 // The far end. All that it knows comes from the envelopes that are passed to `receive`.
-import ./protocol { Envelope, Receipt, Strategy, is_genuine }
+import ./protocol { Envelope, Limits, Receipt, Strategy, is_genuine }
 
-// What the receiver did with an envelope.
+// What became of an envelope at the receiver.
 pub type Outcome =
   | delivered  // It was next in order, so it joined the text.
   | held       // It came early, and waits in the buffer.
   | discarded  // It came early, and this strategy has no buffer.
   | duplicate  // The receiver already had it.
 
-pub data Answer { outcome: Outcome, receipt: Receipt }
+// `named` is the last piece that the receipt speaks for.
+pub data Answer { named: Size, receipt: Receipt }
 
 pub type Receiver {
   pub readonly strategy: Strategy,
+  pub readonly limits: Limits,
   pub readonly delivered: List<Text> = [],
   pub readonly held: Map<Int, Text> = Map(),
   // Only claims can read this, so the receiver can't peek at the message.
@@ -26,18 +28,37 @@ pub type Receiver {
 
   claim @strategy.is_selective() or every number: Int { not @held.has(number) }
 
-pub fn Receiver.new(strategy: Strategy, original: ProofOnly<List<Text>>) -> Receiver {
-  Receiver { strategy, original }
+pub fn Receiver.new(
+  strategy: Strategy,
+  limits: Limits,
+  original: ProofOnly<List<Text>>,
+) -> Receiver {
+  Receiver { strategy, limits, original }
 }
 
 pub fn Receiver.has(self, number: Int) -> Bool { number <= @delivered.size or @held.has(number) }
 
+// The piece that it takes an envelope for. Without a buffer, it only has to tell the next piece
+// from the rest, and may take a duplicate for an early one, since it keeps neither.
+pub fn Receiver.identify(self, envelope: Envelope) -> Size {
+  done = @delivered.size
+  lowest = if @strategy.is_selective() { @limits.oldest_in_play(done) } else { done + 1 }
+  @limits.numbering.piece_with(envelope.stamp, lowest)
+}
+
+// Whether an envelope holds the piece that it's taken for, if it would be kept.
+pub spec fn Receiver.can_trust(self, envelope: Envelope) -> Bool {
+  number = @identify(envelope)
+  if @outcome_for(number) is :delivered | :held { is_genuine(envelope, number, @original) }
+}
+
 pub fn Receiver.receive(edit self, envelope: Envelope) -> Answer {
-  proved require is_genuine(envelope, @original)
+  proved require @can_trust(envelope)
+  claim result.receipt.stamp == @limits.numbering.stamp(result.named)
 
   // A receipt only speaks for pieces that are here, and a piece that's here stays here.
   claim every number: Int {
-    if result.receipt.covers(number, @strategy) { @has(number) }
+    if @strategy.covers(result.named, number) { @has(number) }
   }
 
   claim every number: Int {
@@ -47,24 +68,25 @@ pub fn Receiver.receive(edit self, envelope: Envelope) -> Answer {
   claim @delivered.size >= old @delivered.size
 
   // No piece is gained but the one that arrived, and the next one in order is never refused.
+  spec arrived = (old self).identify(envelope)
   claim every number: Int {
-    if @has(number) { (old self).has(number) or number == envelope.number }
+    if @has(number) { (old self).has(number) or number == arrived }
   }
 
-  claim if envelope.number == old @delivered.size + 1 { @has(envelope.number) }
+  claim if arrived == old @delivered.size + 1 { @has(arrived) }
 
-  outcome = @outcome_for(envelope.number)
-  match outcome {
+  number = @identify(envelope)
+  match @outcome_for(number) {
     :delivered => @deliver(envelope)
-    :held => @held[envelope.number] = envelope.text
+    :held => @held[number] = envelope.text
     :discarded | :duplicate => {}
   }
 
-  number = if @strategy.is_selective() { envelope.number } else { @delivered.size }
-  Answer { outcome, receipt: Receipt { number } }
+  named = if @strategy.is_selective() { number } else { @delivered.size }
+  Answer { named, receipt: Receipt { stamp: @limits.numbering.stamp(named) } }
 }
 
-fn Receiver.outcome_for(self, number: Int) -> Outcome {
+pub fn Receiver.outcome_for(self, number: Int) -> Outcome {
   if @has(number) { return :duplicate }
   if number == @delivered.size + 1 { return :delivered }
   if @strategy.is_selective() { :held } else { :discarded }
@@ -72,10 +94,9 @@ fn Receiver.outcome_for(self, number: Int) -> Outcome {
 
 // Adds the next piece to the text, and then any that were waiting for it.
 fn Receiver.deliver(edit self, envelope: Envelope) {
-  proved require is_genuine(envelope, @original)
-  proved require envelope.number == @delivered.size + 1
+  proved require is_genuine(envelope, @delivered.size + 1, @original)
   claim every number: Int {
-    @has(number) == ((old self).has(number) or number == envelope.number)
+    @has(number) == ((old self).has(number) or number == old @delivered.size + 1)
   }
 
   claim @delivered.size > old @delivered.size

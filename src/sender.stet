@@ -1,6 +1,6 @@
 // The near end. All that it knows comes from its own clock, and from the receipts that are passed
 // to `hear`.
-import ./protocol { Envelope, Limits, Micros, Receipt, Strategy, is_genuine }
+import ./protocol { Envelope, Limits, Micros, PieceNumber, Receipt, Strategy, is_genuine }
 
 // The state of a piece that has been sent at least once.
 pub type Slot =
@@ -16,7 +16,7 @@ pub data Knowledge {
 }
 
 // `knowledge` is none the first time that a piece is sent.
-pub data Departure { envelope: Envelope, knowledge: Knowledge? }
+pub data Departure { number: PieceNumber, envelope: Envelope, knowledge: Knowledge? }
 
 pub type Sender {
   pub readonly strategy: Strategy,
@@ -84,12 +84,21 @@ spec fn Sender.has_something_to_send(self) -> Bool {
 
 pub fn Sender.is_done(self) -> Bool { @confirmed_through == @pieces.size }
 
+// The last piece that it takes a receipt to speak for. One that isn't selective never names less
+// than the one before it did.
+pub fn Sender.identify(self, receipt: Receipt) -> Size {
+  done = @confirmed_through
+  lowest = if @strategy.is_selective() { @limits.oldest_in_play(done) } else { done }
+  @limits.numbering.piece_with(receipt.stamp, lowest)
+}
+
 // Returns the pieces that the receipt newly confirms.
 pub fn Sender.hear(edit self, receipt: Receipt) -> List<Int> {
   // Just the pieces that the receipt speaks for are confirmed.
   claim @slots.size == old @slots.size
   claim every at, slot in @slots {
-    slot == if receipt.covers(at + 1, @strategy) { :confirmed } else { (old @slots)[at] }
+    is_covered = @strategy.covers((old self).identify(receipt), at + 1)
+    slot == if is_covered { :confirmed } else { (old @slots)[at] }
   }
 
   // It returns each of those once, unless it was confirmed already.
@@ -98,9 +107,10 @@ pub fn Sender.hear(edit self, receipt: Receipt) -> List<Int> {
     result.has(number) == (@has_confirmed(number) and not (old self).has_confirmed(number))
   }
 
+  named = @identify(receipt)
   var confirmed = List<Int>()
   for at in @confirmed_through..@slots.size {
-    if @slots[at] is not :confirmed and receipt.covers(at + 1, @strategy) {
+    if @slots[at] is not :confirmed and @strategy.covers(named, at + 1) {
       @slots[at] = :confirmed
       confirmed.push(at + 1)
     }
@@ -163,13 +173,14 @@ fn Slot.has_run_out(self, now: Micros) -> Bool { self is :waiting(deadline) and 
 // Sends one envelope if any may leave now, and starts its timer.
 pub fn Sender.send(edit self, now: Micros) -> Departure? {
   claim if result is some(departure) {
-    at = departure.envelope.number - 1
-    is_genuine(departure.envelope, @pieces) and at < @slots.size and @slots[at] is :waiting(_)
+    is_genuine(departure.envelope, departure.number, @pieces)
+      and departure.envelope.stamp == @limits.numbering.stamp(departure.number)
+      and @is_waiting(departure.number)
   }
 
   // A piece only goes again when it's due, and then the sender says what it knew.
   claim if result is some(departure) {
-    at = departure.envelope.number - 1
+    at = departure.number - 1
     if at < old @slots.size {
       (old @slots)[at] is :due(_) and departure.knowledge is not none
     }
@@ -177,7 +188,7 @@ pub fn Sender.send(edit self, now: Micros) -> Departure? {
 
   // It blames the very timer that made the piece due.
   claim if result is some(departure) and departure.knowledge is some(known) {
-    number = departure.envelope.number
+    number = departure.number
     (old @slots).get(number - 1) == Slot.due(known.overdue)
       and (known.overdue == number or (@strategy is :resend_all and known.overdue < number))
   }
@@ -201,7 +212,8 @@ pub fn Sender.send(edit self, now: Micros) -> Departure? {
   waiting = Slot.waiting(now + @limits.timeout)
   if at < @slots.size { @slots[at] = waiting } else { @slots.push(waiting) }
   @free_at = now + @limits.gap
-  Departure { envelope: Envelope { number: at + 1, text: @pieces[at] }, knowledge }
+  envelope = Envelope { stamp: @limits.numbering.stamp(at + 1), text: @pieces[at] }
+  Departure { number: at + 1, envelope, knowledge }
 }
 
 // Returns the position of the oldest piece that's due, or else of a new one that fits the window.

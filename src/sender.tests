@@ -6,7 +6,7 @@ fn new_sender(strategy: Strategy) -> Sender {
 fn Sender.burst(edit self, start: Micros) -> List<Int> {
   var numbers = List<Int>()
   for now in start..start + 50 {
-    if @send(now) is some(departure) { numbers.push(departure.envelope.number) }
+    if @send(now) is some(departure) { numbers.push(departure.number) }
   }
 
   numbers
@@ -15,7 +15,7 @@ fn Sender.burst(edit self, start: Micros) -> List<Int> {
 test "one piece at a time waits for each receipt, whatever the window" {
   var sender = new_sender(:one_at_a_time)
   expect sender.burst(0) == [1]
-  expect sender.hear(Receipt { number: 1 }) == [1]
+  expect sender.hear(Receipt { stamp: 1 }) == [1]
   expect sender.burst(50) == [2]
 }
 
@@ -31,15 +31,16 @@ test "envelopes leave a gap apart, until the window is full" {
 test "resending everything goes back to the overdue piece" {
   var sender = new_sender(:resend_all)
   _ = sender.burst(0)
-  expect sender.hear(Receipt { number: 0 }).is_empty()
+  expect sender.hear(Receipt { stamp: 0 }).is_empty()
   expect sender.check_timers(99).is_empty()
   expect sender.check_timers(100) == [1, 2, 3]
-  expect sender.send(100)?.envelope.number == 1
+  expect sender.send(100)?.number == 1
 
   // A late receipt spares piece 2 its repeat.
-  expect sender.hear(Receipt { number: 2 }) == [1, 2]
+  expect sender.hear(Receipt { stamp: 2 }) == [1, 2]
   expect sender.send(110) == Departure {
-    envelope: Envelope { number: 3, text: "c" },
+    number: 3,
+    envelope: Envelope { stamp: 3, text: "c" },
     knowledge: Knowledge { overdue: 1, confirmed_through: 2, confirmed_beyond: [] },
   }
 }
@@ -47,15 +48,25 @@ test "resending everything goes back to the overdue piece" {
 test "resending what is missing repeats one piece, and its window waits for that piece" {
   var sender = new_sender(:resend_missing)
   _ = sender.burst(0)
-  expect sender.hear(Receipt { number: 3 }) == [3]
-  expect sender.hear(Receipt { number: 3 }).is_empty()
+  expect sender.hear(Receipt { stamp: 3 }) == [3]
+  expect sender.hear(Receipt { stamp: 3 }).is_empty()
   expect sender.burst(50).is_empty()
   expect sender.check_timers(100) == [1]
   expect sender.send(100)?.knowledge
     == Knowledge { overdue: 1, confirmed_through: 0, confirmed_beyond: [3] }
 
-  expect sender.hear(Receipt { number: 2 }) == [2]
-  expect sender.hear(Receipt { number: 1 }) == [1]
+  expect sender.hear(Receipt { stamp: 2 }) == [2]
+  expect sender.hear(Receipt { stamp: 1 }) == [1]
   expect sender.burst(110) == [4, 5]
   expect not sender.is_done()
+}
+
+test "with one bit, a receipt for the piece before confirms nothing" {
+  limits = Limits { window: 3, timeout: 100, gap: 10, numbering: :wrapping(1) }
+  var sender = Sender(:one_at_a_time, limits, ["a", "b", "c"])
+  for (number, stamp) in [(1, 0), (2, 1), (3, 0)] {
+    expect sender.send(10 * number)?.envelope.stamp == stamp
+    expect sender.hear(Receipt { stamp: 1 - stamp }).is_empty()
+    expect sender.hear(Receipt { stamp }) == [number]
+  }
 }

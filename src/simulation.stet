@@ -11,6 +11,10 @@ import ./sender { Knowledge, Sender }
 
 pub data Scenario { pieces: List<Text>, delay: Interval, limits: Limits, losses: Losses }
 
+pub fn Scenario.has_enough_stamps(self, strategy: Strategy) -> Bool {
+  @limits.has_enough_stamps(strategy, @pieces.size)
+}
+
 // What had really become of a piece when it was sent again. The sender can't tell these apart.
 pub type Truth =
   | envelope_lost
@@ -51,8 +55,10 @@ type World {
   history: History,
 }
   claim @receiver.original == @sender.pieces and @receiver.strategy == @sender.strategy
-  claim every flight in @envelopes.in_flight { is_genuine(flight.cargo, @sender.pieces) }
-  claim every flight in @receipts.in_flight { is_honest(flight.cargo, @receiver) }
+  claim every flight in @envelopes.in_flight {
+    is_genuine(flight.cargo, flight.number, @sender.pieces)
+  }
+  claim every flight in @receipts.in_flight { is_honest(flight.number, @receiver) }
   // The sender never believes that a piece has arrived when it hasn't.
   claim every at, slot in @sender.slots {
     if slot is :confirmed { @receiver.has(at + 1) }
@@ -66,8 +72,13 @@ type World {
     :envelope, @history.terms.scenario.delay, @history.terms.scenario.losses,
   )
   claim @receipts.is_set_up(:receipt, @history.terms.scenario.delay, @history.terms.scenario.losses)
-  claim every flight in @envelopes.in_flight { flight.number == flight.cargo.number }
-  claim every flight in @receipts.in_flight { flight.number == flight.cargo.number }
+  claim @receiver.limits == @sender.limits
+  claim every flight in @envelopes.in_flight {
+    flight.cargo.stamp == @sender.limits.numbering.stamp(flight.number)
+  }
+  claim every flight in @receipts.in_flight {
+    flight.cargo.stamp == @sender.limits.numbering.stamp(flight.number)
+  }
 
   // The recorded events add up to the state of the link and of both ends.
   claim @history.past.envelopes == @envelopes.past and @history.past.receipts == @receipts.past
@@ -125,9 +136,9 @@ type World {
     }
   }
 
-spec fn is_honest(receipt: Receipt, receiver: Receiver) -> Bool {
+spec fn is_honest(named: Int, receiver: Receiver) -> Bool {
   every number: Int {
-    if receipt.covers(number, receiver.strategy) { receiver.has(number) }
+    if receiver.strategy.covers(named, number) { receiver.has(number) }
   }
 }
 
@@ -138,6 +149,8 @@ pub const max_repeats = 250_000
 pub data TooManyRepeats { strategy: Strategy }
 
 pub fn simulate_all(scenario: Scenario, chosen: [Strategy] = Strategy.all) -> List<Run> {
+  require chosen.all(strategy => scenario.has_enough_stamps(strategy))
+
   // Each chosen strategy is run once, in the usual order, and all under the same delay, limits and
   // losses.
   spec usual_order = [Strategy.one_at_a_time, Strategy.resend_all, Strategy.resend_missing]
@@ -169,6 +182,8 @@ pub fn simulate_strategy(
   strategy: Strategy,
   repeat_limit: Size = max_repeats,
 ) -> Run {
+  require scenario.has_enough_stamps(strategy)
+
   // A run that ends has delivered the whole message.
   claim if succeeds {
     result.delivered == scenario.pieces and result.strategy == strategy
@@ -187,7 +202,7 @@ pub fn simulate_strategy(
 
   var world = World {
     sender: Sender(strategy, scenario.limits, scenario.pieces),
-    receiver: Receiver(strategy, proof_only(scenario.pieces)),
+    receiver: Receiver(strategy, scenario.limits, proof_only(scenario.pieces)),
     envelopes: Link.new<Envelope>(:envelope, scenario.delay, scenario.losses),
     receipts: Link.new<Receipt>(:receipt, scenario.delay, scenario.losses),
     history: History(proof_only(Terms { scenario, strategy })),
@@ -271,12 +286,15 @@ fn World.pass_envelope(edit self, now: Micros) {
   claim identical(@sender, old @sender)
   claim @receipts.arriving_at(now) == (old @receipts).arriving_at(now)
 
-  envelope = @envelopes.take_arrived(now) else return
+  flight = @envelopes.take_arrived(now) else return
   had = @receiver.delivered.size
-  answer = @receiver.receive(envelope)
-  @history.add(now, :arrived(envelope.number, answer.outcome))
+
+  // The record goes by the true piece, while the receiver only gets the envelope.
+  outcome = @receiver.outcome_for(flight.number)
+  answer = @receiver.receive(flight.cargo)
+  @history.add(now, :arrived(flight.number, outcome))
   @history.add_deliveries(now, had, @receiver.delivered.size)
-  @history.add(now, :sent(@receipts.put(now, answer.receipt.number, answer.receipt)))
+  @history.add(now, :sent(@receipts.put(now, answer.named, answer.receipt)))
 }
 
 fn World.pass_receipt(edit self, now: Micros) {
@@ -285,9 +303,9 @@ fn World.pass_receipt(edit self, now: Micros) {
   claim @receipts.emptied_at == now and @receipts.past == old @receipts.past
   claim @history.terms == old @history.terms and @history.past.now <= now
 
-  receipt = @receipts.take_arrived(now) else return
+  flight = @receipts.take_arrived(now) else return
   had = @sender.confirmed_through
-  @history.add_confirmations(now, @sender.hear(receipt))
+  @history.add_confirmations(now, @sender.hear(flight.cargo))
   if @sender.confirmed_through > had {
     @history.add(now, :window_moved(@sender.confirmed_through + 1))
   }
@@ -311,7 +329,7 @@ fn World.let_sender_send(edit self, now: Micros) {
   claim @history.terms == old @history.terms and @history.past.now <= now
 
   departure = @sender.send(now) else return
-  number = departure.envelope.number
+  number = departure.number
 
   // Just the repeats are explained.
   prove (departure.knowledge is none) == (latest(@envelopes.past, number) is none)
@@ -331,11 +349,11 @@ fn truth_about(
   receipts: Link<Receipt>,
 ) -> Truth {
   if receiver.has(number) {
-    is_coming = receipts.in_flight.any(flight => flight.cargo.covers(number, receiver.strategy))
+    is_coming = receipts.in_flight.any(flight => receiver.strategy.covers(flight.number, number))
     return if is_coming { :receipt_on_way } else { :receipt_lost }
   }
 
-  if envelopes.in_flight.any(flight => flight.cargo.number == number) { return :envelope_on_way }
+  if envelopes.in_flight.any(flight => flight.number == number) { return :envelope_on_way }
   trip = envelopes.latest_trip(number) else panic("a piece that's resent has been sent")
   if trip.is_lost { :envelope_lost } else { :envelope_discarded }
 }

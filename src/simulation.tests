@@ -1,5 +1,6 @@
 import ./helpers { Sample, scripted }
 import ./losses { Entry, Kind, Parcel }
+import ./numbering { Bits }
 
 // Lists the envelopes that leave, each as its number and the time in milliseconds.
 fn departures(scenario: Scenario, strategy: Strategy) -> Text {
@@ -254,4 +255,78 @@ test "the facts behind each caption agree with what crossed the link" (
 
     expect resend.truth == expected
   }
+}
+
+type FewBits = Int where 1 <= it <= 3
+type PieceCount = Int where 1 <= it <= 20
+
+fn Scenario.with_bits(self, bits: Bits) -> Scenario {
+  Scenario { ..self, limits: Limits { ..@limits, numbering: :wrapping(bits) } }
+}
+
+test "short numbers change nothing that happens, up to the widest window that they allow" (
+  sample: Sample,
+  strategy: Strategy,
+  bits: FewBits,
+  piece_count: PieceCount,
+) {
+  var scenario = Scenario {
+    ..sample.scenario(),
+    pieces: List.filled_by(piece_count, at => "p{at}"),
+  }
+
+  while not scenario.with_bits(bits).has_enough_stamps(strategy) { scenario.limits.window -= 1 }
+  expect simulate_strategy(scenario.with_bits(bits), strategy)
+    == simulate_strategy(scenario, strategy)
+}
+
+// The pieces that the parcels of one kind are about, in the order that they arrive, if the first
+// copy of each of these envelopes and receipts is lost.
+fn heard(
+  scenario: Scenario,
+  strategy: Strategy,
+  kind: Kind,
+  envelopes: [Int],
+  receipts: [Int],
+) -> List<Int> {
+  script = envelopes.map(number => Entry { kind: :envelope, number, first: 1, last: 1 })
+    + receipts.map(number => Entry { kind: :receipt, number, first: 1, last: 1 })
+
+  simulate_strategy(Scenario { ..scenario, losses: :scripted(script) }, strategy)
+    .log()
+    .filter(each => each.kind == kind and not each.is_lost)
+    .map(each => each.number)
+}
+
+fn span(first: Int, last: Int) -> List<Int> {
+  List.filled_by(max(last - first + 1, 0), at => first + at)
+}
+
+test "stamps are only too few if two scripts could show an end the same ones for different pieces" {
+  (strategy, bits, window, count) = (each(Strategy.all), each(1..=3), each(1..=10), each(1..=10))
+  scenario = Scenario {
+    pieces: List.filled(count, "a"),
+    delay: 100,
+    limits: Limits { window, timeout: 1000, gap: 1 },
+    losses: :scripted([]),
+  }
+
+  if scenario.with_bits(bits).has_enough_stamps(strategy) { return }
+
+  // The two scripts agree until an end's parcel at `fork`.
+  round = 1 << bits
+  fork = if strategy is :resend_missing { min(window, round) } else { 0 }
+  (one, other) = if strategy is :resend_missing {
+    (
+      heard(scenario, strategy, :envelope, span(round + 1, count), [1]),
+      heard(scenario, strategy, :envelope, span(fork + 1, round), []),
+    )
+  } else {
+    (
+      heard(scenario, strategy, :receipt, span(1, round - 1), []),
+      heard(scenario, strategy, :receipt, [], span(1, round - 1)),
+    )
+  }
+
+  expect one[..fork] == other[..fork] and other[fork] == one[fork] + round
 }
