@@ -6,6 +6,7 @@ import ./ladder/answer_key
 import ./ladder/diagram
 import ./losses { Losses, Percent }
 import ./message { PieceSize }
+import ./numbering { Bits }
 import ./picture/picture
 import ./protocol { Limits, Strategy, Window }
 import ./report
@@ -31,6 +32,7 @@ data Options {
   seed: Int?,  // lose envelopes and receipts at random, from this seed
   loss: Percent?,  // the share that a seed loses (20 if not given)
   window: Window = 4,  // how many pieces may be unconfirmed
+  bits: Bits?,  // give envelopes and receipts numbers of this many bits, which wrap around
   timeout: Span?,  // how long to wait for a receipt (three delays if not given)
   gap: Span?,  // the least time between envelopes (a quarter of the delay if not given)
   piece: PieceSize?,  // characters in each piece (enough to make at most 8 if not given)
@@ -68,6 +70,7 @@ fn Options.scenario(self) -> Scenario {
     window: @window,
     timeout: @timeout?.micros() else (3 * delay),
     gap: @gap?.micros() else delay.ceil_div(4),
+    numbering: if @bits is some(bits) { :wrapping(bits) } else { :growing },
   }
 
   Scenario { losses: @losses(pieces.size), pieces, delay, limits }
@@ -82,6 +85,24 @@ fn Options.strategies(self) -> List<Strategy> {
         "--only: each name has to be stop-and-wait, go-back-N or selective-repeat",
       )
   })
+}
+
+// With too few stamps, an end would have to guess, and could deliver a wrong text or stop too soon.
+fn check_stamps(scenario: Scenario, chosen: [Strategy]) {
+  claim succeeds == chosen.all(strategy => scenario.has_enough_stamps(strategy))
+
+  // The later a strategy is, the more it needs, so advice for the last one suits them all.
+  strategy = Strategy.all.last_where(
+    each => chosen.has(each) and not scenario.has_enough_stamps(each)
+  ) else return
+
+  var narrower = copy scenario
+  narrower.limits.window = min(scenario.limits.window, scenario.pieces.size)
+  while not narrower.has_enough_stamps(strategy) { narrower.limits.window -= 1 }
+
+  problem = "too few to tell the pieces apart under {strategy.textbook_name}"
+  advice = "Give more, or a --window of at most {narrower.limits.window}"
+  fail cli.invalid("retries", system.unquoted_line("--bits: {problem}. {advice}"))
 }
 
 fn Options.output(self, scenario: Scenario, runs: [Run]) -> Text {
@@ -101,6 +122,7 @@ fn main() -> u8 {
   options = cli.read<Options>("retries") catch e { return cli.report(e) }
   scenario = options.scenario() catch e { return cli.report(e) }
   chosen = options.strategies() catch e { return cli.report(e) }
+  check_stamps(scenario, chosen) catch e { return cli.report(e) }
   runs = simulation.simulate_all(scenario, chosen) catch e {
     excess =
       "{e.strategy.title} would take more than {simulation.max_repeats.with_commas()} repeats"

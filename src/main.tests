@@ -91,6 +91,110 @@ test "--only shows each strategy that it names once, in the usual order" with sc
   })
 }
 
+test "with --bits, the script and the captions still count pieces from 1" with scenarios {
+  expected = """
+    12 pieces, delay 100 ms, timeout 300 ms, window 4, 3-bit numbers, losing 2 r5 10
+
+    Strategy                Delivered  Confirmed  Envelopes  Repeats  Wasted
+    One piece at a time      3,200 ms   3,300 ms         15        3       1
+    Resend everything        1,250 ms   1,350 ms         22       10       8
+    Resend what is missing   1,125 ms   1,225 ms         15        3       1
+
+    One piece at a time (stop-and-wait)
+      Piece 2 goes again at 500 ms
+        The sender knew: No receipt for piece 2 came within 300 ms. Piece 1 was confirmed.
+        It couldn't see: The last copy is lost, so this repeat is needed.
+      Piece 5 goes again at 1,400 ms
+        The sender knew: No receipt for piece 5 came within 300 ms. Pieces 1–4 were confirmed.
+        It couldn't see: The piece did arrive. It's the receipt that is lost.
+      Piece 10 goes again at 2,700 ms
+        The sender knew: No receipt for piece 10 came within 300 ms. Pieces 1–9 were confirmed.
+        It couldn't see: The last copy is lost, so this repeat is needed.
+
+    Resend everything (go-back-N)
+      Piece 2 goes again at 325 ms
+        The sender knew: No receipt for piece 2 came within 300 ms, so it starts again from there. Piece 1 was confirmed.
+        It couldn't see: The last copy is lost, so this repeat is needed.
+      Piece 3 goes again at 350 ms
+        The sender knew: Piece 2 timed out, so every unconfirmed piece after it goes again too. Piece 1 was confirmed.
+        It couldn't see: The last copy arrived out of order, and the receiver threw it away.
+      Piece 4 goes again at 375 ms
+        The sender knew: Piece 2 timed out, so every unconfirmed piece after it goes again too. Piece 1 was confirmed.
+        It couldn't see: The last copy arrived out of order, and the receiver threw it away.
+      Piece 5 goes again at 400 ms
+        The sender knew: Piece 2 timed out, so every unconfirmed piece after it goes again too. Piece 1 was confirmed.
+        It couldn't see: The last copy arrived out of order, and the receiver threw it away.
+      Piece 5 goes again at 700 ms
+        The sender knew: No receipt for piece 5 came within 300 ms, so it starts again from there. Pieces 1–4 were confirmed.
+        It couldn't see: The piece did arrive, and a receipt for it was still on its way.
+      Piece 7 goes again at 725 ms
+        The sender knew: Piece 5 timed out, so every unconfirmed piece after it goes again too. Pieces 1–6 were confirmed.
+        It couldn't see: The piece did arrive, and a receipt for it was still on its way.
+      Piece 8 goes again at 750 ms
+        The sender knew: Piece 5 timed out, so every unconfirmed piece after it goes again too. Pieces 1–7 were confirmed.
+        It couldn't see: The piece did arrive, and a receipt for it was still on its way.
+      Piece 10 goes again at 1,100 ms
+        The sender knew: No receipt for piece 10 came within 300 ms, so it starts again from there. Pieces 1–9 were confirmed.
+        It couldn't see: The last copy is lost, so this repeat is needed.
+      Piece 11 goes again at 1,125 ms
+        The sender knew: Piece 10 timed out, so every unconfirmed piece after it goes again too. Pieces 1–9 were confirmed.
+        It couldn't see: The last copy arrived out of order, and the receiver threw it away.
+      Piece 12 goes again at 1,150 ms
+        The sender knew: Piece 10 timed out, so every unconfirmed piece after it goes again too. Pieces 1–9 were confirmed.
+        It couldn't see: The last copy arrived out of order, and the receiver threw it away.
+
+    Resend what is missing (selective repeat)
+      Piece 2 goes again at 325 ms
+        The sender knew: No receipt for piece 2 came within 300 ms, so it repeats just that one. Pieces 1 and 3–4 were confirmed.
+        It couldn't see: The last copy is lost, so this repeat is needed.
+      Piece 5 goes again at 500 ms
+        The sender knew: No receipt for piece 5 came within 300 ms, so it repeats just that one. Pieces 1 and 3–4 were confirmed.
+        It couldn't see: The piece did arrive. It's the receipt that is lost.
+      Piece 10 goes again at 1,025 ms
+        The sender knew: No receipt for piece 10 came within 300 ms, so it repeats just that one. Pieces 1–9 and 11–12 were confirmed.
+        It couldn't see: The last copy is lost, so this repeat is needed.
+
+    """
+
+  with_tool(() => {
+    expect run_command("'Meet me by the old oak.' --piece 2 --bits 3 --lose '2 r5 10' --text")
+      == CommandResult { stdout: expected }
+  })
+}
+
+test "--bits is allowed right up to where an end would have to guess" with scenarios {
+  with_tool(() => {
+    for arguments in [
+      "abcdefgh --bits 1 --window 1",
+      "abcdefgh --bits 1 --only stop-and-wait",
+      "abcdefgh --bits 2 --window 2",
+      "abcdefgh --bits 2 --window 3 --only go-back-N,stop-and-wait",
+      "abc --bits 2 --window 9223372036854775807",
+      "abcd --bits 2 --only selective-repeat",
+    ] {
+      expect run_command("{arguments} --seed 1 --text").exit_code == 0
+    }
+  })
+}
+
+test "too few bits are refused, with a window that would do for all that are shown" with scenarios {
+  with_tool(() => {
+    for (arguments, strategy, window) in [
+      ("abcdefgh --bits 1", "selective repeat", 1),
+      ("abcdefgh --bits 2 --only selective-repeat,go-back-N", "selective repeat", 2),
+      ("abcde --bits 2 --window 3", "selective repeat", 2),
+      ("abcdefgh --bits 2 --only go-back-N --ladder --until 1ms", "go-back-N", 3),
+      ("abcd --bits 2 --window 9223372036854775807 --text", "go-back-N", 3),
+    ] {
+      problem = "--bits: too few to tell the pieces apart under {strategy}"
+      advice = "Give more, or a --window of at most {window}"
+      expect run_command(arguments)
+        == CommandResult { exit_code: 2, stderr: "retries: {problem}. {advice} (see --help)\n" }
+      expect run_command("{arguments} --window {window} --text").exit_code == 0
+    }
+  })
+}
+
 const unknown_name = "--only: each name has to be stop-and-wait, go-back-N or selective-repeat"
 
 table Mistake     | arguments: Str             | complaint: Str {
@@ -99,6 +203,8 @@ table Mistake     | arguments: Str             | complaint: Str {
   long_timeout    | "abc --timeout 101h"       | "--timeout: has to be from 1us to 100h"
   no_speed        | "abc --speed 0"            | "--speed: has to be from 0.01 to 100"
   no_window       | "abc --window 0"           | "--window: has to be at least 1"
+  no_bits         | "abc --bits 0 --text"      | "--bits: has to be from 1 to 16"
+  many_bits       | "abc --bits 17 --text"     | "--bits: has to be from 1 to 16"
   empty_piece     | "abc --piece 0"            | "--piece: has to be at least 1"
   total_loss      | "abc --seed 1 --loss 100"  | "--loss: has to be from 0 to 99"
   loss_alone      | "abc --loss 5"             | "--loss needs a --seed"

@@ -31,13 +31,16 @@ pub fn tally(run: Run) -> Tally {
 }
 
 pub fn describe(scenario: Scenario) -> Text {
-  [
+  var settings: List<Text> = [
     scenario.pieces.size.with_noun("piece", "pieces"),
     "delay {wording.time(scenario.delay)}",
     "timeout {wording.time(scenario.limits.timeout)}",
     "window {scenario.limits.window}",
-    scenario.losses.describe(),
-  ].join(", ")
+  ]
+
+  if scenario.limits.numbering is :wrapping(bits) { settings.push("{bits}-bit numbers") }
+  settings.push(scenario.losses.describe())
+  settings.join(", ")
 }
 
 // The first row names the columns.

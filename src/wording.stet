@@ -1,4 +1,5 @@
 // Puts times, receipts and lists of pieces into words.
+import ./numbering { Numbering }
 import ./protocol { Micros, Strategy }
 
 // Times are exact, and stay in milliseconds for long enough that most runs need only one unit.
@@ -13,6 +14,11 @@ pub fn time(micros: Micros) -> Text {
 pub fn receipt(strategy: Strategy, number: Int) -> Text {
   if number == 0 { return "got none" }
   if strategy.is_selective() or number == 1 { "got {number}" } else { "got 1–{number}" }
+}
+
+// The number that travels for a piece, as in "#2", if numbers are short.
+pub fn stamp(numbering: Numbering, piece: Size) -> Text? {
+  if numbering is :growing { none } else { "#{numbering.stamp(piece)}" }
 }
 
 // Lists the pieces from 1 to `through` and then those in `beyond`, as in "1–2, 4 and 6–8".

@@ -1,5 +1,6 @@
 // The ladders as text, with a line for each happening.
-import ../losses { Parcel }
+import ../losses { Kind }
+import ../numbering { Numbering }
 import ../protocol { Micros, Strategy }
 import ../receiver { Outcome }
 import ../report
@@ -19,7 +20,8 @@ pub fn write(scenario: Scenario, runs: [Run], cut: Micros?) -> Text {
     text.add(report.section_title(ladder.strategy))
     var repeats = 0
     for happening in ladder.happenings {
-      text.add("  {wording.time(happening.at)}: {describe(happening.deed, ladder.strategy)}\n")
+      words = describe(happening.deed, ladder.strategy, scenario.limits.numbering)
+      text.add("  {wording.time(happening.at)}: {words}\n")
       if happening.deed.is_repeat() {
         text.add(report.explanation(ladder.captions[repeats]))
         repeats += 1
@@ -30,30 +32,30 @@ pub fn write(scenario: Scenario, runs: [Run], cut: Micros?) -> Text {
   text
 }
 
-fn describe(deed: Deed, strategy: Strategy) -> Text {
+fn describe(deed: Deed, strategy: Strategy, numbering: Numbering) -> Text {
   match deed {
-    :left(trip) if deed.is_repeat() => "{name(trip.parcel, strategy)} leaves again"
-    :left(trip) => "{name(trip.parcel, strategy)} leaves"
-    :lost(parcel) => "{name(parcel, strategy)} is lost"
+    :left(trip) => {
+      verb = if deed.is_repeat() { "leaves again" } else { "leaves" }
+      "{name(trip.parcel.kind, trip.parcel.number, strategy, numbering)} {verb}"
+    }
+    :lost(parcel) => "{name(parcel.kind, parcel.number, strategy, numbering)} is lost"
     :envelope_arrived(number, outcome, delivered) =>
-      "envelope {number} arrives and {effect(outcome, delivered)}"
+      "{name(:envelope, number, strategy, numbering)} arrives and {effect(outcome, delivered)}"
     :receipt_arrived(number, confirmed) => {
       news = if confirmed.is_empty() { "nothing new" } else { wording.piece_list(0, confirmed) }
-      "{receipt_name(number, strategy)} arrives and confirms {news}"
+      "{name(:receipt, number, strategy, numbering)} arrives and confirms {news}"
     }
     :timed_out(number) => "piece {number} times out"
   }
 }
 
-fn name(parcel: Parcel, strategy: Strategy) -> Text {
-  match parcel.kind {
-    :envelope => "envelope {parcel.number}"
-    :receipt => receipt_name(parcel.number, strategy)
+fn name(kind: Kind, number: Int, strategy: Strategy, numbering: Numbering) -> Text {
+  words = match kind {
+    :envelope => "envelope {number}"
+    :receipt => "receipt \"{wording.receipt(strategy, number)}\""
   }
-}
 
-fn receipt_name(number: Int, strategy: Strategy) -> Text {
-  "receipt \"{wording.receipt(strategy, number)}\""
+  if wording.stamp(numbering, number) is some(stamp) { "{words} ({stamp})" } else { words }
 }
 
 fn effect(outcome: Outcome, delivered: [Int]) -> Text {

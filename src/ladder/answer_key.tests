@@ -279,3 +279,160 @@ fn time_of(line: Str) -> Micros? {
   (time, some(_)) = line.cut_text(" ms: ") else return none
   ((try time.trim().to_float()) * 1000.0).round().to_int()
 }
+
+test "one bit makes stop-and-wait the alternating-bit protocol" with scenarios {
+  expected = """
+    3 pieces, delay 100 ms, timeout 300 ms, window 4, 1-bit numbers, losing r2
+
+    Strategy             Delivered  Confirmed  Envelopes  Repeats  Wasted
+    One piece at a time     800 ms     900 ms          4        1       1
+
+    One piece at a time (stop-and-wait)
+      0 ms: envelope 1 (#0) leaves
+      100 ms: envelope 1 (#0) arrives and delivers 1
+      100 ms: receipt "got 1" (#0) leaves
+      200 ms: receipt "got 1" (#0) arrives and confirms 1
+      200 ms: envelope 2 (#1) leaves
+      300 ms: envelope 2 (#1) arrives and delivers 2
+      300 ms: receipt "got 1–2" (#1) leaves
+      350 ms: receipt "got 1–2" (#1) is lost
+      500 ms: piece 2 times out
+      500 ms: envelope 2 (#1) leaves again
+        The sender knew: No receipt for piece 2 came within 300 ms. Piece 1 was confirmed.
+        It couldn't see: The piece did arrive. It's the receipt that is lost.
+      600 ms: envelope 2 (#1) arrives and is a duplicate
+      600 ms: receipt "got 1–2" (#1) leaves
+      700 ms: receipt "got 1–2" (#1) arrives and confirms 2
+      700 ms: envelope 3 (#0) leaves
+      800 ms: envelope 3 (#0) arrives and delivers 3
+      800 ms: receipt "got 1–3" (#0) leaves
+      900 ms: receipt "got 1–3" (#0) arrives and confirms 3
+
+    """
+
+  check_key("abc --bits 1 --only stop-and-wait --lose r2", expected)
+}
+
+test "short numbers start again at #0, and \"got none\" has the highest" with scenarios {
+  expected = """
+    5 pieces, delay 100 ms, timeout 300 ms, window 2, 2-bit numbers, losing 1
+
+    Strategy           Delivered  Confirmed  Envelopes  Repeats  Wasted
+    Resend everything     800 ms     900 ms          7        2       1
+
+    Resend everything (go-back-N)
+      0 ms: envelope 1 (#0) leaves
+      25 ms: envelope 2 (#1) leaves
+      50 ms: envelope 1 (#0) is lost
+      125 ms: envelope 2 (#1) arrives and is thrown away
+      125 ms: receipt "got none" (#3) leaves
+      225 ms: receipt "got none" (#3) arrives and confirms nothing new
+      300 ms: piece 1 times out
+      300 ms: envelope 1 (#0) leaves again
+        The sender knew: No receipt for piece 1 came within 300 ms, so it starts again from there. Nothing was confirmed yet.
+        It couldn't see: The last copy is lost, so this repeat is needed.
+      325 ms: envelope 2 (#1) leaves again
+        The sender knew: Piece 1 timed out, so every unconfirmed piece after it goes again too. Nothing was confirmed yet.
+        It couldn't see: The last copy arrived out of order, and the receiver threw it away.
+      400 ms: envelope 1 (#0) arrives and delivers 1
+      400 ms: receipt "got 1" (#0) leaves
+      425 ms: envelope 2 (#1) arrives and delivers 2
+      425 ms: receipt "got 1–2" (#1) leaves
+      500 ms: receipt "got 1" (#0) arrives and confirms 1
+      500 ms: envelope 3 (#2) leaves
+      525 ms: receipt "got 1–2" (#1) arrives and confirms 2
+      525 ms: envelope 4 (#3) leaves
+      600 ms: envelope 3 (#2) arrives and delivers 3
+      600 ms: receipt "got 1–3" (#2) leaves
+      625 ms: envelope 4 (#3) arrives and delivers 4
+      625 ms: receipt "got 1–4" (#3) leaves
+      700 ms: receipt "got 1–3" (#2) arrives and confirms 3
+      700 ms: envelope 5 (#0) leaves
+      725 ms: receipt "got 1–4" (#3) arrives and confirms 4
+      800 ms: envelope 5 (#0) arrives and delivers 5
+      800 ms: receipt "got 1–5" (#0) leaves
+      900 ms: receipt "got 1–5" (#0) arrives and confirms 5
+
+    """
+
+  check_key("abcde --bits 2 --window 2 --lose 1 --only go-back-N", expected)
+}
+
+test "a selective receipt has its own piece's short number" with scenarios {
+  expected = """
+    6 pieces, delay 100 ms, timeout 300 ms, window 2, 2-bit numbers, losing 5 r4
+
+    Strategy                Delivered  Confirmed  Envelopes  Repeats  Wasted
+    Resend what is missing     825 ms     925 ms          8        2       1
+
+    Resend what is missing (selective repeat)
+      0 ms: envelope 1 (#0) leaves
+      25 ms: envelope 2 (#1) leaves
+      100 ms: envelope 1 (#0) arrives and delivers 1
+      100 ms: receipt "got 1" (#0) leaves
+      125 ms: envelope 2 (#1) arrives and delivers 2
+      125 ms: receipt "got 2" (#1) leaves
+      200 ms: receipt "got 1" (#0) arrives and confirms 1
+      200 ms: envelope 3 (#2) leaves
+      225 ms: receipt "got 2" (#1) arrives and confirms 2
+      225 ms: envelope 4 (#3) leaves
+      300 ms: envelope 3 (#2) arrives and delivers 3
+      300 ms: receipt "got 3" (#2) leaves
+      325 ms: envelope 4 (#3) arrives and delivers 4
+      325 ms: receipt "got 4" (#3) leaves
+      375 ms: receipt "got 4" (#3) is lost
+      400 ms: receipt "got 3" (#2) arrives and confirms 3
+      400 ms: envelope 5 (#0) leaves
+      450 ms: envelope 5 (#0) is lost
+      525 ms: piece 4 times out
+      525 ms: envelope 4 (#3) leaves again
+        The sender knew: No receipt for piece 4 came within 300 ms, so it repeats just that one. Pieces 1–3 were confirmed.
+        It couldn't see: The piece did arrive. It's the receipt that is lost.
+      625 ms: envelope 4 (#3) arrives and is a duplicate
+      625 ms: receipt "got 4" (#3) leaves
+      700 ms: piece 5 times out
+      700 ms: envelope 5 (#0) leaves again
+        The sender knew: No receipt for piece 5 came within 300 ms, so it repeats just that one. Pieces 1–3 were confirmed.
+        It couldn't see: The last copy is lost, so this repeat is needed.
+      725 ms: receipt "got 4" (#3) arrives and confirms 4
+      725 ms: envelope 6 (#1) leaves
+      800 ms: envelope 5 (#0) arrives and delivers 5
+      800 ms: receipt "got 5" (#0) leaves
+      825 ms: envelope 6 (#1) arrives and delivers 6
+      825 ms: receipt "got 6" (#1) leaves
+      900 ms: receipt "got 5" (#0) arrives and confirms 5
+      925 ms: receipt "got 6" (#1) arrives and confirms 6
+
+    """
+
+  check_key("abcdef --bits 2 --window 2 --lose '5 r4' --only selective-repeat", expected)
+}
+
+test "a cut answer key has short numbers too" with scenarios {
+  expected = """
+    2 pieces, delay 100 ms, timeout 300 ms, window 4, 16-bit numbers, losing 1
+
+    One piece at a time (stop-and-wait)
+      0 ms: envelope 1 (#0) leaves
+      50 ms: envelope 1 (#0) is lost
+
+    Resend everything (go-back-N)
+      0 ms: envelope 1 (#0) leaves
+      25 ms: envelope 2 (#1) leaves
+      50 ms: envelope 1 (#0) is lost
+      125 ms: envelope 2 (#1) arrives and is thrown away
+      125 ms: receipt "got none" (#65535) leaves
+      225 ms: receipt "got none" (#65535) arrives and confirms nothing new
+
+    Resend what is missing (selective repeat)
+      0 ms: envelope 1 (#0) leaves
+      25 ms: envelope 2 (#1) leaves
+      50 ms: envelope 1 (#0) is lost
+      125 ms: envelope 2 (#1) arrives and waits
+      125 ms: receipt "got 2" (#1) leaves
+      225 ms: receipt "got 2" (#1) arrives and confirms 2
+
+    """
+
+  check_key("ab --bits 16 --lose 1 --until 250ms", expected)
+}
