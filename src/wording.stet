@@ -21,6 +21,15 @@ pub fn stamp(numbering: Numbering, piece: Size) -> Text? {
   if numbering is :growing { none } else { "#{numbering.stamp(piece)}" }
 }
 
+// What the pictures write on an envelope.
+pub fn envelope_label(numbering: Numbering, number: Size) -> Text {
+  stamp(numbering, number) else "{number}"
+}
+
+pub fn receipt_label(numbering: Numbering, strategy: Strategy, number: Size) -> Text {
+  if stamp(numbering, number) is some(short) { "got {short}" } else { receipt(strategy, number) }
+}
+
 // Lists the pieces from 1 to `through` and then those in `beyond`, as in "1–2, 4 and 6–8".
 pub fn piece_list(through: Int, beyond: [Int]) -> Text {
   var ranges: List<(Int, Int)> = if through > 0 { [(1, through)] } else { [] }

@@ -63,16 +63,19 @@ class Lane:
         self.timers = [timer.width for timer in lane.of_kind("timer")]
         self.window = len(lane.of_kind("window"))
         self.headings = [caption.texts()[0] for caption in lane.of_kind("caption")]
-        self.envelopes = {int(envelope.texts()[0]) for envelope in lane.of_kind("envelope")}
+        self.envelopes = {envelope.texts()[0] for envelope in lane.of_kind("envelope")}
         self.receipts = [receipt.texts()[0] for receipt in lane.of_kind("receipt")]
 
 
-def covers(receipt, number):
+def covers(receipt, number, stamps):
+    """`stamps` are those of the pieces whose receipt would do for this one, if numbers are short."""
+    if "#" in receipt:
+        return receipt.removeprefix("got ") in stamps
     numbers = [int(digits) for digits in re.findall(r"\d+", receipt)]
     return bool(numbers) and numbers[0] <= number <= numbers[-1]
 
 
-def check_rules(frames, still, message, window, headings):
+def check_rules(frames, still, message, window, headings, stamp):
     for frame in frames:
         assert message.startswith(frame.text), frame.text
         assert frame.sender.count(BLUE) + frame.sender.count(RED) <= frame.window <= window
@@ -84,10 +87,11 @@ def check_rules(frames, still, message, window, headings):
         assert after.text.startswith(before.text)
         for at in range(len(after.sender)):
             if after.sender[at] == GREEN != before.sender[at]:
-                assert any(covers(receipt, at + 1) for receipt in before.receipts), "confirmed by nothing"
+                stamps = [stamp(n) for n, fill in enumerate(after.sender, 1) if n > at and fill == GREEN]
+                assert any(covers(receipt, at + 1, stamps) for receipt in before.receipts), "confirmed by nothing"
                 assert before.receiver[at] != WHITE
             if after.receiver[at] != WHITE == before.receiver[at]:
-                assert at + 1 in before.envelopes, "received from nowhere"
+                assert (stamp(at + 1) or str(at + 1)) in before.envelopes, "received from nowhere"
 
     seen = list(dict.fromkeys(frame.headings[0] for frame in frames))
     assert seen == ["How it works", *headings, "Done"], seen
@@ -103,9 +107,12 @@ def labels(piece, label):
 
 def check_parcel(shape, parcel, run):
     fill, words = shape.of_tag("rect")[0].fill, shape.texts()
+    stamp = run.settings.stamp(parcel.number)
     if parcel.kind == "envelope":
-        assert words[0] == str(parcel.number) and labels(run.settings.pieces[parcel.number - 1], words[1])
+        assert words[0] == (stamp or str(parcel.number)) and labels(run.settings.pieces[parcel.number - 1], words[1])
         assert fill == (BLUE if parcel.copy == 1 else RED)
+    elif stamp:
+        assert words == [f"got {stamp}"]
     else:
         span = parcel.number if run.is_selective or parcel.number == 1 else f"1–{parcel.number}"
         assert words == [f"got {span}" if parcel.number else "got none"]
@@ -286,11 +293,10 @@ def check_legend(picture):
 
 
 def check_against_model(film, frames, settings, transcript):
-    if settings.is_seeded:
-        settings.lost = seeded_losses(film)
     runs = [model.Run(settings, strategy) for strategy in settings.strategies]
     heading, table, *sections = transcript.split("\n\n")
     assert figures(heading)[:4] == [len(settings.pieces), settings.delay, settings.timeout, settings.window]
+    assert re.findall(r"window \d+, (\d+)-bit numbers, ", heading) == ([str(settings.bits)] if settings.bits else [])
     assert frames[-1].time == max(run.ended_at for run in runs)
     assert film.still().texts() == frames[-1].picture.texts()
     check_dull_waits(frames, runs)
@@ -324,6 +330,8 @@ def check(message, options, shown=None):
     assert svg == output(*arguments)
     film = Film(svg)
     settings = model.Settings(shown or message, options.split())
+    if settings.is_seeded:
+        settings.lost = seeded_losses(Film(output(*model.without_bits(options).split(), "--", message)))
     frames = play(film, settings.speed)
     transcript = output("--text", *arguments).decode()
     check_against_model(film, frames, settings, transcript)
@@ -336,7 +344,8 @@ def check(message, options, shown=None):
     assert len(lanes) == len(sections) == len(frames[0].race) == len(settings.strategies)
     windows = [1 if strategy == model.ONE_AT_A_TIME else window for strategy in settings.strategies]
     for (*played, still), allowed, section in zip(lanes, windows, sections):
-        check_rules(played, still, shown or message, allowed, re.findall(r"Piece \d+ goes again at .*", section))
+        headings = re.findall(r"Piece \d+ goes again at .*", section)
+        check_rules(played, still, shown or message, allowed, headings, settings.stamp)
 
 
 check("x", "")
@@ -352,6 +361,12 @@ for names in [*model.NAMES, "selective-repeat,Go-Back-N", "selective-repeat,stop
     check("Only some", f"--lose 2,r4 --timeout 1s --only {names}")
 for seed in range(3):
     check("Random losses", f"--seed {seed} --loss 30")
+
+# Short numbers, with the widest windows that they allow. A seed's losses are read from a run without them.
+check("Alternate", "--bits 1 --only stop-and-wait --lose 2,r3 --timeout 150ms")
+check("Meet me by the old oak.", "--bits 2 --window 3 --only go-back-N --lose 1,r3,r4,6")
+check("abcdef", "--bits 2 --window 2 --seed 3 --loss 30")
+check("ab", "--bits 16 --lose 1,r0")
 
 # Repeats leave at each stage of a lost parcel's way, and just as it gets to the middle.
 for timeout in range(1, 11):

@@ -105,6 +105,8 @@ def happenings(run):
     for parcel in run.parcels:
         is_envelope = parcel.kind == "envelope"
         name = f"envelope {parcel.number}" if is_envelope else f'receipt "{receipt_words(run, parcel.number)}"'
+        if stamp := run.settings.stamp(parcel.number):
+            name += f" ({stamp})"
         lines.append((parcel.left_at, 7 if is_envelope else 4, f"{name} leaves" + " again" * (parcel in run.repeats)))
         before, after = run.state_at(parcel.gone_at - 1), run.state_at(parcel.gone_at)
         if parcel.is_lost:
@@ -177,13 +179,16 @@ def check_labels(picture, lane, run, captions):
     receipts = [parcel for parcel in run.parcels if parcel.kind == "receipt"]
     answers = zip(run.states[-1].arrivals, receipts, strict=True)
     for label, ((at, _, outcome), receipt) in zip(picture.on_line(receiver, "answer"), answers, strict=True):
-        assert is_near(label.y, picture.depth(at)) and label.reading() == receipt_words(run, receipt.number)
+        stamp = run.settings.stamp(receipt.number)
+        assert is_near(label.y, picture.depth(at))
+        assert label.reading() == (f"got {stamp}" if stamp else receipt_words(run, receipt.number))
         assert picture.meanings[label.look()] == OUTCOMES[outcome]
 
     referred, repeats = [], iter(captions)
     for label, envelope in zip(picture.on_line(sender, "departure"), run.envelopes, strict=True):
         number, *references = label.reading().split()
-        assert is_near(label.y, picture.depth(envelope.left_at)) and number == str(envelope.number)
+        assert is_near(label.y, picture.depth(envelope.left_at))
+        assert number == (run.settings.stamp(envelope.number) or str(envelope.number))
         assert len(references) == (envelope.copy > 1)
         for reference in references:
             heading, *body = map(str.strip, next(repeats).splitlines())
@@ -249,9 +254,9 @@ def check(message, options):
     arguments = [*options.split(), "--", message]
     print(arguments)
     settings = model.Settings(message, options.split())
-    animation, comparison = retries(*arguments)
+    _, comparison = retries(*arguments)
     if settings.is_seeded:
-        settings.lost = seeded_losses(Film(animation))
+        settings.lost = seeded_losses(Film(retries(*model.without_bits(options).split(), "--", message)[0]))
     runs = [model.Run(settings, strategy) for strategy in settings.strategies]
     heading, table, *transcripts = retries("--text", *arguments)[0].split("\n\n")
     captions = [re.findall(r"Piece \d+ goes again at .*\n.*\n.*", section) for section in transcripts]
@@ -310,6 +315,14 @@ check("ab", "--delay 359999999999us --timeout 100h --lose 1x30,r2 --only selecti
 check("abcdefgh", "--only stop-and-wait --lose " + ",".join(f"{n}@{nth}" for n in range(1, 9) for nth in range(2, 7)))
 for timeout in (450, 451):
     check("ab", f"--lose 1 --timeout {timeout}ms --only stop-and-wait")
+
+# Short numbers, with the widest windows that they allow. A seed's losses are read from a run without them.
+check(FIRST_LESSON[0], FIRST_LESSON[1] + " --bits 1 --only stop-and-wait")
+check(FIRST_LESSON[0], "--piece 2 --bits 3 --window 7 --gap 10ms --lose 1,r0,r7,9 --only go-back-N")
+check(FIRST_LESSON[0], "--piece 1 --bits 4 --window 8 --gap 10ms --seed 2")
+check("abcd", "--bits 16 --gap 5ms --lose 1x2")
+for seed in range(4):
+    check("abcdefg", f"--bits 2 --window 2 --delay 4us --timeout {3 + 3 * seed}us --seed {seed} --loss 35")
 
 # At a few microseconds, many things happen at once.
 for seed in range(40):

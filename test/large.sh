@@ -54,3 +54,9 @@ refuse 'more than 250,000 repeats' abc --lose 2x1000000000 --ladder --until 1ms
 refuse 'over 250 MB' abcd --lose 1x60000 --ladder
 "$PROGRAM" abcd --lose 1x60000 --ladder --until 300ms -o large.svg 2> comparison
 [ "$(grep -c 'goes again at' large.svg)" = 3 ]
+
+# The widest numbers wrap too.
+"$PROGRAM" "$(words 70000)" --piece 1 --bits 16 --lose 1,65537 --only go-back-N --ladder --text > wrapped
+grep -q 'envelope 65537 (#0) arrives and delivers 65537$' wrapped
+grep -q 'receipt "got none" (#65535) arrives and confirms nothing new$' wrapped
+refuse 'a --window of at most 32768' "$(words 70000)" --piece 1 --bits 16 --window 65535

@@ -24,6 +24,7 @@ class Settings:
         self.timeout = micros(given["--timeout"]) if "--timeout" in given else 3 * self.delay
         self.gap = micros(given["--gap"]) if "--gap" in given else -(-self.delay // 4)
         self.window = int(given.get("--window", 4))
+        self.bits = int(given["--bits"]) if "--bits" in given else None
         self.speed = float(given.get("--speed", 1))
         self.is_seeded = "--seed" in given
         chosen = given.get("--only", ",".join(NAMES)).lower().split(",")
@@ -35,6 +36,15 @@ class Settings:
             last = int(count or 1)
             for nth in range(1 if how == "x" else last, last + 1):
                 self.lost.add(("receipt" if receipt else "envelope", int(number), nth))
+
+    def stamp(self, number):
+        """What travels for a piece under --bits, or else None. "Got none" names piece 0."""
+        if self.bits:
+            return f"#{(number - 1) % 2**self.bits}"
+
+
+def without_bits(options):
+    return re.sub(r"--bits \d+", "", options)
 
 
 @dataclass

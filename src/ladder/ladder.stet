@@ -3,6 +3,7 @@
 import ../captions { Caption }
 import ../link { Trip, latest }
 import ../losses { Kind, Parcel }
+import ../numbering { Numbering }
 import ../onlooker { add_up }
 import ../pacing
 import ../protocol { Interval, Micros, Strategy }
@@ -22,6 +23,7 @@ pub data Happening { at: Micros, deed: Deed }
 // The nth caption explains the nth repeat.
 pub type Ladder {
   pub readonly strategy: Strategy,
+  pub readonly numbering: Numbering,
   pub readonly happenings: List<Happening>,
   pub readonly captions: List<Caption>,
 }
@@ -30,6 +32,7 @@ pub type Ladder {
 pub fn Ladder.of(run: Run, scenario: Scenario) -> Ladder {
   Ladder {
     strategy: run.strategy,
+    numbering: scenario.limits.numbering,
     happenings: happenings(run.events, scenario),
     captions: captions.for_run(run, scenario),
   }
@@ -40,7 +43,8 @@ pub fn is_shown(at: Micros, cut: Micros?) -> Bool { at <= (cut else at) }
 
 pub fn Ladder.cut_after(self, cut: Micros?) -> Ladder {
   // It's exactly the beginning of the whole, and goes just as far as the cut.
-  claim result.strategy == @strategy and result.happenings.size <= @happenings.size
+  claim result.strategy == @strategy and result.numbering == @numbering
+  claim result.happenings.size <= @happenings.size
   claim result.happenings == @happenings[..result.happenings.size]
   claim every index, happening in @happenings {
     (index >= result.happenings.size) == (cut is some(until) and happening.at > until)
@@ -51,6 +55,7 @@ pub fn Ladder.cut_after(self, cut: Micros?) -> Ladder {
 
   Ladder {
     strategy: @strategy,
+    numbering: @numbering,
     happenings: @happenings.filter(happening => is_shown(happening.at, cut)),
     captions: @captions.filter(caption => is_shown(caption.at, cut)),
   }

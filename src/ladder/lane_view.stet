@@ -60,15 +60,18 @@ fn labels(ladder: Ladder, strip: Strip) -> List<Label> {
         found.push(Label { at, kind: "timeout", symbol: marks.hourglass, words: "{number}" })
       (:envelopes, :left(trip)) if happening.deed.is_repeat() => {
         repeats += 1
-        words = "{trip.parcel.number} {reference(ladder.strategy, repeats)}"
+        number = wording.envelope_label(ladder.numbering, trip.parcel.number)
+        words = "{number} {reference(ladder.strategy, repeats)}"
         found.push(Label { at, kind: "departure", words, is_bold: true })
       }
-      (:envelopes, :left(trip)) if trip.parcel.kind is :envelope =>
-        found.push(Label { at, kind: "departure", words: "{trip.parcel.number}" })
+      (:envelopes, :left(trip)) if trip.parcel.kind is :envelope => {
+        words = wording.envelope_label(ladder.numbering, trip.parcel.number)
+        found.push(Label { at, kind: "departure", words })
+      }
       (:answers, :envelope_arrived(_, outcome, _)) => latest_outcome = outcome
       (:answers, :left(trip)) if trip.parcel.kind is :receipt => {
         outcome = latest_outcome else panic("a receipt answers an envelope")
-        words = wording.receipt(ladder.strategy, trip.parcel.number)
+        words = wording.receipt_label(ladder.numbering, ladder.strategy, trip.parcel.number)
         found.push(Label { at, kind: "answer", symbol: marks.outcome_symbol(outcome), words })
       }
       else => {}

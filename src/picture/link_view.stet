@@ -33,14 +33,18 @@ fn track(y: Int, from: Int, to: Int) -> Html {
 
 fn flight(stage: Stage, strategy: Strategy, left_at: Micros, trip: Trip) -> Html {
   parcel = trip.parcel
+  numbering = stage.scenario.limits.numbering
   (y, from, to, shape) = match parcel.kind {
     :envelope => {
       piece = piece_label(0, -19, stage.scenario.pieces[parcel.number - 1])
       hue: Hue = if parcel.copy_number > 1 { :red } else { :blue }
-      (envelope_track, near_end, far_end, Html.join([envelope("{parcel.number}", hue), piece]))
+      number = wording.envelope_label(numbering, parcel.number)
+      (envelope_track, near_end, far_end, Html.join([envelope(number, hue), piece]))
     }
-    :receipt =>
-      (receipt_track, far_end, near_end, receipt(wording.receipt(strategy, parcel.number)))
+    :receipt => {
+      words = wording.receipt_label(numbering, strategy, parcel.number)
+      (receipt_track, far_end, near_end, receipt(words))
+    }
   }
 
   gone_at = left_at + pacing.time_in_view(trip, stage.scenario.delay)

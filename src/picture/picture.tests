@@ -40,6 +40,12 @@ test "a picture of one strategy is refused just if it's over the limit" (
   check_limit(Sample { ..sample, piece_count }.scenario(), [strategy])
 }
 
+test "a picture with short numbers is refused just if it's over the limit" {
+  var scenario = helpers.scripted("1 r2 4")
+  scenario.limits.numbering = :wrapping(each(2, 16))
+  check_limit(scenario)
+}
+
 test "the weight keeps up with a picture that has very many pauses, or very many pieces" {
   set_time_limit(120s)
   (piece_count, delay, timeout) = each((1, 120, 1), (200, 1, 3))
