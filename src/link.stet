@@ -3,7 +3,7 @@ import ./losses { Kind, Losses, Parcel }
 import ./protocol { Interval, Micros }
 
 // `number` is the piece that the cargo is really about. The losses and the record go by it.
-pub data Flight<T> { cargo: T, number: Int, left_at: Micros }
+pub data Flight<T> { cargo: T, number: Size, left_at: Micros }
 
 // One parcel's journey, as an onlooker sees it. Neither end is told whether it was lost.
 pub data Trip { parcel: Parcel, is_lost: Bool }
@@ -93,6 +93,15 @@ pub spec fn Link.can_wait_until<T>(self, now: Int) -> Bool {
   @emptied_at < now and every flight in @in_flight { now <= flight.left_at + @delay }
 }
 
+// Whether no parcel is about a piece that's more than `lag` before that of a parcel ahead of it.
+pub spec fn Link.lags_at_most<T>(self, lag: Int) -> Bool {
+  every later in 0..@in_flight.size {
+    every earlier in 0..later {
+      @in_flight.items()[earlier].number <= @in_flight.items()[later].number + lag
+    }
+  }
+}
+
 // What has been on the link for exactly its delay.
 pub spec fn Link.arriving_at<T>(self, now: Int) -> T? {
   flight = @in_flight.first() else return none
@@ -112,7 +121,7 @@ pub fn Link.new<T>(kind: Kind, delay: Interval, take losses: Losses) -> Link<T> 
   Link { kind, losses, delay }
 }
 
-pub fn Link.put<T: Copy + Equal>(edit self, now: Micros, number: Int, take cargo: T) -> Trip {
+pub fn Link.put<T: Copy + Equal>(edit self, now: Micros, number: Size, take cargo: T) -> Trip {
   proved require @is_free_at(now)
 
   // Its fate depends only on its kind, its number and how many like it went before.

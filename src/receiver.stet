@@ -1,4 +1,5 @@
 // The far end. All that it knows comes from the envelopes that are passed to `receive`.
+import ./numbering
 import ./protocol { Envelope, Limits, Receipt, Strategy, is_genuine }
 
 // What became of an envelope at the receiver.
@@ -40,10 +41,34 @@ pub fn Receiver.has(self, number: Int) -> Bool { number <= @delivered.size or @h
 
 // The piece that it takes an envelope for. Without a buffer, it only has to tell the next piece
 // from the rest, and may take a duplicate for an early one, since it keeps neither.
-pub fn Receiver.identify(self, envelope: Envelope) -> Size {
+pub fn Receiver.identify(self, envelope: Envelope) -> Int {
   done = @delivered.size
   lowest = if @strategy.is_selective() { @limits.oldest_in_play(done) } else { done + 1 }
   @limits.numbering.piece_with(envelope.stamp, lowest)
+}
+
+// With enough stamps, an envelope that's within a window of the text's end is never kept as the
+// wrong piece, or refused for one.
+pub proof fn reads_envelope(receiver: Receiver, envelope: Envelope, number: Size) {
+  spec done = receiver.delivered.size
+  spec window = receiver.limits.window_for(receiver.strategy)
+
+  require receiver.limits.has_enough_stamps(receiver.strategy, receiver.original.size)
+  require 1 <= number <= receiver.original.size and done - window < number <= done + window
+  require envelope.stamp == receiver.limits.numbering.stamp(number)
+
+  claim receiver.identify(envelope) == number
+    or (not receiver.strategy.is_selective()
+      and number != done + 1
+      and receiver.identify(envelope) != done + 1)
+
+  if receiver.strategy.is_selective() {
+    numbering.reads_back(receiver.limits.numbering, number, receiver.limits.oldest_in_play(done))
+  } else if number > done {
+    numbering.reads_back(receiver.limits.numbering, number, done + 1)
+  } else {
+    numbering.is_not_mistaken(receiver.limits.numbering, number, done + 1)
+  }
 }
 
 // Whether an envelope holds the piece that it's taken for, if it would be kept.

@@ -1,5 +1,6 @@
 // The near end. All that it knows comes from its own clock, and from the receipts that are passed
 // to `hear`.
+import ./numbering
 import ./protocol { Envelope, Limits, Micros, PieceNumber, Receipt, Strategy, is_genuine }
 
 // The state of a piece that has been sent at least once.
@@ -86,10 +87,28 @@ pub fn Sender.is_done(self) -> Bool { @confirmed_through == @pieces.size }
 
 // The last piece that it takes a receipt to speak for. One that isn't selective never names less
 // than the one before it did.
-pub fn Sender.identify(self, receipt: Receipt) -> Size {
+pub fn Sender.identify(self, receipt: Receipt) -> Int {
   done = @confirmed_through
   lowest = if @strategy.is_selective() { @limits.oldest_in_play(done) } else { done }
   @limits.numbering.piece_with(receipt.stamp, lowest)
+}
+
+// With enough stamps, a receipt that isn't too old is taken for just the piece that it names.
+pub proof fn reads_receipt(sender: Sender, receipt: Receipt, named: Size) {
+  spec done = sender.confirmed_through
+  spec lowest = if sender.strategy.is_selective() {
+    sender.limits.oldest_in_play(done)
+  } else {
+    done
+  }
+
+  require sender.limits.has_enough_stamps(sender.strategy, sender.pieces.size)
+  require lowest <= named <= sender.slots.size
+  require receipt.stamp == sender.limits.numbering.stamp(named)
+
+  claim sender.identify(receipt) == named
+
+  numbering.reads_back(sender.limits.numbering, named, lowest)
 }
 
 // Returns the pieces that the receipt newly confirms.

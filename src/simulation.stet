@@ -6,8 +6,8 @@ import ./link { Link, Trip, count_copies, latest }
 import ./losses { Losses }
 import ./onlooker { Terms, add_up, is_faithful, was_answered, was_heard_of, went_unanswered }
 import ./protocol { Envelope, Interval, Limits, Micros, Receipt, Strategy, is_genuine }
-import ./receiver { Outcome, Receiver }
-import ./sender { Knowledge, Sender }
+import ./receiver { Outcome, Receiver, reads_envelope }
+import ./sender { Knowledge, Sender, reads_receipt }
 
 pub data Scenario { pieces: List<Text>, delay: Interval, limits: Limits, losses: Losses }
 
@@ -73,11 +73,36 @@ type World {
   )
   claim @receipts.is_set_up(:receipt, @history.terms.scenario.delay, @history.terms.scenario.losses)
   claim @receiver.limits == @sender.limits
+  claim @sender.limits.has_enough_stamps(@sender.strategy, @sender.pieces.size)
+
+  // Each parcel carries the stamp of the piece that it's about.
   claim every flight in @envelopes.in_flight {
     flight.cargo.stamp == @sender.limits.numbering.stamp(flight.number)
   }
   claim every flight in @receipts.in_flight {
     flight.cargo.stamp == @sender.limits.numbering.stamp(flight.number)
+  }
+
+  // No parcel is far behind those ahead of it, or behind the end that it's going to. That's why a
+  // stamp is enough.
+  claim @envelopes.lags_at_most(@history.terms.window() - 1)
+  claim every flight in @envelopes.in_flight {
+    every number: Int {
+      if @receiver.has(number) { number < flight.number + @history.terms.window() }
+    }
+  }
+
+  claim every flight in @envelopes.in_flight { flight.number <= @sender.slots.size }
+
+  claim every flight in @receipts.in_flight {
+    flight.number <= @sender.slots.size
+      and (flight.number >= 1 or not @sender.strategy.is_selective())
+  }
+  claim @receipts.lags_at_most(receipt_lag(@history.terms))
+  claim every flight in @receipts.in_flight {
+    every number: Int {
+      if @sender.has_confirmed(number) { number <= flight.number + receipt_lag(@history.terms) }
+    }
   }
 
   // The recorded events add up to the state of the link and of both ends.
@@ -136,6 +161,40 @@ type World {
     }
   }
 
+// The next parcel to reach each end won't be mistaken for another.
+proof fn stamps_are_understood(world: World) {
+  claim if world.envelopes.in_flight.first() is some(flight) {
+    taken_for = world.receiver.identify(flight.cargo)
+    next = world.receiver.delivered.size + 1
+    taken_for == flight.number
+      or (not world.receiver.strategy.is_selective()
+        and flight.number != next
+        and taken_for != next)
+  }
+
+  claim if world.receipts.in_flight.first() is some(flight) {
+    world.sender.identify(flight.cargo) == flight.number
+  }
+
+  if world.envelopes.in_flight.first() is some(flight) {
+    spec done = world.receiver.delivered.size
+    prove world.receiver.has(done) and not world.receiver.has(done + 1)
+    prove if done < world.sender.slots.size { world.sender.slots[done] is not :confirmed }
+    reads_envelope(world.receiver, flight.cargo, flight.number)
+  }
+
+  if world.receipts.in_flight.first() is some(flight) {
+    spec done = world.sender.confirmed_through
+    prove done == 0 or world.sender.has_confirmed(done)
+    reads_receipt(world.sender, flight.cargo, flight.number)
+  }
+}
+
+// A selective receipt lags as its envelope did. The other kind never goes back.
+spec fn receipt_lag(terms: Terms) -> Int {
+  if terms.strategy.is_selective() { terms.window() - 1 } else { 0 }
+}
+
 spec fn is_honest(named: Int, receiver: Receiver) -> Bool {
   every number: Int {
     if receiver.strategy.covers(named, number) { receiver.has(number) }
@@ -149,7 +208,7 @@ pub const max_repeats = 250_000
 pub data TooManyRepeats { strategy: Strategy }
 
 pub fn simulate_all(scenario: Scenario, chosen: [Strategy] = Strategy.all) -> List<Run> {
-  require chosen.all(strategy => scenario.has_enough_stamps(strategy))
+  proved require every strategy in chosen { scenario.has_enough_stamps(strategy) }
 
   // Each chosen strategy is run once, in the usual order, and all under the same delay, limits and
   // losses.
@@ -182,7 +241,7 @@ pub fn simulate_strategy(
   strategy: Strategy,
   repeat_limit: Size = max_repeats,
 ) -> Run {
-  require scenario.has_enough_stamps(strategy)
+  proved require scenario.has_enough_stamps(strategy)
 
   // A run that ends has delivered the whole message.
   claim if succeeds {
@@ -268,6 +327,8 @@ fn World.step(edit self, now: Micros) {
     identical(@sender, old @sender) and @envelopes.past == old @envelopes.past
   }
 
+  proof stamps_are_understood(self)
+  prove if @envelopes.arriving_at(now) is some(envelope) { @receiver.can_trust(envelope) }
   @pass_envelope(now)
   @pass_receipt(now)
   @check_timers(now)
@@ -286,12 +347,22 @@ fn World.pass_envelope(edit self, now: Micros) {
   claim identical(@sender, old @sender)
   claim @receipts.arriving_at(now) == (old @receipts).arriving_at(now)
 
+  proof stamps_are_understood(self)
   flight = @envelopes.take_arrived(now) else return
   had = @receiver.delivered.size
 
   // The record goes by the true piece, while the receiver only gets the envelope.
   outcome = @receiver.outcome_for(flight.number)
+  prove every ahead in @receipts.in_flight { @receiver.has(ahead.number) }
+  prove if not @receiver.strategy.is_selective() {
+    every ahead in @receipts.in_flight { ahead.number <= had }
+  }
+
   answer = @receiver.receive(flight.cargo)
+  prove every ahead in @receipts.in_flight {
+    ahead.number <= answer.named + receipt_lag(@history.terms)
+  }
+
   @history.add(now, :arrived(flight.number, outcome))
   @history.add_deliveries(now, had, @receiver.delivered.size)
   @history.add(now, :sent(@receipts.put(now, answer.named, answer.receipt)))
@@ -303,6 +374,7 @@ fn World.pass_receipt(edit self, now: Micros) {
   claim @receipts.emptied_at == now and @receipts.past == old @receipts.past
   claim @history.terms == old @history.terms and @history.past.now <= now
 
+  proof stamps_are_understood(self)
   flight = @receipts.take_arrived(now) else return
   had = @sender.confirmed_through
   @history.add_confirmations(now, @sender.hear(flight.cargo))
