@@ -63,10 +63,13 @@ pub proof fn reads_envelope(receiver: Receiver, envelope: Envelope, number: Size
       and receiver.identify(envelope) != done + 1)
 
   if receiver.strategy.is_selective() {
+    // Two windows of pieces all have different stamps.
     numbering.reads_back(receiver.limits.numbering, number, receiver.limits.oldest_in_play(done))
   } else if number > done {
+    // So do the pieces in the window that starts at the next one.
     numbering.reads_back(receiver.limits.numbering, number, done + 1)
   } else {
+    // A duplicate may share an early piece's stamp, but never the next one's.
     numbering.is_not_mistaken(receiver.limits.numbering, number, done + 1)
   }
 }

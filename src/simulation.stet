@@ -83,6 +83,13 @@ type World {
     flight.cargo.stamp == @sender.limits.numbering.stamp(flight.number)
   }
 
+  // That piece has been sent, unless it's the 0 of "got none".
+  claim every flight in @envelopes.in_flight { flight.number <= @sender.slots.size }
+  claim every flight in @receipts.in_flight {
+    flight.number <= @sender.slots.size
+      and (flight.number >= 1 or not @sender.strategy.is_selective())
+  }
+
   // No parcel is far behind those ahead of it, or behind the end that it's going to. That's why a
   // stamp is enough.
   claim @envelopes.lags_at_most(@history.terms.window() - 1)
@@ -92,12 +99,6 @@ type World {
     }
   }
 
-  claim every flight in @envelopes.in_flight { flight.number <= @sender.slots.size }
-
-  claim every flight in @receipts.in_flight {
-    flight.number <= @sender.slots.size
-      and (flight.number >= 1 or not @sender.strategy.is_selective())
-  }
   claim @receipts.lags_at_most(receipt_lag(@history.terms))
   claim every flight in @receipts.in_flight {
     every number: Int {
@@ -179,7 +180,6 @@ proof fn stamps_are_understood(world: World) {
   if world.envelopes.in_flight.first() is some(flight) {
     spec done = world.receiver.delivered.size
     prove world.receiver.has(done) and not world.receiver.has(done + 1)
-    prove if done < world.sender.slots.size { world.sender.slots[done] is not :confirmed }
     reads_envelope(world.receiver, flight.cargo, flight.number)
   }
 
@@ -328,7 +328,6 @@ fn World.step(edit self, now: Micros) {
   }
 
   proof stamps_are_understood(self)
-  prove if @envelopes.arriving_at(now) is some(envelope) { @receiver.can_trust(envelope) }
   @pass_envelope(now)
   @pass_receipt(now)
   @check_timers(now)
@@ -351,14 +350,18 @@ fn World.pass_envelope(edit self, now: Micros) {
   flight = @envelopes.take_arrived(now) else return
   had = @receiver.delivered.size
 
-  // The record goes by the true piece, while the receiver only gets the envelope.
-  outcome = @receiver.outcome_for(flight.number)
   prove every ahead in @receipts.in_flight { @receiver.has(ahead.number) }
   prove if not @receiver.strategy.is_selective() {
     every ahead in @receipts.in_flight { ahead.number <= had }
   }
 
+  // The record goes by the true piece, while the receiver only gets the envelope.
+  outcome = @receiver.outcome_for(flight.number)
   answer = @receiver.receive(flight.cargo)
+
+  // The receipt names a piece that was sent, and isn't far behind the receipts ahead of it.
+  prove @receiver.has(answer.named)
+  prove answer.named <= @sender.slots.size
   prove every ahead in @receipts.in_flight {
     ahead.number <= answer.named + receipt_lag(@history.terms)
   }
