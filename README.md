@@ -70,6 +70,28 @@ build up. An arrow that's in flight stops at the cut, with no sign of its fate. 
 before the cut stays whole, even if it tells the fate of such an arrow. The limit of 250 MB goes by
 what's written, so a cut ladder may be saved when the whole one is refused.
 
+## Short numbers
+
+    out/retries "Meet me by the old oak." --bits 1 --only stop-and-wait --lose "2 r5" --ladder -o abp.svg
+    out/retries "Meet me by the old oak." --piece 2 --bits 3 --lose "2 r5 10" -o three-bits.svg
+
+`--bits N`, from 1 to 16, gives envelopes and receipts numbers of that many bits, which wrap around.
+The first example is the alternating-bit protocol, whose envelopes go #0, #1, #0, #1. Piece 1 travels
+as #0. A receipt carries the number of the last piece that it names, and "got none" the highest.
+
+The pictures label an envelope "#2" and a receipt "got #2", and the answer key has both names, as in
+`envelope 3 (#2) leaves`. Everything else still counts pieces from 1, including `--lose`, and the same
+copies are lost as without the option.
+
+An end can only tell which piece is meant if there are enough numbers, so a lesson is refused if a
+strategy that's shown has too few, whatever the losses. The message says what window would do.
+
+| Strategy | Widest window | With 3 bits | Any window will do for |
+|-|-|-|-|
+| stop-and-wait | any, since it uses 1 | any | any message |
+| go-back-N | 2^N − 1 | 7 | fewer than 2^N pieces |
+| selective repeat | half of 2^N | 4 | up to 2^N pieces |
+
 ## What it assumes
 
 - The link only loses things, both envelopes and receipts. It never reorders, duplicates or damages
@@ -99,6 +121,11 @@ Of the two ends and the link:
 - It loses just the copies that the script's entries name, or that the seed picks. The same copy of
   the same parcel has the same fate under all three strategies.
 - Leaving a strategy out changes nothing in the others' runs, and it isn't run itself.
+- With `--bits`, the number that a parcel carries fits in the bits. Piece 1's is 0, each later piece's
+  is the next or 0 again, and that of "got none" is the highest.
+- That number is all that an end is told of which piece is meant. The sender never misreads it, and
+  the receiver never keeps a wrong piece or refuses a right one because of it. A strategy is never run
+  with too few numbers for that.
 
 Of the recorded events, from which the picture, the table and the captions are made:
 - After each instant, they add up to the true state: what has been sent and lost, which pieces the
@@ -128,16 +155,19 @@ for happenings.
 
 - Runs end without a panic, and send just what a separate, plain model of the three strategies
   sends, such as which piece goes next. A run is only refused if that model has too many repeats.
+- With `--bits`, a run has just the same events as without. A lesson only has too few numbers if
+  two scripts could show an end the same ones for different pieces, which is tried for up to 3 bits.
 - A caption's words say what its facts do, and agree with what's drawn on the link.
-- The picture and its pacing. For some twenty lessons, test/frames.py plays the program's SVG, and
+- The picture and its pacing. For some thirty lessons, test/frames.py plays the program's SVG, and
   compares every frame with a second model, at the time on the picture's own clock: each parcel's
   place and label, the cells, timers, window and counts, the text, the captions, the race, and the
   notes on the pace. It uses a small player of its own and not a browser, so nothing checks fonts,
   or whether things overlap.
-- The ladder's picture and the words and order of its answer key, whole and cut. For some fifty
+- The ladder's picture and the words and order of its answer key, whole and cut. For some sixty
   lessons, test/ladders.py reads each arrow, label and symbol by the picture's own scale and key, and
   compares them and each line of the text with the model that the animation is held to. It checks the
   breaks, that a cut moves nothing, and, by Helvetica's widths, that no label covers another.
+- The short numbers that the pictures and the answer key show. Both scripts hold them to that model.
 - The comparison's figures, against that model.
 - A picture is only refused if it's over the limit, and one far over it isn't drawn in full first.
 - Reading the options and the script, and a seed's share of losses.
