@@ -115,14 +115,14 @@ Of the two ends and the link:
 - Unconfirmed pieces never outnumber the window, which is 1 for one piece at a time.
 - At each instant, the receiver changes and answers only by an envelope that has just arrived. The
   sender changes and sends only by its own clock and a receipt that has just arrived.
-- The sender counts a piece as confirmed just if a receipt for it has arrived, and so never unless
-  the receiver has it.
+- The sender counts a piece as confirmed exactly when a receipt for it has arrived, so the receiver
+  has every confirmed piece.
 - The link hands each parcel over once, exactly one delay after it left, unless it's lost.
 - It loses just the copies that the script's entries name, or that the seed picks. The same copy of
   the same parcel has the same fate under all three strategies.
 - Leaving a strategy out changes nothing in the others' runs, and it isn't run itself.
-- With `--bits`, the number that a parcel carries fits in the bits. Piece 1's is 0, each later piece's
-  is the next or 0 again, and that of "got none" is the highest.
+- With `--bits`, the number that a parcel carries fits in the bits. The numbers count up from #0 for
+  piece 1, and only start again when the bits run out. "Got none" carries the highest.
 - That number is all that an end is told of which piece is meant. The sender never misreads it, and
   the receiver never keeps a wrong piece or refuses a right one because of it. A strategy is never run
   with too few numbers for that.
@@ -130,14 +130,13 @@ Of the two ends and the link:
 Of the recorded events, from which the picture, the table and the captions are made:
 - After each instant, they add up to the true state: what has been sent and lost, which pieces the
   receiver has, how many are in the text, which are confirmed or overdue, and where the window is.
-- They're in order of time, and keep the rules themselves. Pieces join the text once and in order,
-  none leaves outside the window, and nothing arrives or is confirmed without a parcel that left one
-  delay before and wasn't lost. A piece is only overdue a whole timeout after it last left, or the
-  piece that the sender goes back to did.
+- They're in order of time. Pieces join the text once and in order, and none leaves outside the window.
+- Nothing arrives or is confirmed without a parcel that left one delay before and wasn't lost.
+- A piece only becomes overdue when its own timer runs out, or under go-back-N, an earlier piece's.
 - Every repeat has one caption, and no first copy has any.
-- The facts in a caption are true. The piece that it blames went a whole timeout without a receipt,
-  the sender knew of just the pieces whose receipts had arrived, and what it couldn't see is what
-  had really become of the piece. The words after "The sender knew:" don't depend on that.
+- The facts recorded for a caption are true: which piece went a whole timeout without a receipt,
+  which receipts had reached the sender, and what had really become of the repeated piece.
+- The words after "The sender knew:" never give away what had really become of it.
 
 Of a ladder's list of happenings, from which both its picture and its answer key are made:
 - It's in order of time. It has each departure, loss, arrival and timeout that the events give, once
@@ -146,10 +145,13 @@ Of a ladder's list of happenings, from which both its picture and its answer key
 - A cut list is exactly the beginning of the whole one, up to and at the cut, with just the captions
   up to then. A flight that would end after the cut stops at it, whatever its fate.
 
-The proofs stop at the events, the captions' facts and that list. They start from the settings and
-the script once those have been read. src/onlooker.stet has the rules for events, and
-src/promises.stet proves from them that the harms can't appear. src/ladder/audit.stet has the rules
-for happenings.
+The proofs start from the settings and the script, once those have been read. They don't rule out
+an arrival or a timeout being recorded twice, or a ladder being made from only some of a run's events.
+So it's only tested that a ladder shows all that really happened exactly once. All that's drawn or
+printed from the events and that list is only tested too, including the short numbers on the labels.
+
+src/onlooker.stet has the rules for events, and src/promises.stet proves what follows from them.
+src/ladder/audit.stet has the rules for happenings.
 
 ## What's only tested
 
@@ -157,7 +159,8 @@ for happenings.
   sends, such as which piece goes next. A run is only refused if that model has too many repeats.
 - With `--bits`, a run has just the same events as without. A lesson only has too few numbers if
   two scripts could show an end the same ones for different pieces, which is tried for up to 3 bits.
-- A caption's words say what its facts do, and agree with what's drawn on the link.
+- A caption's words say what its facts do, and agree with what's drawn on the link, as in whether a
+  parcel "is lost" or "is about to be lost".
 - The picture and its pacing. For some thirty lessons, test/frames.py plays the program's SVG, and
   compares every frame with a second model, at the time on the picture's own clock: each parcel's
   place and label, the cells, timers, window and counts, the text, the captions, the race, and the
