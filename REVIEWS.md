@@ -59,3 +59,58 @@ These gaps are named in README.md or NOTES.md, and the program does as they say.
   refusal over an existing file, and the program's own SVG as its message.
 - 120,000 pieces, a loss of 99% and both limits. With the usual window, each took at most 7 s and 0.6 GB.
 - Both of README.md's examples of short numbers, and a crowded 16-bit ladder, by eye in Chromium.
+
+## 2027-01-09, a second look at the same program
+
+The code hasn't changed since the review above, so its two bugs still stand.
+
+### Bug
+
+**An Arabic message's text can show a letter that hasn't reached the receiver.** It's a small one: a
+single letter, in the animation alone, where one piece ends in lam (ل) and the next begins with alef (ا).
+
+    retries "سلام" --lose 3 -o a.svg
+
+- *Right:* until piece 3 arrives, the receiver's text has two letters, سل. SPEC.md says "Neither side
+  acts on information that hasn't reached it". README.md's limits on Arabic are only about the order of
+  words and punctuation.
+- *Seen,* in Chromium with DejaVu Sans Mono, 8.5 s into play: all three lanes have three letters, سلا.
+  The third is piece 3's alef, though the receiver's cell 3 is empty. Two lanes' captions say "The last
+  copy is lost, so this repeat is needed", and stop-and-wait hasn't sent it yet.
+- It needs no loss, and the everyday greeting السلام عليكم does it too, after piece 2. With "سلام"
+  and no loss, the text doesn't change when piece 3 arrives.
+
+### For the owner to decide
+
+The program does as README.md or a ticket says in each of these.
+
+- **A longer ladder opens too small to read.** README.md says that it "makes a taller or wider picture",
+  but Chromium shrinks that to the window, with nothing to scroll. The first lesson with the ticket's
+  `--piece 2 --window 8 --gap 10ms` has words 4 pixels high in a window of 1920 by 1080, and still prints
+  as a single A4 page. The message alone with `--piece 1 --seed 1 --ladder` has them under 3 pixels.
+- **The alternating-bit handout is headed "window 4, 1-bit numbers".** Stop-and-wait uses a window of 1,
+  and the other two strategies are refused with that pair. The ticket's first case asks for this heading,
+  but a student may take it as the protocol's window.
+- **The heading can name a loss that never happens.** `abc --lose 2@2` is headed "losing 2@2" and loses
+  nothing, since no second copy is sent. `--lose "2 2"` is headed "losing 2 2" and loses one copy.
+  Neither gives a warning.
+
+### What I tried, and found sound
+
+- Chromium against test/player.py, which the tests trust in its place: 900 frames of 60 random
+  animations, at speeds from 0.01 to 100, some in the second loop. Words, their places across the picture,
+  colors and bars' widths all agreed. Leaving parcels aside, no words overlapped or ran off the right.
+- About 300 random ladders by Chromium's own text boxes, with delays from 1us to 1h. No words overlapped
+  or left the page. README.md's first ladder prints as one page, on A4 and on Letter.
+- "Every output is as before": 1,000 random lessons, half against a build from before `--bits` and half
+  against one from before `--ladder`, were the same to the byte. All 15 given cases pass.
+- 500 messages that mixed Hindi, Thai, Korean, emoji, joiners, line ends and markup. Each had as many
+  pieces as ICU counts characters, and the SVG held exactly the message, with its signs for control
+  characters. I looked at Hebrew, Persian and emoji in Chromium, but had no fonts for the Asian scripts.
+- `-o` onto a folder, a named pipe, a private file and a name of 255 bytes, and six runs onto one file
+  at once. A write that's cut short exits with 1 and leaves the old file whole.
+- Times with fractions and mixed units, and messages that look like options. Seeds lose about their
+  share of both envelopes and receipts, and neighboring seeds share no more losses than chance.
+- Large go-back-N windows, hasty timers, exactly 250,000 repeats and pictures near 250 MB. The most memory
+  was 1.2 GB. The slowest was 25 s, for 120,000 pieces with `--window 65535 --gap 1us`, and the rest took
+  under 3 s.
