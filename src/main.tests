@@ -91,6 +91,46 @@ test "--only shows each strategy that it names once, in the usual order" with sc
   })
 }
 
+test "stop-and-wait by itself is headed with its window of 1" with scenarios {
+  expected = """
+    3 pieces, delay 100 ms, timeout 300 ms, window 1, 1-bit numbers, no losses
+
+    Strategy             Delivered  Confirmed  Envelopes  Repeats  Wasted
+    One piece at a time     500 ms     600 ms          3        0       0
+
+    One piece at a time (stop-and-wait)
+      Nothing is sent twice.
+
+    """
+
+  with_tool(() => {
+    expect run_command("abc --bits 1 --only stop-and-wait --text")
+      == CommandResult { stdout: expected }
+  })
+}
+
+test "the heading keeps a window that's used, and a loss that never happens" with scenarios {
+  expected = """
+    2 pieces, delay 100 ms, timeout 300 ms, window 9, losing 2@2
+
+    Strategy                Delivered  Confirmed  Envelopes  Repeats  Wasted
+    One piece at a time        300 ms     400 ms          2        0       0
+    Resend what is missing     125 ms     225 ms          2        0       0
+
+    One piece at a time (stop-and-wait)
+      Nothing is sent twice.
+
+    Resend what is missing (selective repeat)
+      Nothing is sent twice.
+
+    """
+
+  with_tool(() => {
+    expect run_command("ab --window 9 --lose 2@2 --only stop-and-wait,selective-repeat --text")
+      == CommandResult { stdout: expected }
+  })
+}
+
 test "with --bits, the script and the captions still count pieces from 1" with scenarios {
   expected = """
     12 pieces, delay 100 ms, timeout 300 ms, window 4, 3-bit numbers, losing 2 r5 10
@@ -182,6 +222,7 @@ test "too few bits are refused, with a window that would do for all that are sho
     for (arguments, strategy, window) in [
       ("abcdefgh --bits 1", "selective repeat", 1),
       ("abcdefgh --bits 2 --only selective-repeat,go-back-N", "selective repeat", 2),
+      ("abcdefgh --bits 2 --text", "selective repeat", 2),
       ("abcde --bits 2 --window 3", "selective repeat", 2),
       ("abcdefgh --bits 2 --only go-back-N --ladder --until 1ms", "go-back-N", 3),
       ("abcd --bits 2 --window 9223372036854775807 --text", "go-back-N", 3),
@@ -197,25 +238,26 @@ test "too few bits are refused, with a window that would do for all that are sho
 
 const unknown_name = "--only: each name has to be stop-and-wait, go-back-N or selective-repeat"
 
-table Mistake     | arguments: Str             | complaint: Str {
-  empty_message   | "''"                       | "MESSAGE: can't be empty"
-  no_delay        | "abc --delay 0s"           | "--delay: has to be from 1us to 100h"
-  long_timeout    | "abc --timeout 101h"       | "--timeout: has to be from 1us to 100h"
-  no_speed        | "abc --speed 0"            | "--speed: has to be from 0.01 to 100"
-  no_window       | "abc --window 0"           | "--window: has to be at least 1"
-  no_bits         | "abc --bits 0 --text"      | "--bits: has to be from 1 to 16"
-  many_bits       | "abc --bits 17 --text"     | "--bits: has to be from 1 to 16"
-  empty_piece     | "abc --piece 0"            | "--piece: has to be at least 1"
-  total_loss      | "abc --seed 1 --loss 100"  | "--loss: has to be from 0 to 99"
-  loss_alone      | "abc --loss 5"             | "--loss needs a --seed"
-  script_and_seed | "abc --seed 1 --lose 1"    | "give --lose or --seed, but not both"
-  bad_script      | "abc --lose two"           | "--lose: can't read two. Write entries such as 3, r3, 3x2 or 3@2"
-  no_such_piece   | "abc --lose r4"            | "--lose: \"r4\" names no piece, since they're numbered from 1 to 3"
-  cut_alone       | "abc --until 300ms --text" | "--until needs --ladder"
-  early_cut       | "abc --ladder --until 0s"  | "--until: has to be from 1us to 100h"
-  no_names        | "abc --only ''"            | unknown_name
-  empty_name      | "abc --only go-back-N,"    | unknown_name
-  other_name      | "abc --only go-back-N,tcp" | unknown_name
+table Mistake     | arguments: Str                        | complaint: Str {
+  empty_message   | "''"                                  | "MESSAGE: can't be empty"
+  no_delay        | "abc --delay 0s"                      | "--delay: has to be from 1us to 100h"
+  long_timeout    | "abc --timeout 101h"                  | "--timeout: has to be from 1us to 100h"
+  no_speed        | "abc --speed 0"                       | "--speed: has to be from 0.01 to 100"
+  no_window       | "abc --window 0"                      | "--window: has to be at least 1"
+  unused_window   | "abc --window 0 --only stop-and-wait" | "--window: has to be at least 1"
+  no_bits         | "abc --bits 0 --text"                 | "--bits: has to be from 1 to 16"
+  many_bits       | "abc --bits 17 --text"                | "--bits: has to be from 1 to 16"
+  empty_piece     | "abc --piece 0"                       | "--piece: has to be at least 1"
+  total_loss      | "abc --seed 1 --loss 100"             | "--loss: has to be from 0 to 99"
+  loss_alone      | "abc --loss 5"                        | "--loss needs a --seed"
+  script_and_seed | "abc --seed 1 --lose 1"               | "give --lose or --seed, but not both"
+  bad_script      | "abc --lose two"                      | "--lose: can't read two. Write entries such as 3, r3, 3x2 or 3@2"
+  no_such_piece   | "abc --lose r4"                       | "--lose: \"r4\" names no piece, since they're numbered from 1 to 3"
+  cut_alone       | "abc --until 300ms --text"            | "--until needs --ladder"
+  early_cut       | "abc --ladder --until 0s"             | "--until: has to be from 1us to 100h"
+  no_names        | "abc --only ''"                       | unknown_name
+  empty_name      | "abc --only go-back-N,"               | unknown_name
+  other_name      | "abc --only go-back-N,tcp"            | unknown_name
 }
 
 test "a mistake on the command line is explained" with scenarios {

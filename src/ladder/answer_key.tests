@@ -177,7 +177,7 @@ test "happenings at one instant have a fixed order" with scenarios {
 test "a loss is rounded up to a microsecond, and is shown even after the last confirmation"
     with scenarios {
   expected = """
-    1 piece, delay 0.005 ms, timeout 0.009 ms, window 4, losing r1@2
+    1 piece, delay 0.005 ms, timeout 0.009 ms, window 1, losing r1@2
 
     Strategy             Delivered  Confirmed  Envelopes  Repeats  Wasted
     One piece at a time   0.005 ms    0.01 ms          2        1       1
@@ -256,6 +256,23 @@ test "a cut keeps the captions so far, and a strategy that's left out can't get 
   check_key("abcdefgh --lose 1x100000 --only selective-repeat --until 300ms", expected)
 }
 
+test "a cut of stop-and-wait alone is headed with its window of 1" with scenarios {
+  expected = """
+    2 pieces, delay 100 ms, timeout 300 ms, window 1, losing 2
+
+    One piece at a time (stop-and-wait)
+      0 ms: envelope 1 leaves
+      100 ms: envelope 1 arrives and delivers 1
+      100 ms: receipt "got 1" leaves
+      200 ms: receipt "got 1" arrives and confirms 1
+      200 ms: envelope 2 leaves
+      250 ms: envelope 2 is lost
+
+    """
+
+  check_key("ab --window 9 --lose 2 --only Stop-And-Wait,stop-and-wait --until 250ms", expected)
+}
+
 type Cut = Int where 1 <= it <= 200
 
 test "a cut answer key is the beginning of the whole one" (
@@ -282,7 +299,7 @@ fn time_of(line: Str) -> Micros? {
 
 test "one bit makes stop-and-wait the alternating-bit protocol" with scenarios {
   expected = """
-    3 pieces, delay 100 ms, timeout 300 ms, window 4, 1-bit numbers, losing r2
+    3 pieces, delay 100 ms, timeout 300 ms, window 1, 1-bit numbers, losing r2
 
     Strategy             Delivered  Confirmed  Envelopes  Repeats  Wasted
     One piece at a time     800 ms     900 ms          4        1       1
