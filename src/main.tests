@@ -109,6 +109,30 @@ test "stop-and-wait by itself is headed with its window of 1" with scenarios {
   })
 }
 
+// The answer key shows how many envelopes a sender lets go before it has to wait for a receipt.
+fn widest_burst(answer_key: Str) -> Int? {
+  answer_key.split_text("\n\n").map(section => section.cut_text("arrives").0.count("leaves")).max()
+}
+
+test "in every form, the heading names the widest window that a sender shown really fills"
+    with scenarios {
+  names = each("stop-and-wait", "go-back-N", "selective-repeat")
+  more = each("", ",stop-and-wait", ",go-back-N", ",selective-repeat")
+  lesson = "abcdef --gap 1ms --window {each(1, 2, 5)} --only {names}{more}"
+  with_tool(() => {
+    window = widest_burst(run_command("{lesson} --ladder --text").stdout) else panic("it's sent")
+    for form in ["", "--ladder", "--ladder --until 1ms"] {
+      for text in ["", "--text"] {
+        result = run_command("{lesson} {form} {text}")
+        output = result.stdout + result.stderr
+        expect output.count(", window {window}, ") == output.count(", window ")
+        expect result.stdout.contains(", window ")
+        expect result.stderr.contains(", window ") == text.is_empty()
+      }
+    }
+  })
+}
+
 test "the heading keeps a window that's used, and a loss that never happens" with scenarios {
   expected = """
     2 pieces, delay 100 ms, timeout 300 ms, window 9, losing 2@2
