@@ -31,7 +31,8 @@ the gap between envelopes and the speed of play.
 
 `--only stop-and-wait,go-back-N` shows just those strategies, and the third is `selective-repeat`.
 The names can be in any order and letter case. One that's left out takes no room or playing time,
-and can't get a lesson refused.
+and can't get a lesson refused. With stop-and-wait alone, the heading says "window 1" whatever
+`--window` is, though a bad one is still a mistake.
 
 A script lists what to lose, with spaces or commas between its entries. Pieces are numbered from 1.
 

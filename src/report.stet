@@ -30,12 +30,15 @@ pub fn tally(run: Run) -> Tally {
   total
 }
 
-pub fn describe(scenario: Scenario) -> Text {
+pub fn describe(scenario: Scenario, runs: [Run]) -> Text {
+  window = runs.map(run => scenario.limits.window_for(run.strategy)).max()
+    else panic("a strategy is shown")
+
   var settings: List<Text> = [
     scenario.pieces.size.with_noun("piece", "pieces"),
     "delay {wording.time(scenario.delay)}",
     "timeout {wording.time(scenario.limits.timeout)}",
-    "window {scenario.limits.window}",
+    "window {window}",
   ]
 
   if scenario.limits.numbering is :wrapping(bits) { settings.push("{bits}-bit numbers") }
@@ -67,7 +70,7 @@ pub fn comparison_rows(runs: [Run]) -> List<List<Text>> {
 pub fn comparison(scenario: Scenario, runs: [Run]) -> Text {
   rows = comparison_rows(runs)
   columns = unicode.format_table(rows, [:left, :right, :right, :right, :right, :right])
-  "{describe(scenario)}\n\n{columns}"
+  "{describe(scenario, runs)}\n\n{columns}"
 }
 
 // The comparison, and then every caption.

@@ -295,7 +295,8 @@ def check_legend(picture):
 def check_against_model(film, frames, settings, transcript):
     runs = [model.Run(settings, strategy) for strategy in settings.strategies]
     heading, table, *sections = transcript.split("\n\n")
-    assert figures(heading)[:4] == [len(settings.pieces), settings.delay, settings.timeout, settings.window]
+    window = 1 if settings.strategies == [model.ONE_AT_A_TIME] else settings.window
+    assert figures(heading)[:4] == [len(settings.pieces), settings.delay, settings.timeout, window]
     assert re.findall(r"window \d+, (\d+)-bit numbers, ", heading) == ([str(settings.bits)] if settings.bits else [])
     assert frames[-1].time == max(run.ended_at for run in runs)
     assert film.still().texts() == frames[-1].picture.texts()

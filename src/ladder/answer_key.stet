@@ -12,7 +12,7 @@ pub fn write(scenario: Scenario, runs: [Run], cut: Micros?) -> Text {
   var text = if cut is none {
     report.comparison(scenario, runs)
   } else {
-    "{report.describe(scenario)}\n"
+    "{report.describe(scenario, runs)}\n"
   }
 
   for run in runs {

@@ -46,7 +46,7 @@ fn page(scenario: Scenario, runs: [Run], cut: Micros?, byte_limit: Int) -> Text 
   span = (width - taken) / runs.size
 
   var sheet = Sheet(byte_limit)
-  key_top = notes_view.heading(edit sheet, scenario, width)
+  key_top = notes_view.heading(edit sheet, scenario, runs, width)
   top = notes_view.key(edit sheet, key_top, width) + lane_view.title_height
   var lanes = List<Lane>()
   for each in margins {

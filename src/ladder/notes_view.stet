@@ -15,11 +15,11 @@ import ./scale { line_height }
 import ./scale_view
 import ./sheet { Sheet, page_margin }
 
-pub fn heading(edit sheet: Sheet, scenario: Scenario, width: Int) -> Int {
+pub fn heading(edit sheet: Sheet, scenario: Scenario, runs: [Run], width: Int) -> Int {
   var y = page_margin + line_height
   sheet.add("<g font-size='16'>{bold(text(page_margin, y, title))}</g>\n")
   y += 3
-  for row in marks.wrap(report.describe(scenario), width - 2 * page_margin) {
+  for row in marks.wrap(report.describe(scenario, runs), width - 2 * page_margin) {
     y += line_height
     sheet.add("<g class='settings'>{text(page_margin, y, row)}</g>\n")
   }

@@ -11,7 +11,7 @@ pub const title = "Lost messages and retries"
 pub const height = 78
 
 pub fn draw(stage: Stage, runs: [Run]) -> Html {
-  settings = unicode.truncate(report.describe(stage.scenario), 110)
+  settings = unicode.truncate(report.describe(stage.scenario, runs), 110)
   var parts: List<Html> = [
     bold(label(left_edge, 38, 26, ink, title)),
     label(left_edge, 63, 16, Hue.gray.strong, settings),
