@@ -1,10 +1,7 @@
 # Notes
 
 ## Open questions about the spec
-- **What should happen when `--bits` is too few for the window?** The ticket allows any `--bits` with
-  any `--window`, but then an end can't always tell which piece is meant, and a guess would break
-  rule 1 or 4. Here such a lesson is refused, whatever its losses. The other choices are to narrow
-  the window, or to show the protocol going wrong, which rule 1 forbids.
+None.
 
 ## Rules that must always hold
 1. The delivered text is always an exact beginning of the original, with nothing doubled or out of
@@ -37,8 +34,6 @@
 - N bits are enough for go-back-N if the window or the count of pieces is under 2^N, and for selective
   repeat if the window is at most half of 2^N or there are at most 2^N pieces. One bit is enough for
   stop-and-wait. Too few for a strategy that's shown is a mistake on the command line.
-- With short numbers, go-back-N's receiver may only know that an envelope isn't the next one. It does
-  the same either way, and "duplicate" or "thrown away" says which it really was.
 - A wait is dull when nothing is in flight in any lane, and it then plays for at most a second. Once
   only one of several strategies is left, play goes at double speed. The heading says when either
   happens.

@@ -44,6 +44,8 @@ A script lists what to lose, with spaces or commas between its entries. Pieces a
 | `r3`, `r3x2`, `r3@2` | the same, for receipts that say "got 3" or "got 1–3" |
 | `r0` | the first receipt that says "got none" |
 
+An entry for a copy that's never sent loses nothing, and stays in the heading.
+
 With neither a script nor a seed, nothing is lost. The file grows with the number of envelopes, and
 faster if many are in flight during each pause. The first example is under 0.5 MB and plays for a
 minute, while 2,000 pieces make about 50 MB, which can be more than a browser will open. A lesson is
@@ -85,13 +87,17 @@ The pictures label an envelope "#2" and a receipt "got #2", and the answer key h
 copies are lost as without the option.
 
 An end can only tell which piece is meant if there are enough numbers, so a lesson is refused if a
-strategy that's shown has too few, whatever the losses. The message says what window would do.
+strategy that's shown has too few, whatever the losses. The window is never narrowed to fit, but the
+message says what window would do.
 
 | Strategy | Widest window | With 3 bits | Any window will do for |
 |-|-|-|-|
 | stop-and-wait | any, since it uses 1 | any | any message |
 | go-back-N | 2^N − 1 | 7 | fewer than 2^N pieces |
 | selective repeat | half of 2^N | 4 | up to 2^N pieces |
+
+Go-back-N's receiver may only know that an envelope isn't the next one, and it does the same either
+way. "Duplicate" and "thrown away" say what really happened, even where the receiver couldn't tell.
 
 ## What it assumes
 
