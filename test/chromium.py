@@ -63,7 +63,9 @@ def tab():
         raise SystemExit
 
     # It reads from descriptor 3 and writes to 4. Its sandbox can't start as root, and it only opens our own pictures.
-    command = 'exec chromium --headless --no-sandbox --remote-debugging-pipe --user-data-dir="$0" 3<&0 4>&1 >/dev/null 2>&1'
+    # If it repainted only what had changed, an edge's gray would depend on the frames before.
+    flags = "--headless --no-sandbox --remote-debugging-pipe --disable-partial-raster"
+    command = f'exec chromium {flags} --user-data-dir="$0" 3<&0 4>&1 >/dev/null 2>&1'
     with tempfile.TemporaryDirectory(ignore_cleanup_errors=True) as folder:
         with subprocess.Popen(["sh", "-c", command, folder], stdin=subprocess.PIPE, stdout=subprocess.PIPE) as process:
             yield Tab(process, folder)  # It quits when the pipe is closed.
