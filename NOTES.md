@@ -17,6 +17,7 @@ None.
 9. Leaving a strategy out never changes what happens to the others.
 10. Every number that an envelope or a receipt carries fits in the bits given, and the pictures and
     the answer key agree on it.
+11. The receiver's text, as drawn, has just the letters that have been delivered.
 
 ## Other rules that a user would notice
 - "The same losses" means that the nth envelope or receipt for a given piece has the same fate under
@@ -41,6 +42,8 @@ None.
   it's "about to be lost".
 - A piece never splits a character that a reader sees as one. Cells and envelopes show up to five
   columns of it, with ␣ for a space. Control characters are drawn as signs, such as ↵.
+- The receiver's text is drawn as if it ended at the last piece delivered. So an Arabic letter can
+  change its form when the next one comes, and right-to-left words move over to make room.
 - A viewer that can't animate shows the last frame.
 - Within an instant, a ladder's order is: an envelope is lost, a receipt is lost, an envelope arrives,
   its receipt leaves, a receipt arrives, a piece times out, an envelope leaves.

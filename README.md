@@ -173,6 +173,8 @@ src/ladder/audit.stet has the rules for happenings.
   place and label, the cells, timers, window and counts, the text, the captions, the race, and the
   notes on the pace. It uses a small player of its own and not a browser, so nothing checks fonts,
   or whether things overlap.
+- The receiver's text has just the delivered letters. test/letters.py compares Chromium's pixels
+  with those of the delivered pieces alone, in Arabic, Persian, Hebrew, N'Ko and Latin letters.
 - The ladder's picture and the words and order of its answer key, whole and cut. For some sixty
   lessons, test/ladders.py reads each arrow, label and symbol by the picture's own scale and key, and
   compares them and each line of the text with the model that the animation is held to. It checks the

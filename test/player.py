@@ -49,6 +49,9 @@ class Node:
             return self.animations[attribute].value(now)
         return self.attributes.get(attribute)
 
+    def is_shown(self, now):
+        return self.value("visibility", now) != "hidden" and self.value("display", now) != "none"
+
 
 class Shape:
     """A node as it's seen at one moment. Its x and y are measured from the picture's corner."""
@@ -60,7 +63,7 @@ class Shape:
         right, down = (shift, 0) if isinstance(shift, float) else shift.removeprefix("translate(")[:-1].split()
         x, y = x + float(right), y + float(down)
         self.x, self.y = x + float(node.attributes.get("x", 0)), y + float(node.attributes.get("y", 0))
-        self.children = [Shape(each, now, x, y) for each in node.children if each.value("visibility", now) != "hidden"]
+        self.children = [Shape(each, now, x, y) for each in node.children if each.is_shown(now)]
         self.words = node.text + "".join(child.words for child in self.children) if node.tag != "g" else ""
         self.inside = [shape for child in self.children for shape in [child, *child.inside]]
 

@@ -44,8 +44,8 @@ fn assembled_text(stage: Stage, pieces: [Text], delivered_at: [Seconds]) -> (Htm
   for row, fragments in text_layout.lines(pieces, text_columns) {
     var spans = List<Html>()
     for fragment in fragments {
-      appear =
-        stage.reel.switch("visibility", "hidden", [(delivered_at[fragment.number - 1], "visible")])
+      // A letter that was only hidden could still be seen, where a font joins it to its neighbor.
+      appear = stage.reel.switch("display", "none", [(delivered_at[fragment.number - 1], "inline")])
       spans.push("<tspan>{appear}{fragment.text}</tspan>")
     }
 

@@ -1,4 +1,4 @@
-// Breaks the delivered text into lines. It's laid out whole, so it doesn't jump as pieces arrive.
+// Breaks the delivered text into lines, all at once, so that no word changes line as pieces arrive.
 import unicode
 import ./stage { visible }
 
