@@ -63,7 +63,9 @@ each long wait. An arrow is labelled beside its tail, and a lost one ends in a c
 timeouts and what the receiver did with each envelope, as the key at the top explains. A repeat has a
 reference such as [B2] to its caption, and the captions and the comparison go underneath. This lesson
 fits an A4 or Letter page, with its words at about 7 points. A longer or more crowded one makes a
-taller or wider picture.
+taller or wider picture. A browser shows it with type of at least 10 pixels, and scrolls where it
+doesn't fit, but still prints it on one page. (Chromium shrinks anything over 33 million pixels tall,
+which takes tens of thousands of repeats.)
 
 `--ladder --text` is the answer key, with a line for each happening, in order of time.
 
@@ -179,6 +181,8 @@ src/ladder/audit.stet has the rules for happenings.
   lessons, test/ladders.py reads each arrow, label and symbol by the picture's own scale and key, and
   compares them and each line of the text with the model that the animation is held to. It checks the
   breaks, that a cut moves nothing, and, by Helvetica's widths, that no label covers another.
+- A ladder's size in a browser. test/legibility.py opens some in Chromium, whole and cut, measures
+  their type, scrolls to their corners, and prints the first one above.
 - The short numbers that the pictures and the answer key show. Both scripts hold them to that model.
 - The comparison's figures, against that model.
 - A picture is only refused if it's over the limit, and one far over it isn't drawn in full first.

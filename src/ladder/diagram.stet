@@ -19,6 +19,10 @@ const least_span = 88
 // Three lanes make 840, which is the width of A4 paper at four units to a millimeter.
 fn usual_width(lane_count: Int) -> Int { 300 + 180 * lane_count }
 
+// On a screen, a unit is at least a pixel, and more if the window has room. On paper, it's all
+// fitted to one page. `:root` leaves a page alone if the picture is pasted into it.
+const fitting: Html = `<style>svg:root{min-width:100%;min-height:100%}@media print{svg:root{width:100%;height:100%}}</style>`
+
 pub fn draw(
   scenario: Scenario,
   runs: [Run],
@@ -65,8 +69,9 @@ fn page(scenario: Scenario, runs: [Run], cut: Micros?, byte_limit: Int) -> Text 
   height = notes_view.comparison(edit sheet, runs, bottom, cut) + page_margin
 
   svg: Html = """
-    <svg xmlns='http://www.w3.org/2000/svg' viewBox='0 0 {width} {height}' font-family='Helvetica, Arial, sans-serif' font-size='{font_size}'>
+    <svg xmlns='http://www.w3.org/2000/svg' width='{width}' height='{height}' viewBox='0 0 {width} {height}' font-family='Helvetica, Arial, sans-serif' font-size='{font_size}'>
     <title>{title}</title>
+    {fitting}
     <rect width='{width}' height='{height}' fill='white'/>
     {sheet.content}</svg>
 
