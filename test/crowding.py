@@ -1,13 +1,15 @@
 #!/usr/bin/env python3
 """Plays crowded lessons in Chromium, and checks that each number in flight can be read whole."""
 import os
+import random
 import subprocess
 
 import chromium
+from player import Film
 
 MESSAGE = "Meet me by the old oak."
 
-# Each number in flight, and whether it's clear of other parcels in flight and of all that's drawn over it.
+# Each number in flight, and whether it's on its own parcel, and clear of the others and of all that's drawn over it.
 NUMBERS = """
     const shown = all('.lane :is(rect, path, text)').filter(shape => shape.checkVisibility({visibilityProperty: true}))
     const shapes = shown.map(shape => {
@@ -19,7 +21,9 @@ NUMBERS = """
     shapes.flatMap(({shape, parcel, box}, order) => {
         if (shape != parcel?.querySelector('text')) return []
         const others = shapes.filter((other, at) => other.parcel != parcel && (other.parcel || at > order))
-        return [[shape.textContent, !others.some(other => meets(box, other.box, other.rim))]]
+        const own = parcel.querySelector('rect').getBoundingClientRect()
+        const fits = own.left < box.left && box.right < own.right
+        return [[shape.textContent, fits && !others.some(other => meets(box, other.box, other.rim))]]
     })"""
 
 
@@ -39,6 +43,17 @@ def read_numbers(tab, seconds):
     return [words for words, _ in numbers]
 
 
+def check(tab, message, options, frames=slice(None)):
+    """Between two key times all moves evenly, so two parcels are nearest at one end or the other."""
+    film = Film(open_lesson(tab, message, options))
+    seen = set()
+    for start, end in film.intervals[frames]:
+        for share in (0.01, 0.99):
+            seen.update(read_numbers(tab, (start + share * (end - start)) * film.seconds))
+    assert seen
+    return seen
+
+
 with chromium.tab() as tab:
     crowded = "--piece 2 --window 8 --gap 10ms"
     open_lesson(tab, MESSAGE, f"{crowded} --only go-back-N")
@@ -47,3 +62,18 @@ with chromium.tab() as tab:
     assert read_numbers(tab, 4.4) == [f"got #{stamp}" for stamp in range(8)]
     open_lesson(tab, MESSAGE, "--lose 1 --gap 16ms --only go-back-N --bits 16")
     assert read_numbers(tab, 4.4) == ["got #65535"] * 3
+
+    # Gaps from a tenth of the delay up. At an odd number of microseconds, a lost parcel falls behind a little.
+    for seed, delay in enumerate([3, 9, 10, 11, 19, 29, 1000, 1000, 1001, 100_000]):
+        draw = random.Random(seed)
+        gap = -(-delay * draw.choice([10, 10, 10, 13, 18, 22]) // 100)
+        bits = ["", "--bits 16", "--bits 5"][seed % 3]
+        only = ["go-back-N", "selective-repeat"][seed // 2 % 2]
+        timing = f"--delay {delay}us --gap {gap}us --timeout {draw.randint(delay, 3 * delay)}us"
+        check(tab, MESSAGE, f"--piece 2 --window {draw.randint(6, 12)} {timing} {bits} --only {only} --seed {seed}")
+
+    # Rows of parcels take more room than one row of cells, and long numbers more than short ones.
+    check(tab, "abcdefgh", "--window 8 --delay 9us --gap 1us --bits 16 --lose 1,r0@2,r0@5 --only go-back-N")
+    long = "--piece 1 --window 20 --gap 10ms --only go-back-N"
+    assert {"#1009", "got #1009"} <= check(tab, "a" * 1010, f"{long} --bits 16", slice(-40, None, 8))
+    assert {"1010", "got 1–1010"} <= check(tab, "a" * 1010, long, slice(-40, None, 8))
