@@ -3,6 +3,7 @@
 import markup
 import ../picture/stage { Anchor }
 import ../protocol { Micros }
+import ../stagger
 import ./marks { symbol_size }
 
 pub data Label {
@@ -26,29 +27,9 @@ pub type Margin { columns: Map<Micros, Int>, column_width: Int, pub readonly wid
 
 // The labels are in order of time, and no two have the same one.
 pub fn plan(labels: [Label], line_time: Micros) -> Margin {
-  columns = assign_columns(labels.map(label => label.at), line_time)
+  columns = stagger.assign_lines(labels.map(label => label.at), line_time)
   column_width = (labels.map(label => label.width()).max() else 0) + spacing
-  count = columns.values().max().map(last => last + 1) else 0
-  Margin { columns, column_width, width: count * column_width }
-}
-
-fn assign_columns(times: [Micros], line_time: Micros) -> Map<Micros, Int> {
-  // `latest` has the time of the latest label in each column, and the column, oldest first.
-  var columns = Map<Micros, Int>(), latest = Deque<(Micros, Int)>()
-  for time in times {
-    if latest.last() is some(newest) and time - newest.0 >= line_time { latest = Deque() }
-
-    var column = latest.size
-    if latest.first() is some(oldest) and time - oldest.0 >= line_time {
-      column = oldest.1
-      _ = latest.pop_front()
-    }
-
-    latest.push_back((time, column))
-    columns[time] = column
-  }
-
-  columns
+  Margin { width: stagger.count_lines(columns) * column_width, columns, column_width }
 }
 
 // How far a label is from the margin's inner edge.

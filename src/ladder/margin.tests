@@ -1,8 +1,3 @@
-test "labels step out only while they're crowded" {
-  expect assign_columns([0, 6, 12, 18, 40, 41, 42, 52, 70], 12).values()
-    == [0, 1, 0, 1, 0, 1, 2, 0, 0]
-}
-
 test "a margin with no labels takes no room" { expect plan([], 12).width == 0 }
 
 type Step = Int where 1 <= it <= 15
