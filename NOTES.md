@@ -18,6 +18,7 @@ None.
 10. Every number that an envelope or a receipt carries fits in the bits given, and the pictures and
     the answer key agree on it.
 11. The receiver's text, as drawn, has just the letters that have been delivered.
+12. With a gap of at least a tenth of the delay, every number in flight can be read whole.
 
 ## Other rules that a user would notice
 - "The same losses" means that the nth envelope or receipt for a given piece has the same fate under

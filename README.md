@@ -29,6 +29,10 @@ envelopes arrived, but were duplicates or were thrown away. `--text` writes this
 caption in place of the SVG. `--help` has the other options, for the window, the size of a piece,
 the gap between envelopes and the speed of play.
 
+Envelopes or receipts that would touch fly in separate rows, each at its true distance along the link.
+So if the gap is at least a tenth of the delay, none covers another's number, though one may pass
+over a crossed-out one. With a smaller gap, they may overlap.
+
 `--only stop-and-wait,go-back-N` shows just those strategies, and the third is `selective-repeat`.
 The names can be in any order and letter case. One that's left out takes no room or playing time,
 and can't get a lesson refused. With stop-and-wait alone, the heading says "window 1" whatever
@@ -173,8 +177,9 @@ src/ladder/audit.stet has the rules for happenings.
 - The picture and its pacing. For some thirty lessons, test/frames.py plays the program's SVG, and
   compares every frame with a second model, at the time on the picture's own clock: each parcel's
   place and label, the cells, timers, window and counts, the text, the captions, the race, and the
-  notes on the pace. It uses a small player of its own and not a browser, so nothing checks fonts,
-  or whether things overlap.
+  notes on the pace. It uses a small player of its own and not a browser.
+- No number in flight is covered. test/crowding.py measures that in Chromium, for some fifteen crowded
+  lessons, with the fonts that it has. Nothing checks whether the animation's other words overlap.
 - The receiver's text has just the delivered letters. test/letters.py compares Chromium's pixels
   with those of the delivered pieces alone, in Arabic, Persian, Hebrew, N'Ko and Latin letters.
 - The ladder's picture and the words and order of its answer key, whole and cut. For some sixty

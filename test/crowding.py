@@ -32,6 +32,9 @@ def open_lesson(tab, message, options):
     print(options)
     svg = subprocess.run([os.environ["PROGRAM"], *arguments], check=True, capture_output=True).stdout
     tab.open(svg)
+
+    # Measure it at a pixel to a unit, since a tall one is shrunk to the window.
+    tab.run("for (const side of ['width', 'height']) svg.setAttribute(side, svg.viewBox.baseVal[side])")
     return svg
 
 

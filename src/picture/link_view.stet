@@ -1,29 +1,69 @@
-// The middle of a lane, with envelopes flying right and receipts flying left.
+// The middle of a lane, with envelopes flying right and receipts flying left. Those that would
+// touch each other fly in separate rows.
 import markup
 import ../link { Trip }
+import ../losses { Kind, Parcel }
 import ../pacing { Seconds }
 import ../protocol { Micros, Strategy }
 import ../simulation { Run }
+import ../stagger
 import ../wording
 import ./stage { Hue, Stage, bold, faint, label, piece_label }
 
 const near_end = 520
 const far_end = 920
-const envelope_track = 82
-const receipt_track = 124
+const link_length = far_end - near_end
+const first_row = 82
+const envelope_pitch = 48  // with room for the piece above each
+const receipt_pitch = 26
+const wreck_radius = 15
 const loss_lingers: Seconds = 1.4
 
-pub fn draw(stage: Stage, run: Run) -> Html {
-  var parts: List<Html> = [
-    track(envelope_track, near_end - 30, far_end + 30),
-    track(receipt_track, far_end + 30, near_end - 30),
-  ]
+// There are rows enough for this many gaps in a delay, and a smaller gap gets no more.
+const most_gaps = 10
+
+// Returns the drawing, and how far down it reaches.
+pub fn draw(stage: Stage, run: Run) -> (Html, Int) {
+  envelopes = plan_rows(stage, run, :envelope, first_row, envelope_pitch)
+  receipts = plan_rows(stage, run, :receipt, envelopes.last_y() + 42, receipt_pitch)
+  var parts =
+    envelopes.tracks(near_end - 30, far_end + 30) + receipts.tracks(far_end + 30, near_end - 30)
 
   for event in run.events {
-    if event.action is :sent(trip) { parts.push(flight(stage, run.strategy, event.at, trip)) }
+    :sent(trip) = event.action else continue
+    y = if trip.parcel.kind is :envelope { envelopes.y(event.at) } else { receipts.y(event.at) }
+    parts.push(flight(stage, run.strategy, event.at, trip, y))
   }
 
-  Html.join(parts)
+  (Html.join(parts), receipts.last_y() + wreck_radius)
+}
+
+// Where the parcels of one kind fly. Each keeps to the row that it has for the time when it left.
+data Rows { by_time: Map<Micros, Int>, count: Int, top: Int, pitch: Int }
+
+fn plan_rows(stage: Stage, run: Run, kind: Kind, top: Int, pitch: Int) -> Rows {
+  var times = List<Micros>(), room = 0
+  for event in run.events {
+    if event.action is :sent(trip) and trip.parcel.kind == kind {
+      times.push(event.at)
+      room = max(room, 2 * half_width(kind, words_on(stage, run.strategy, trip.parcel)) + 2)
+    }
+  }
+
+  // How long a parcel takes to make that room. A lost one can be half a microsecond behind.
+  crossing = min(stage.scenario.delay, most_gaps * stage.scenario.limits.gap)
+  by_time = stagger.assign_lines(times, (room * crossing + link_length / 2).ceil_div(link_length))
+  Rows { count: stagger.count_lines(by_time), by_time, top, pitch }
+}
+
+fn Rows.y(self, left_at: Micros) -> Int {
+  @top + @pitch * (@by_time.get(left_at) else panic("each parcel was planned"))
+}
+
+fn Rows.last_y(self) -> Int { @top + @pitch * (@count - 1) }
+
+fn Rows.tracks(self, from: Int, to: Int) -> List<Html> {
+  List.filled_by(@count, row => track(@top + @pitch * row, from, to))
 }
 
 fn track(y: Int, from: Int, to: Int) -> Html {
@@ -31,20 +71,32 @@ fn track(y: Int, from: Int, to: Int) -> Html {
   "<path d='M{from} {y}H{to}m{barb} -6L{to} {y}l{barb} 6' fill='none' stroke='{faint}' stroke-width='2'/>\n"
 }
 
-fn flight(stage: Stage, strategy: Strategy, left_at: Micros, trip: Trip) -> Html {
-  parcel = trip.parcel
+fn words_on(stage: Stage, strategy: Strategy, parcel: Parcel) -> Text {
   numbering = stage.scenario.limits.numbering
-  (y, from, to, shape) = match parcel.kind {
+  match parcel.kind {
+    :envelope => wording.envelope_label(numbering, parcel.number)
+    :receipt => wording.receipt_label(numbering, strategy, parcel.number)
+  }
+}
+
+// A parcel is wide enough for its words.
+fn half_width(kind: Kind, words: Str) -> Int {
+  match kind {
+    :envelope => max(21, 3 + 9 * words.char_count() / 2)
+    :receipt => 8 + 7 * words.char_count() / 2
+  }
+}
+
+fn flight(stage: Stage, strategy: Strategy, left_at: Micros, trip: Trip, y: Int) -> Html {
+  parcel = trip.parcel
+  words = words_on(stage, strategy, parcel)
+  (from, to, shape) = match parcel.kind {
     :envelope => {
       piece = piece_label(0, -19, stage.scenario.pieces[parcel.number - 1])
       hue: Hue = if parcel.copy_number > 1 { :red } else { :blue }
-      number = wording.envelope_label(numbering, parcel.number)
-      (envelope_track, near_end, far_end, Html.join([envelope(number, hue), piece]))
+      (near_end, far_end, Html.join([envelope(words, hue), piece]))
     }
-    :receipt => {
-      words = wording.receipt_label(numbering, strategy, parcel.number)
-      (receipt_track, far_end, near_end, receipt(words))
-    }
+    :receipt => (far_end, near_end, receipt(words))
   }
 
   gone_at = left_at + pacing.time_in_view(trip, stage.scenario.delay)
@@ -68,7 +120,7 @@ fn wreck(stage: Stage, at: Seconds, x: Int, shape: Html) -> Html {
   stage.reel.show(
     at,
     end,
-    "<g transform='translate({x} 0)'>{fade}<g opacity='0.6'>{shape}</g>{cross(15)}</g>",
+    "<g transform='translate({x} 0)'>{fade}<g opacity='0.6'>{shape}</g>{cross(wreck_radius)}</g>",
   )
 }
 
@@ -78,13 +130,14 @@ pub fn cross(radius: Int) -> Html {
 }
 
 pub fn envelope(number: Str, hue: Hue) -> Html {
+  half = half_width(:envelope, number)
   """
-    <g stroke='{hue.strong}' stroke-width='1.5' stroke-linejoin='round'><rect x='-21' y='-14' width='42' height='28' rx='3' fill='{hue.pale}'/><path d='M-20 -13L0 -4L20 -13' fill='none'/></g>{bold(label(0, 11, 14, hue.strong, number, :middle))}
+    <g stroke='{hue.strong}' stroke-width='1.5' stroke-linejoin='round'><rect x='{-half}' y='-14' width='{2 * half}' height='28' rx='3' fill='{hue.pale}'/><path d='M{1 - half} -13L0 -4L{half - 1} -13' fill='none'/></g>{bold(label(0, 11, 14, hue.strong, number, :middle))}
     """
 }
 
 pub fn receipt(words: Str) -> Html {
-  half = 8 + 7 * words.char_count() / 2
+  half = half_width(:receipt, words)
   """
     <rect x='{-half}' y='-11' width='{2 * half}' height='22' rx='11' fill='{Hue.green.pale}' stroke='{Hue.green.strong}' stroke-width='1.5'/>{label(0, 5, 13, Hue.green.strong, words, :middle)}
     """

@@ -62,14 +62,16 @@ fn whole(stage: Stage, runs: [Run]) -> Text {
 // Returns the lane and its height.
 fn lane(stage: Stage, run: Run) -> (Html, Int) {
   (far_end, far_bottom) = receiver_view.draw(stage, run)
-  (strip, bottom) = caption_view.draw(stage, run, max(sender_view.bottom(stage), far_bottom) + 8)
+  (middle, middle_bottom) = link_view.draw(stage, run)
+  lowest = max(sender_view.bottom(stage), max(middle_bottom, far_bottom))
+  (strip, bottom) = caption_view.draw(stage, run, lowest + 8)
   height = bottom + 10
   content: Html = """
     <rect x='20' width='{picture_width - 40}' height='{height}' rx='10' fill='white' stroke='{faint}'/>
     <text x='{left_edge}' y='28' font-size='19' fill='{ink}'><tspan font-weight='bold'>{run.strategy.title}</tspan><tspan dx='10' font-size='15' fill='{Hue.gray.strong}'>{run.strategy.textbook_name}</tspan></text>
     {sender_view.draw(stage, run)}
     {far_end}
-    {link_view.draw(stage, run)}
+    {middle}
     {strip}
     """
 
