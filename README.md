@@ -53,7 +53,8 @@ An entry for a copy that's never sent loses nothing, and stays in the heading.
 With neither a script nor a seed, nothing is lost. The file grows with the number of envelopes, and
 faster if many are in flight during each pause. The first example is under 0.5 MB and plays for a
 minute, while 2,000 pieces make about 50 MB, which can be more than a browser will open. A lesson is
-refused if any strategy that's shown would take more than 250,000 repeats, and a picture if it's over 250 MB.
+refused if any strategy that's shown would take more than 250,000 repeats, or if what would be
+written is over 250 MB, whether it's a picture or text.
 
 ## Ladder diagrams
 

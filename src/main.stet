@@ -11,6 +11,7 @@ import ./picture/picture
 import ./protocol { Limits, Strategy, Window }
 import ./report
 import ./simulation { Run, Scenario }
+import ./size_limit { max_bytes }
 
 // The upper limit keeps a run's clock far from overflowing.
 type Span = Duration where 1us <= it <= 100h, "has to be from 1us to 100h"
@@ -106,6 +107,8 @@ fn check_stamps(scenario: Scenario, chosen: [Strategy]) {
 }
 
 fn Options.output(self, scenario: Scenario, runs: [Run]) -> Text {
+  claim if succeeds { result.size <= max_bytes }
+
   match (@ladder, @text) {
     (false, false) => picture.draw(scenario, runs, @speed)
     (false, true) => report.transcript(scenario, runs)
@@ -130,8 +133,10 @@ fn main() -> u8 {
   }
 
   output = options.output(scenario, runs) catch _ {
-    excess = "the picture would be over {picture.max_bytes / 1_000_000} MB"
-    return refuse("{excess}. Send fewer envelopes, or use --text")
+    excess = "would be over {max_bytes / 1_000_000} MB. Send fewer envelopes"
+    return refuse(
+      if options.text { "the text {excess}" } else { "the picture {excess}, or use --text" }
+    )
   }
 
   io.save_or_print(options.out?.path(), add => add(output)) catch e {

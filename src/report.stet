@@ -3,6 +3,7 @@ import unicode
 import ./captions { Caption }
 import ./protocol { Micros, Strategy }
 import ./simulation { Event, Run, Scenario }
+import ./size_limit { Draft, max_bytes }
 import ./wording
 
 pub data Tally {
@@ -74,19 +75,22 @@ pub fn comparison(scenario: Scenario, runs: [Run]) -> Text {
 }
 
 // The comparison, and then every caption.
-pub fn transcript(scenario: Scenario, runs: [Run]) -> Text {
-  var text = comparison(scenario, runs)
+pub fn transcript(scenario: Scenario, runs: [Run], byte_limit: Size = max_bytes) -> Text {
+  claim if succeeds { result.size <= byte_limit }
+
+  var draft = Draft(byte_limit)
+  draft.add(comparison(scenario, runs))
   for run in runs {
-    text.add(section_title(run.strategy))
+    draft.add(section_title(run.strategy))
     explained = captions.for_run(run, scenario)
-    if explained.is_empty() { text.add("  Nothing is sent twice.\n") }
+    if explained.is_empty() { draft.add("  Nothing is sent twice.\n") }
     for caption in explained {
-      text.add("  {caption.heading}\n")
-      text.add(explanation(caption))
+      draft.add("  {caption.heading}\n")
+      draft.add(explanation(caption))
     }
   }
 
-  text
+  draft.into_text()
 }
 
 pub fn section_title(strategy: Strategy) -> Text {

@@ -5,31 +5,37 @@ import ../protocol { Micros, Strategy }
 import ../receiver { Outcome }
 import ../report
 import ../simulation { Run, Scenario }
+import ../size_limit { Draft, max_bytes }
 import ../wording
 import ./ladder { Deed, Ladder }
 
-pub fn write(scenario: Scenario, runs: [Run], cut: Micros?) -> Text {
-  var text = if cut is none {
-    report.comparison(scenario, runs)
-  } else {
-    "{report.describe(scenario, runs)}\n"
-  }
+pub fn write(scenario: Scenario, runs: [Run], cut: Micros?, byte_limit: Size = max_bytes) -> Text {
+  claim if succeeds { result.size <= byte_limit }
+
+  var draft = Draft(byte_limit)
+  draft.add(
+    if cut is none {
+      report.comparison(scenario, runs)
+    } else {
+      "{report.describe(scenario, runs)}\n"
+    }
+  )
 
   for run in runs {
     ladder = Ladder.of(run, scenario).cut_after(cut)
-    text.add(report.section_title(ladder.strategy))
+    draft.add(report.section_title(ladder.strategy))
     var repeats = 0
     for happening in ladder.happenings {
       words = describe(happening.deed, ladder.strategy, scenario.limits.numbering)
-      text.add("  {wording.time(happening.at)}: {words}\n")
+      draft.add("  {wording.time(happening.at)}: {words}\n")
       if happening.deed.is_repeat() {
-        text.add(report.explanation(ladder.captions[repeats]))
+        draft.add(report.explanation(ladder.captions[repeats]))
         repeats += 1
       }
     }
   }
 
-  text
+  draft.into_text()
 }
 
 fn describe(deed: Deed, strategy: Strategy, numbering: Numbering) -> Text {

@@ -2,6 +2,7 @@
 import server/scenarios { CommandResult, run_command }
 import ../helpers { Sample }
 import ../main
+import ../size_limit { TooLarge }
 
 fn check_key(arguments: Str, expected: Str) {
   scenarios.run(main.main, autostart: false, () => {
@@ -273,6 +274,24 @@ test "a cut of stop-and-wait alone is headed with its window of 1" with scenario
   check_key("ab --window 9 --lose 2 --only Stop-And-Wait,stop-and-wait --until 250ms", expected)
 }
 
+test "a cut of a lesson with a wide window and many repeats has just its beginning" with scenarios {
+  set_time_limit(120s)
+  expected = """
+    2,000 pieces, delay 100 ms, timeout 300 ms, window 2000, losing 1x50000
+
+    Resend what is missing (selective repeat)
+      0 ms: envelope 1 leaves
+      25 ms: envelope 2 leaves
+      50 ms: envelope 1 is lost
+      50 ms: envelope 3 leaves
+
+    """
+
+  message = "lorem ipsum ".repeat(200)[..2000]
+  options = "--piece 1 --window 2000 --lose 1x50000 --only selective-repeat --until 50ms"
+  check_key("'{message}' {options}", expected)
+}
+
 type Cut = Int where 1 <= it <= 200
 
 test "a cut answer key is the beginning of the whole one" (
@@ -290,6 +309,18 @@ test "a cut answer key is the beginning of the whole one" (
   expect whole == [kept[0]] + whole[1..4] + kept[1..] + rest
   expect kept.all(line => time_of(line) is none or time_of(line) is some(at) and at <= cut)
   expect rest.is_empty() or time_of(rest[0]) is some(at) and at > cut
+}
+
+test "an answer key is refused just if what would be written is over the limit" (
+  sample: Sample,
+  strategy: Strategy,
+  cut: Cut?,
+) {
+  scenario = sample.scenario()
+  runs = simulation.simulate_all(scenario, [strategy])
+  text = write(scenario, runs, cut)
+  expect write(scenario, runs, cut, text.size) == text
+  expect write(scenario, runs, cut, text.size - 1) fails TooLarge {}
 }
 
 fn time_of(line: Str) -> Micros? {

@@ -2,9 +2,9 @@
 // captions and the comparison.
 import markup
 import ../picture/heading_view { title }
-import ../picture/picture { TooLarge }
 import ../protocol { Micros }
 import ../simulation { Run, Scenario }
+import ../size_limit { TooLarge, max_bytes }
 import ./ladder { Ladder }
 import ./lane_view { Lane, Margins }
 import ./marks { font_size }
@@ -23,12 +23,7 @@ fn usual_width(lane_count: Int) -> Int { 300 + 180 * lane_count }
 // fitted to one page. `:root` leaves a page alone if the picture is pasted into it.
 const fitting: Html = `<style>svg:root{min-width:100%;min-height:100%}@media print{svg:root{width:100%;height:100%}}</style>`
 
-pub fn draw(
-  scenario: Scenario,
-  runs: [Run],
-  cut: Micros?,
-  byte_limit: Int = picture.max_bytes,
-) -> Text {
+pub fn draw(scenario: Scenario, runs: [Run], cut: Micros?, byte_limit: Int = max_bytes) -> Text {
   claim if succeeds { result.size <= byte_limit }
 
   svg = page(scenario, runs, cut, byte_limit)

@@ -1,7 +1,7 @@
 // Collects a picture's parts, and gives up as soon as there are too many, before they fill the
 // memory.
 import markup
-import ../picture/picture { TooLarge }
+import ../size_limit { TooLarge }
 
 pub type Sheet { pub readonly content: Html, byte_limit: Int }
 

@@ -3,6 +3,7 @@ import markup
 import ../pacing
 import ../report
 import ../simulation { Run, Scenario }
+import ../size_limit { TooLarge, max_bytes }
 import ./caption_view
 import ./heading_view
 import ./link_view
@@ -15,11 +16,6 @@ import ./weight
 
 const lane_spacing = 10
 const legend_height = 28
-
-// This is far more than a browser can play, and making it takes about a gigabyte of memory.
-pub const max_bytes = 250_000_000
-
-pub data TooLarge {}
 
 pub fn draw(scenario: Scenario, runs: [Run], speed: F64, byte_limit: Int = max_bytes) -> Text {
   claim if succeeds { result.size <= byte_limit }
