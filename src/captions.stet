@@ -1,12 +1,23 @@
 // Explains a resend. What the sender knew is kept apart from what only an onlooker can see.
 import ./losses { Parcel }
+import ./onlooker { add_up }
 import ./pacing
 import ./protocol { Interval, Micros, Strategy }
-import ./sender { Knowledge }
+import ./sender { is_rising }
 import ./simulation { Event, Resend, Run, Scenario, Truth }
 import ./wording
 
-pub data Caption { at: Micros, heading: Text, knew: Text, hidden: Text }
+// Its words are only made when they're asked for, since all of a run's can come to gigabytes.
+pub data Caption {
+  at: Micros,
+  place: Size,  // its position among the run's events
+  resend: Resend,
+  is_ahead: Bool,  // whether the loss has yet to be seen
+  background: Frozen<Background>,
+}
+
+// What all of a run's captions share. Piece n is confirmed by the event at `confirmed_by[n - 1]`.
+pub data Background { strategy: Strategy, timeout: Micros, confirmed_by: List<Size> }
 
 pub const knew_label = "The sender knew:"
 pub const hidden_label = "It couldn't see:"
@@ -16,14 +27,58 @@ pub fn for_run(run: Run, scenario: Scenario) -> List<Caption> {
   claim result.map(caption => caption.at)
     == run.events.filter(event => event.action is :resent(_)).map(event => event.at)
 
+  claim every caption in result {
+    caption.place < run.events.size
+      and run.events[caption.place] == Event { at: caption.at, action: :resent(caption.resend) }
+      and finds_confirmations(caption.background.confirmed_by, run.events)
+  }
+
+  background = Frozen.of(Background {
+    strategy: run.strategy,
+    timeout: scenario.limits.timeout,
+    confirmed_by: find_confirmations(run.events, scenario.pieces.size),
+  })
+
   var captions = List<Caption>()
-  for index, event in run.events {
+  for place, event in run.events {
     :resent(resend) = event.action else continue
-    is_ahead = is_loss_ahead(run.events[..index], event.at, resend, run.strategy, scenario.delay)
-    captions.push(for_resend(event.at, resend, is_ahead, run.strategy, scenario.limits.timeout))
+    is_ahead = is_loss_ahead(run.events[..place], event.at, resend, run.strategy, scenario.delay)
+    captions.push(Caption { at: event.at, place, resend, is_ahead, background })
   }
 
   captions
+}
+
+// Whether these positions tell which pieces had been confirmed at each point among the events.
+pub spec fn finds_confirmations(confirmed_by: [Size], events: [Event]) -> Bool {
+  every place in 0..events.size {
+    every at, confirmation in confirmed_by {
+      (confirmation < place) == add_up(events[..place]).confirmed.has(at + 1)
+    }
+  }
+}
+
+fn find_confirmations(events: [Event], piece_count: Size) -> List<Size> {
+  claim finds_confirmations(result, events)
+
+  var confirmed_by: List<Size> = List.filled(piece_count, events.size)
+  for place, event in events {
+    invariant every earlier in 0..=place {
+      every at, confirmation in confirmed_by {
+        (confirmation < earlier) == add_up(events[..earlier]).confirmed.has(at + 1)
+      }
+    }
+
+    invariant every confirmation in confirmed_by {
+      confirmation < place or confirmation == events.size
+    }
+
+    if event.action is :confirmed(number) {
+      confirmed_by[number - 1] = min(confirmed_by[number - 1], place)
+    }
+  }
+
+  confirmed_by
 }
 
 // A parcel's fate is settled as it leaves, but a lost one is seen to fly for a while first.
@@ -51,37 +106,43 @@ fn is_about(resend: Resend, parcel: Parcel, strategy: Strategy) -> Bool {
   }
 }
 
-fn for_resend(
-  at: Micros,
-  resend: Resend,
-  is_ahead: Bool,
-  strategy: Strategy,
-  timeout: Micros,
-) -> Caption {
-  Caption {
-    at,
-    heading: "Piece {resend.number} goes again at {wording.time(at)}",
-    knew: "{reason(resend, strategy, timeout)} {confirmations(resend.knowledge)}",
-    hidden: explain(resend.truth, is_ahead),
+pub fn Caption.heading(self) -> Text { "Piece {@resend.number} goes again at {wording.time(@at)}" }
+
+pub fn Caption.knew(self) -> Text {
+  why = reason(@resend, @background.strategy, @background.timeout)
+  "{why} {confirmations(@resend.knowledge.confirmed_through, @confirmed_beyond())}"
+}
+
+pub fn Caption.hidden(self) -> Str { explain(@resend.truth, @is_ahead) }
+
+// The pieces that were confirmed while an earlier one wasn't.
+pub fn Caption.confirmed_beyond(self) -> List<Int> {
+  spec known = @resend.knowledge
+  claim every number: Int {
+    result.has(number)
+      == (known.confirmed_through < number <= known.sent_through
+        and @background.confirmed_by.get(number - 1) is some(confirmation)
+        and confirmation < @place)
   }
+
+  // It names each one once, and in order.
+  claim is_rising(result)
+  claim every number in result { known.confirmed_through < number <= known.sent_through }
+
+  var numbers = List<Int>()
+  for at in @resend.knowledge.confirmed_through..@resend.knowledge.sent_through {
+    if @background.confirmed_by[at] < @place { numbers.push(at + 1) }
+  }
+
+  numbers
 }
 
 // What the sender is said to know can't give away what it couldn't see, and the other half of the
 // caption never uses one truth's words for another.
-pub proof fn keeps_the_truth_apart(
-  at: Micros,
-  resend: Resend,
-  other: Truth,
-  is_ahead: Bool,
-  is_other_ahead: Bool,
-  strategy: Strategy,
-  timeout: Micros,
-) {
-  spec real = for_resend(at, resend, is_ahead, strategy, timeout)
-  spec imagined =
-    for_resend(at, Resend { ..resend, truth: other }, is_other_ahead, strategy, timeout)
-  claim real.heading == imagined.heading and real.knew == imagined.knew
-  claim if real.hidden == imagined.hidden { resend.truth == other }
+pub proof fn keeps_the_truth_apart(real: Caption, other: Truth, is_ahead: Bool) {
+  spec imagined = Caption { ..real, resend: Resend { ..real.resend, truth: other }, is_ahead }
+  claim real.heading() == imagined.heading() and real.knew() == imagined.knew()
+  claim if real.hidden() == imagined.hidden() { real.resend.truth == other }
 }
 
 fn reason(resend: Resend, strategy: Strategy, timeout: Micros) -> Text {
@@ -99,9 +160,9 @@ fn reason(resend: Resend, strategy: Strategy, timeout: Micros) -> Text {
   "No receipt for piece {overdue} came within {wording.time(timeout)}{consequence}."
 }
 
-fn confirmations(knowledge: Knowledge) -> Text {
-  count = knowledge.confirmed_through + knowledge.confirmed_beyond.size
-  list = wording.piece_list(knowledge.confirmed_through, knowledge.confirmed_beyond)
+fn confirmations(through: Int, beyond: [Int]) -> Text {
+  count = through + beyond.size
+  list = wording.piece_list(through, beyond)
   match count {
     0 => "Nothing was confirmed yet."
     1 => "Piece {list} was confirmed."
@@ -109,7 +170,6 @@ fn confirmations(knowledge: Knowledge) -> Text {
   }
 }
 
-// `is_ahead` is whether the loss has yet to be seen.
 table explain(truth: Truth, is_ahead: Bool) -> Str {
   :envelope_lost      | true  => "The last copy is about to be lost, so this repeat is needed."
   :envelope_lost      | false => "The last copy is lost, so this repeat is needed."

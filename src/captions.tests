@@ -6,40 +6,42 @@ fn captions(script: Str, strategy: Strategy, timeout_ms: Int = 300) -> List<Capt
 }
 
 test "going back explains the overdue piece, and then those behind it" {
-  expect captions("1", :resend_all)[..2] == [
-    Caption {
-      at: 300_000,
-      heading: "Piece 1 goes again at 300 ms",
-      knew: "No receipt for piece 1 came within 300 ms, so it starts again from there. Nothing was confirmed yet.",
-      hidden: "The last copy is lost, so this repeat is needed.",
-    },
-    Caption {
-      at: 325_000,
-      heading: "Piece 2 goes again at 325 ms",
-      knew: "Piece 1 timed out, so every unconfirmed piece after it goes again too. Nothing was confirmed yet.",
-      hidden: "The last copy arrived out of order, and the receiver threw it away.",
-    },
+  words = captions("1", :resend_all)
+    .map(each => (each.at, each.heading(), each.knew(), "{each.hidden()}"))
+  expect words[..2] == [
+    (
+      300_000,
+      "Piece 1 goes again at 300 ms",
+      "No receipt for piece 1 came within 300 ms, so it starts again from there. Nothing was confirmed yet.",
+      "The last copy is lost, so this repeat is needed.",
+    ),
+    (
+      325_000,
+      "Piece 2 goes again at 325 ms",
+      "Piece 1 timed out, so every unconfirmed piece after it goes again too. Nothing was confirmed yet.",
+      "The last copy arrived out of order, and the receiver threw it away.",
+    ),
   ]
 }
 
 // Piece 4 arrives at 300 ms, but its receipt isn't back when piece 2 goes again at 325 ms.
 test "a caption doesn't count a receipt that is still on the link" {
-  expect captions("2", :resend_missing)[0].knew.ends_with("Pieces 1 and 3 were confirmed.")
+  expect captions("2", :resend_missing)[0].knew().ends_with("Pieces 1 and 3 were confirmed.")
 }
 
 test "to the sender, a lost envelope and a lost receipt look the same" {
   lost_envelope = captions("2", :one_at_a_time)[0]
   lost_receipt = captions("r2", :one_at_a_time)[0]
-  expect lost_envelope.knew == "No receipt for piece 2 came within 300 ms. Piece 1 was confirmed."
-  expect lost_receipt.knew == lost_envelope.knew
-  expect lost_receipt.hidden == "The piece did arrive. It's the receipt that is lost."
+  expect lost_envelope.knew() == "No receipt for piece 2 came within 300 ms. Piece 1 was confirmed."
+  expect lost_receipt.knew() == lost_envelope.knew()
+  expect lost_receipt.hidden() == "The piece did arrive. It's the receipt that is lost."
 }
 
 // Piece 1 arrives at 100 ms and its receipt at 200 ms, and it goes again at 80 ms and 160 ms.
 test "a hasty repeat says what was still on its way" {
   hasty = captions("", :one_at_a_time, timeout_ms: 80)
-  expect hasty[0].hidden == "An earlier copy was still on its way."
-  expect hasty[1].hidden == "The piece did arrive, and a receipt for it was still on its way."
+  expect hasty[0].hidden() == "An earlier copy was still on its way."
+  expect hasty[1].hidden() == "The piece did arrive, and a receipt for it was still on its way."
 }
 
 // Reads the hidden half of a caption as a student would.
@@ -76,10 +78,11 @@ test "a caption's words say just what its facts do" (sample: Sample, strategy: S
   for index, event in run.events.filter(event => event.action is :resent(_)) {
     :resent(Resend { number, knowledge, truth }) = event.action else panic("these are resends")
     caption = explained[index]
-    expect caption.heading == "Piece {number} goes again at {wording.time(event.at)}"
-    expect meaning(caption.hidden) == truth
+    expect caption.heading() == "Piece {number} goes again at {wording.time(event.at)}"
+    expect meaning(caption.hidden()) == truth
 
-    (why, some(known)) = caption.knew.cut_text(". ") else panic("there are two sentences")
+    knew = caption.knew()
+    (why, some(known)) = knew.cut_text(". ") else panic("there are two sentences")
     overdue = knowledge.overdue
     silence = "No receipt for piece {number} came within {wording.time(sample.timeout)}"
     expect why == match strategy {
@@ -90,7 +93,7 @@ test "a caption's words say just what its facts do" (sample: Sample, strategy: S
     }
 
     confirmed =
-      List.filled_by(knowledge.confirmed_through, at => at + 1) + knowledge.confirmed_beyond
+      List.filled_by(knowledge.confirmed_through, at => at + 1) + caption.confirmed_beyond()
     expect pieces_named(known) == confirmed
     expect (known == "Nothing was confirmed yet.") == confirmed.is_empty()
     expect known.ends_with(" were confirmed.") == (confirmed.size > 1)

@@ -211,7 +211,8 @@ pub spec fn was_heard_of(receipts: [Passage], piece: Int, by: Int, terms: Terms)
 // The sender is said to know of just the pieces whose receipts have reached it.
 pub spec fn Past.is_known(self, knowledge: Knowledge, at: Int, terms: Terms) -> Bool {
   every piece: Int {
-    (1 <= piece <= knowledge.confirmed_through or knowledge.confirmed_beyond.has(piece))
+    is_beyond = knowledge.confirmed_through < piece <= knowledge.sent_through
+    (1 <= piece <= knowledge.confirmed_through or (is_beyond and @confirmed.has(piece)))
       == was_heard_of(@receipts, piece, at, terms)
   }
 }

@@ -1,7 +1,8 @@
 // What the onlooker's rules are for. These state the harms that must never be seen in a run's
 // events, without the words of those rules, so that a rule that's too loose would fail here.
-import ./onlooker { Terms, add_up, is_faithful }
-import ./simulation { Event }
+import ./captions
+import ./onlooker { Terms, add_up, is_faithful, was_heard_of }
+import ./simulation { Event, Run, Scenario }
 
 spec fn deliveries(events: [Event]) -> [Event] {
   events.filter(event => event.action is :delivered(_))
@@ -62,6 +63,23 @@ pub proof fn news_takes_time(events: [Event], terms: Terms, at: Size) {
 
   borne_out(events, terms, at)
   passages_are_events(events[..at])
+}
+
+// A caption names just the pieces whose receipts had reached the sender.
+pub proof fn captions_name_what_was_heard(run: Run, scenario: Scenario, nth: Size, piece: Int) {
+  spec terms = Terms { scenario, strategy: run.strategy }
+
+  require is_faithful(run.events, terms)
+
+  claim if captions.for_run(run, scenario).get(nth) is some(caption) {
+    (1 <= piece <= caption.resend.knowledge.confirmed_through
+        or caption.confirmed_beyond().has(piece))
+      == was_heard_of(add_up(run.events[..caption.place]).receipts, piece, caption.at, terms)
+  }
+
+  if captions.for_run(run, scenario).get(nth) is some(caption) {
+    borne_out(run.events, terms, caption.place)
+  }
 }
 
 // No strategy is luckier than another with the same parcel.

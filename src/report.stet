@@ -85,7 +85,7 @@ pub fn transcript(scenario: Scenario, runs: [Run], byte_limit: Size = max_bytes)
     explained = captions.for_run(run, scenario)
     if explained.is_empty() { draft.add("  Nothing is sent twice.\n") }
     for caption in explained {
-      draft.add("  {caption.heading}\n")
+      draft.add("  {caption.heading()}\n")
       draft.add(explanation(caption))
     }
   }
@@ -98,5 +98,5 @@ pub fn section_title(strategy: Strategy) -> Text {
 }
 
 pub fn explanation(caption: Caption) -> Text {
-  "    {captions.knew_label} {caption.knew}\n    {captions.hidden_label} {caption.hidden}\n"
+  "    {captions.knew_label} {caption.knew()}\n    {captions.hidden_label} {caption.hidden()}\n"
 }

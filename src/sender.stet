@@ -9,11 +9,12 @@ pub type Slot =
   | due(overdue: Int)  // It has to go again, because the timer of the piece `overdue` ran out.
   | confirmed
 
-// What the sender knew as it sent a piece again.
+// What the sender knew as it sent a piece again. Which of the pieces between these two were
+// confirmed is in the events before it, since a list for each repeat could fill the memory.
 pub data Knowledge {
-  overdue: Int,                 // the piece whose timer ran out
-  confirmed_through: Int,       // every piece up to this one was confirmed
-  confirmed_beyond: List<Int>,  // and so were these, in rising order
+  overdue: Int,            // the piece whose timer ran out
+  confirmed_through: Int,  // every piece up to this one was confirmed
+  sent_through: Int,       // and none after this one had left
 }
 
 // `knowledge` is none the first time that a piece is sent.
@@ -248,22 +249,7 @@ fn Sender.next_to_send(self) -> Size? {
 }
 
 fn Sender.knowledge(self, overdue: Int) -> Knowledge {
-  // It names all the confirmed pieces, and no others.
-  claim every number: Int {
-    @has_confirmed(number)
-      == (1 <= number <= result.confirmed_through or result.confirmed_beyond.has(number))
-  }
-
-  // It names each one once, and in order.
-  claim is_rising(result.confirmed_beyond)
-  claim every number in result.confirmed_beyond { number > result.confirmed_through }
-
-  var confirmed_beyond = List<Int>()
-  for at in @confirmed_through..@slots.size {
-    if @slots[at] is :confirmed { confirmed_beyond.push(at + 1) }
-  }
-
-  Knowledge { overdue, confirmed_through: @confirmed_through, confirmed_beyond }
+  Knowledge { overdue, confirmed_through: @confirmed_through, sent_through: @slots.size }
 }
 
 // When the sender will next have something to do, if no receipt comes first. Ask after `send`.

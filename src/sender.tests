@@ -41,7 +41,7 @@ test "resending everything goes back to the overdue piece" {
   expect sender.send(110) == Departure {
     number: 3,
     envelope: Envelope { stamp: 3, text: "c" },
-    knowledge: Knowledge { overdue: 1, confirmed_through: 2, confirmed_beyond: [] },
+    knowledge: Knowledge { overdue: 1, confirmed_through: 2, sent_through: 3 },
   }
 }
 
@@ -53,7 +53,7 @@ test "resending what is missing repeats one piece, and its window waits for that
   expect sender.burst(50).is_empty()
   expect sender.check_timers(100) == [1]
   expect sender.send(100)?.knowledge
-    == Knowledge { overdue: 1, confirmed_through: 0, confirmed_beyond: [3] }
+    == Knowledge { overdue: 1, confirmed_through: 0, sent_through: 3 }
 
   expect sender.hear(Receipt { stamp: 2 }) == [2]
   expect sender.hear(Receipt { stamp: 1 }) == [1]

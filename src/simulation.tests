@@ -1,3 +1,4 @@
+import ./captions
 import ./helpers { Sample, scripted }
 import ./losses { Entry, Kind, Parcel }
 import ./numbering { Bits }
@@ -201,8 +202,8 @@ test "the facts behind each caption agree with what crossed the link" (
 ) {
   run = simulate_strategy(sample.scenario(), strategy)
   log = run.log()
-  for event in run.events {
-    :resent(resend) = event.action else continue
+  for caption in captions.for_run(run, sample.scenario()) {
+    (event, resend) = (run.events[caption.place], caption.resend)
     landed_if_left_by = event.at - sample.delay
 
     // When the receipts for each piece left, of those that get through.
@@ -218,7 +219,7 @@ test "the facts behind each caption agree with what crossed the link" (
 
     knowledge = resend.knowledge
     for number in 1..=sample.piece_count {
-      is_named = number <= knowledge.confirmed_through or knowledge.confirmed_beyond.has(number)
+      is_named = number <= knowledge.confirmed_through or caption.confirmed_beyond().has(number)
       expect is_named == receipts[number].any(at => at <= landed_if_left_by)
     }
 

@@ -82,8 +82,8 @@ pub fn all_captions(edit sheet: Sheet, ladder: Ladder, top: Int, width: Int, cut
 }
 
 fn caption_rows(caption: Caption, width: Int) -> List<Text> {
-  marks.wrap("{caption.heading}. {captions.knew_label} {caption.knew}", width)
-    + marks.wrap("{captions.hidden_label} {caption.hidden}", width)
+  marks.wrap("{caption.heading()}. {captions.knew_label} {caption.knew()}", width)
+    + marks.wrap("{captions.hidden_label} {caption.hidden()}", width)
 }
 
 const column_gap = 14

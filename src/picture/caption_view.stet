@@ -68,9 +68,9 @@ table habits(strategy: Strategy) -> (Str, Str) {
 }
 
 fn resend_card(stage: Stage, caption: Caption) -> Card {
-  lines = paragraph(captions.knew_label, caption.knew, ink)
-    + paragraph(captions.hidden_label, caption.hidden, Hue.gray.strong)
-  Card { at: stage.pacing.reaches(caption.at), heading: caption.heading, hue: :red, lines }
+  lines = paragraph(captions.knew_label, caption.knew(), ink)
+    + paragraph(captions.hidden_label, caption.hidden(), Hue.gray.strong)
+  Card { at: stage.pacing.reaches(caption.at), heading: caption.heading(), hue: :red, lines }
 }
 
 fn closing_card(stage: Stage, run: Run) -> Card {
