@@ -21,7 +21,7 @@ pub fn draw(scenario: Scenario, runs: [Run], speed: F64, byte_limit: Int = max_b
   claim if succeeds { result.size <= byte_limit }
 
   plan = pacing.plan(runs, scenario.delay)
-  if weight.least_bytes(runs, plan, scenario.delay) > byte_limit { fail TooLarge {} }
+  if weight.least_bytes(runs, plan, scenario, byte_limit) > byte_limit { fail TooLarge {} }
 
   stage = Stage { scenario, reel: Reel { length: plan.length(), speed }, pacing: plan }
   svg = whole(stage, runs)

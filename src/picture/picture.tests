@@ -17,8 +17,8 @@ test "any run can be drawn, with every envelope and caption" (sample: Sample, pi
 fn check_limit(scenario: Scenario, chosen: [Strategy] = Strategy.all) {
   runs = simulation.simulate_all(scenario, chosen)
   size = draw(scenario, runs, 1.0).size
-  least = weight.least_bytes(runs, pacing.plan(runs, scenario.delay), scenario.delay)
-  expect least <= size <= 3 * least + 20_000
+  least = weight.least_bytes(runs, pacing.plan(runs, scenario.delay), scenario)
+  expect least <= size <= 2 * least + 20_000
   expect draw(scenario, runs, 1.0, size).size == size
   expect draw(scenario, runs, 1.0, size - 1) fails TooLarge {}
 }
@@ -58,4 +58,17 @@ test "the weight keeps up with a picture that has very many pauses, or very many
 
   check_limit(scenario)
   for strategy in Strategy.all { check_limit(scenario, [strategy]) }
+}
+
+test "the weight keeps up with long captions, and with pieces of very many accents" {
+  set_time_limit(120s)
+  (piece, piece_count) = each(("a", 400), ("e" + "\u{301}".repeat(20_000), 3))
+  scenario = Scenario {
+    pieces: List.filled(piece_count, piece),
+    delay: 1000,
+    limits: Limits { window: 400, timeout: 3000, gap: 1 },
+    losses: :seeded(1, 50),
+  }
+
+  check_limit(scenario, [:resend_missing])
 }

@@ -62,8 +62,10 @@ pub fn visible(text: Str) -> Text {
   shown
 }
 
-// As much of a piece as fits on an envelope or in a cell, centered on x.
+// As much of a piece as fits on an envelope or in a cell.
+pub fn abridge(piece: Str) -> Text { unicode.truncate(visible(piece).replace(" ", "␣"), 5) }
+
+// It's centered on x.
 pub fn piece_label(x: Int, y: Int, piece: Str) -> Html {
-  text = unicode.truncate(visible(piece).replace(" ", "␣"), 5)
-  "<g font-family='{monospace}'>{label(x, y, 14, ink, text, :middle)}</g>"
+  "<g font-family='{monospace}'>{label(x, y, 14, ink, abridge(piece), :middle)}</g>"
 }
