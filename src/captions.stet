@@ -118,16 +118,14 @@ pub fn Caption.hidden(self) -> Str { explain(@resend.truth, @is_ahead) }
 // The pieces that were confirmed while an earlier one wasn't.
 pub fn Caption.confirmed_beyond(self) -> List<Int> {
   spec known = @resend.knowledge
-  claim every number: Int {
-    result.has(number)
-      == (known.confirmed_through < number <= known.sent_through
-        and @background.confirmed_by.get(number - 1) is some(confirmation)
-        and confirmation < @place)
+  claim every number in result { known.confirmed_through < number <= known.sent_through }
+  claim every number in known.confirmed_through + 1..=known.sent_through {
+    1 <= number <= @background.confirmed_by.size
+      and result.has(number) == (@background.confirmed_by[number - 1] < @place)
   }
 
   // It names each one once, and in order.
   claim is_rising(result)
-  claim every number in result { known.confirmed_through < number <= known.sent_through }
 
   var numbers = List<Int>()
   for at in @resend.knowledge.confirmed_through..@resend.knowledge.sent_through {
