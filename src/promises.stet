@@ -79,7 +79,6 @@ pub proof fn captions_name_what_was_heard(run: Run, scenario: Scenario, nth: Siz
 
   if captions.for_run(run, scenario).get(nth) is some(caption) {
     borne_out(run.events, terms, caption.place)
-    prove add_up(run.events[..caption.place]).is_known(caption.resend.knowledge, caption.at, terms)
   }
 }
 
