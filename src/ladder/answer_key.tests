@@ -274,6 +274,69 @@ test "a cut of stop-and-wait alone is headed with its window of 1" with scenario
   check_key("ab --window 9 --lose 2 --only Stop-And-Wait,stop-and-wait --until 250ms", expected)
 }
 
+test "letters that a font would join are still separate pieces" with scenarios {
+  expected = """
+    4 pieces, delay 100 ms, timeout 300 ms, window 4, losing 3
+
+    Strategy                Delivered  Confirmed  Envelopes  Repeats  Wasted
+    Resend what is missing     450 ms     550 ms          5        1       0
+
+    Resend what is missing (selective repeat)
+      0 ms: envelope 1 leaves
+      25 ms: envelope 2 leaves
+      50 ms: envelope 3 leaves
+      75 ms: envelope 4 leaves
+      100 ms: envelope 3 is lost
+      100 ms: envelope 1 arrives and delivers 1
+      100 ms: receipt "got 1" leaves
+      125 ms: envelope 2 arrives and delivers 2
+      125 ms: receipt "got 2" leaves
+      175 ms: envelope 4 arrives and waits
+      175 ms: receipt "got 4" leaves
+      200 ms: receipt "got 1" arrives and confirms 1
+      225 ms: receipt "got 2" arrives and confirms 2
+      275 ms: receipt "got 4" arrives and confirms 4
+      350 ms: piece 3 times out
+      350 ms: envelope 3 leaves again
+        The sender knew: No receipt for piece 3 came within 300 ms, so it repeats just that one. Pieces 1–2 and 4 were confirmed.
+        It couldn't see: The last copy is lost, so this repeat is needed.
+      450 ms: envelope 3 arrives and delivers 3–4
+      450 ms: receipt "got 3" leaves
+      550 ms: receipt "got 3" arrives and confirms 3
+
+    """
+
+  check_key("سلام --lose 3 --only selective-repeat", expected)
+}
+
+test "crowded receipts each have their own line" with scenarios {
+  expected = """
+    12 pieces, delay 100 ms, timeout 300 ms, window 8, no losses
+
+    Resend everything (go-back-N)
+      0 ms: envelope 1 leaves
+      10 ms: envelope 2 leaves
+      20 ms: envelope 3 leaves
+      30 ms: envelope 4 leaves
+      40 ms: envelope 5 leaves
+      50 ms: envelope 6 leaves
+      60 ms: envelope 7 leaves
+      70 ms: envelope 8 leaves
+      100 ms: envelope 1 arrives and delivers 1
+      100 ms: receipt "got 1" leaves
+      110 ms: envelope 2 arrives and delivers 2
+      110 ms: receipt "got 1–2" leaves
+      120 ms: envelope 3 arrives and delivers 3
+      120 ms: receipt "got 1–3" leaves
+      130 ms: envelope 4 arrives and delivers 4
+      130 ms: receipt "got 1–4" leaves
+
+    """
+
+  options = "--piece 2 --window 8 --gap 10ms --only go-back-N --until 130ms"
+  check_key("'Meet me by the old oak.' {options}", expected)
+}
+
 test "a cut of a lesson with a wide window and many repeats has just its beginning" with scenarios {
   set_time_limit(120s)
   expected = """
