@@ -19,6 +19,7 @@ None.
     the answer key agree on it.
 11. The receiver's text, as drawn, has just the letters that have been delivered.
 12. With a gap of at least a tenth of the delay, every number in flight can be read whole.
+13. Every lesson is answered or refused within 1.5 GB of memory.
 
 ## Other rules that a user would notice
 - "The same losses" means that the nth envelope or receipt for a given piece has the same fate under
@@ -61,5 +62,6 @@ None.
 - `--only` takes no spaces around its names. A strategy that it leaves out isn't run.
 - Times are from 1us to 100h. With the limit on repeats, that keeps the clock far from overflowing.
   A seed loses at most 99%, since at 100% no run would end.
+- A megabyte is a million bytes, and output of exactly 250 MB is written.
 - A mistake on the command line exits with 2, as does a lesson that's too large, and nothing is
   written. Output that can't be written exits with 1.

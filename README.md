@@ -78,7 +78,7 @@ which takes tens of thousands of repeats.)
 of later repeats. The picture keeps its size and positions, so a series of cuts makes slides that
 build up. An arrow that's in flight stops at the cut, with no sign of its fate. A caption
 before the cut stays whole, even if it tells the fate of such an arrow. The limit of 250 MB goes by
-what's written, so a cut ladder may be saved when the whole one is refused.
+what's written, so a cut ladder, in either form, may be saved when the whole one is refused.
 
 ## Short numbers
 
@@ -112,8 +112,9 @@ way. "Duplicate" and "thrown away" say what really happened, even where the rece
   them.
 - Every piece has its own timer under all three strategies, so they differ only in what a timeout
   sends again.
-- The two limits on size are only there to keep the memory near a gigabyte. There's no warning below
-  them, though a browser gives up much sooner.
+- The limits of 250,000 repeats and 250 MB are only there to keep the memory within 1.5 GB. That
+  counts on a message of at most 128 KiB, which is the most that Linux lets an argument hold. There's
+  no warning below them, though a browser gives up much sooner, and a window of 100,000 takes minutes.
 - The last `--lose` wins, as with every option, so `--lose 2 --lose r5` loses only r5.
 - Text is laid out from the left. Hebrew and Arabic words read properly, but a final "?" is at the
   wrong end, and the words on either side of a Latin one change places.
@@ -148,7 +149,7 @@ Of the recorded events, from which the picture, the table and the captions are m
 - Nothing arrives or is confirmed without a parcel that left one delay before and wasn't lost.
 - A piece only becomes overdue when its own timer runs out, or under go-back-N, an earlier piece's.
 - Every repeat has one caption, and no first copy has any.
-- The facts recorded for a caption are true: which piece went a whole timeout without a receipt,
+- The facts that a caption is worded from are true: which piece went a whole timeout without a receipt,
   which receipts had reached the sender, and what had really become of the repeated piece.
 - The words after "The sender knew:" never give away what had really become of it.
 
@@ -191,12 +192,14 @@ src/ladder/audit.stet has the rules for happenings.
   their type, scrolls to their corners, and prints the first one above.
 - The short numbers that the pictures and the answer key show. Both scripts hold them to that model.
 - The comparison's figures, against that model.
-- A picture is only refused if it's over the limit, and one far over it isn't drawn in full first.
+- A picture or text is only refused if it's over the limit, and one far over it isn't made in full first.
+- The memory. test/memory.py and test/wide_window.py measure it for very large lessons, in every form.
+- The window in the heading, against how many envelopes a sender really lets go.
 - Reading the options and the script, and a seed's share of losses.
 
 ## What's checked as it runs
 
 Options are checked as they're read, the number of repeats after each instant of a run, and the
-picture's size before it's written. Where the compiler can't rule out an overflow or an index out of
+output's size before it's written. Where the compiler can't rule out an overflow or an index out of
 range, it leaves a test that stops the program. None of the proved rules above rests on a check of
 the program's own answer.
