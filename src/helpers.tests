@@ -12,6 +12,12 @@ pub fn scripted(script: Str, timeout_ms: Int = 300) -> Scenario {
   }
 }
 
+// Few enough pieces that a whole picture is quick to draw.
+pub type Few = Int where 1 <= it <= 3
+
+// The time from one thing to the next, small enough that they often crowd each other.
+pub type Step = Int where 1 <= it <= 15
+
 type Small = Int where 1 <= it <= 7
 type SmallTimeout = Int where 1 <= it <= 30
 type SmallPercent = Int where 0 <= it <= 60

@@ -1,7 +1,6 @@
 // These tests run the real main on a simulated machine.
 import server/scenarios { CommandResult, read_file, run_command }
-
-fn with_tool(scene: fn()) { scenarios.run(main, autostart: false, scene) }
+import ./command { check_output, with_tool }
 
 const comparison = """
   4 pieces, delay 100 ms, timeout 300 ms, window 3, losing 2
@@ -84,11 +83,8 @@ test "--only shows each strategy that it names once, in the usual order" with sc
 
     """
 
-  with_tool(() => {
-    names =
-      each("selective-repeat,stop-and-wait,selective-repeat", "Stop-And-Wait,SELECTIVE-REPEAT")
-    expect run_command("abc --lose 2 --only {names} --text") == CommandResult { stdout: expected }
-  })
+  names = each("selective-repeat,stop-and-wait,selective-repeat", "Stop-And-Wait,SELECTIVE-REPEAT")
+  check_output("abc --lose 2 --only {names} --text", expected)
 }
 
 test "stop-and-wait by itself is headed with its window of 1" with scenarios {
@@ -103,10 +99,7 @@ test "stop-and-wait by itself is headed with its window of 1" with scenarios {
 
     """
 
-  with_tool(() => {
-    expect run_command("abc --bits 1 --only stop-and-wait --text")
-      == CommandResult { stdout: expected }
-  })
+  check_output("abc --bits 1 --only stop-and-wait --text", expected)
 }
 
 // The answer key shows how many envelopes a sender lets go before it has to wait for a receipt.
@@ -149,10 +142,7 @@ test "the heading keeps a window that's used, and a loss that never happens" wit
 
     """
 
-  with_tool(() => {
-    expect run_command("ab --window 9 --lose 2@2 --only stop-and-wait,selective-repeat --text")
-      == CommandResult { stdout: expected }
-  })
+  check_output("ab --window 9 --lose 2@2 --only stop-and-wait,selective-repeat --text", expected)
 }
 
 test "with --bits, the script and the captions still count pieces from 1" with scenarios {
@@ -220,10 +210,7 @@ test "with --bits, the script and the captions still count pieces from 1" with s
 
     """
 
-  with_tool(() => {
-    expect run_command("'Meet me by the old oak.' --piece 2 --bits 3 --lose '2 r5 10' --text")
-      == CommandResult { stdout: expected }
-  })
+  check_output("'Meet me by the old oak.' --piece 2 --bits 3 --lose '2 r5 10' --text", expected)
 }
 
 test "--bits is allowed right up to where an end would have to guess" with scenarios {

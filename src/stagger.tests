@@ -1,9 +1,9 @@
+import ./helpers { Step }
+
 test "labels step out only while they're crowded" {
   expect assign_lines([0, 6, 12, 18, 40, 41, 42, 52, 70], 12).values()
     == [0, 1, 0, 1, 0, 1, 2, 0, 0]
 }
-
-type Step = Int where 1 <= it <= 15
 
 test "close times never share a line, and no fewer lines would do" (
   steps: List<Step>,

@@ -1,14 +1,7 @@
-// These tests run the real main on a simulated machine.
-import server/scenarios { CommandResult, run_command }
+import server/scenarios
+import ../command { check_output }
 import ../helpers { Sample }
-import ../main
 import ../size_limit { TooLarge }
-
-fn check_key(arguments: Str, expected: Str) {
-  scenarios.run(main.main, autostart: false, () => {
-    expect run_command("{arguments} --ladder --text") == CommandResult { stdout: expected }
-  })
-}
 
 test "the answer key has the comparison, and then each strategy's happenings" with scenarios {
   expected = """
@@ -90,7 +83,7 @@ test "the answer key has the comparison, and then each strategy's happenings" wi
 
     """
 
-  check_key("Hi! --lose 1", expected)
+  check_output("Hi! --lose 1 --ladder --text", expected)
 }
 
 test "a later receipt confirms what a lost one would have" with scenarios {
@@ -130,7 +123,7 @@ test "a later receipt confirms what a lost one would have" with scenarios {
 
     """
 
-  check_key("ab --lose r1 --only GO-BACK-N,stop-and-wait", expected)
+  check_output("ab --lose r1 --only GO-BACK-N,stop-and-wait --ladder --text", expected)
 }
 
 test "happenings at one instant have a fixed order" with scenarios {
@@ -172,7 +165,10 @@ test "happenings at one instant have a fixed order" with scenarios {
 
     """
 
-  check_key("abcd --timeout 250ms --gap 50ms --lose '1 r3' --only selective-repeat", expected)
+  check_output(
+    "abcd --timeout 250ms --gap 50ms --lose '1 r3' --only selective-repeat --ladder --text",
+    expected,
+  )
 }
 
 test "a loss is rounded up to a microsecond, and is shown even after the last confirmation"
@@ -198,7 +194,10 @@ test "a loss is rounded up to a microsecond, and is shown even after the last co
 
     """
 
-  check_key("a --delay 5us --timeout 9us --lose r1@2 --only stop-and-wait", expected)
+  check_output(
+    "a --delay 5us --timeout 9us --lose r1@2 --only stop-and-wait --ladder --text",
+    expected,
+  )
 }
 
 test "a cut keeps its own instant, and leaves out the comparison" with scenarios {
@@ -223,7 +222,7 @@ test "a cut keeps its own instant, and leaves out the comparison" with scenarios
 
     """
 
-  check_key("Hi! --lose '1 3' --until 50ms", expected)
+  check_output("Hi! --lose '1 3' --until 50ms --ladder --text", expected)
 }
 
 test "a cut keeps the captions so far, and a strategy that's left out can't get it refused"
@@ -254,7 +253,10 @@ test "a cut keeps the captions so far, and a strategy that's left out can't get 
 
     """
 
-  check_key("abcdefgh --lose 1x100000 --only selective-repeat --until 300ms", expected)
+  check_output(
+    "abcdefgh --lose 1x100000 --only selective-repeat --until 300ms --ladder --text",
+    expected,
+  )
 }
 
 test "a cut of stop-and-wait alone is headed with its window of 1" with scenarios {
@@ -271,7 +273,10 @@ test "a cut of stop-and-wait alone is headed with its window of 1" with scenario
 
     """
 
-  check_key("ab --window 9 --lose 2 --only Stop-And-Wait,stop-and-wait --until 250ms", expected)
+  check_output(
+    "ab --window 9 --lose 2 --only Stop-And-Wait,stop-and-wait --until 250ms --ladder --text",
+    expected,
+  )
 }
 
 test "letters that a font would join are still separate pieces" with scenarios {
@@ -306,7 +311,7 @@ test "letters that a font would join are still separate pieces" with scenarios {
 
     """
 
-  check_key("سلام --lose 3 --only selective-repeat", expected)
+  check_output("سلام --lose 3 --only selective-repeat --ladder --text", expected)
 }
 
 test "crowded receipts each have their own line" with scenarios {
@@ -334,7 +339,7 @@ test "crowded receipts each have their own line" with scenarios {
     """
 
   options = "--piece 2 --window 8 --gap 10ms --only go-back-N --until 130ms"
-  check_key("'Meet me by the old oak.' {options}", expected)
+  check_output("'Meet me by the old oak.' {options} --ladder --text", expected)
 }
 
 test "a cut of a lesson with a wide window and many repeats has just its beginning" with scenarios {
@@ -352,7 +357,7 @@ test "a cut of a lesson with a wide window and many repeats has just its beginni
 
   message = "lorem ipsum ".repeat(200)[..2000]
   options = "--piece 1 --window 2000 --lose 1x50000 --only selective-repeat --until 50ms"
-  check_key("'{message}' {options}", expected)
+  check_output("'{message}' {options} --ladder --text", expected)
 }
 
 type Cut = Int where 1 <= it <= 200
@@ -421,7 +426,7 @@ test "one bit makes stop-and-wait the alternating-bit protocol" with scenarios {
 
     """
 
-  check_key("abc --bits 1 --only stop-and-wait --lose r2", expected)
+  check_output("abc --bits 1 --only stop-and-wait --lose r2 --ladder --text", expected)
 }
 
 test "short numbers start again at #0, and \"got none\" has the highest" with scenarios {
@@ -466,7 +471,7 @@ test "short numbers start again at #0, and \"got none\" has the highest" with sc
 
     """
 
-  check_key("abcde --bits 2 --window 2 --lose 1 --only go-back-N", expected)
+  check_output("abcde --bits 2 --window 2 --lose 1 --only go-back-N --ladder --text", expected)
 }
 
 test "a selective receipt has its own piece's short number" with scenarios {
@@ -516,7 +521,10 @@ test "a selective receipt has its own piece's short number" with scenarios {
 
     """
 
-  check_key("abcdef --bits 2 --window 2 --lose '5 r4' --only selective-repeat", expected)
+  check_output(
+    "abcdef --bits 2 --window 2 --lose '5 r4' --only selective-repeat --ladder --text",
+    expected,
+  )
 }
 
 test "a cut answer key has short numbers too" with scenarios {
@@ -545,5 +553,5 @@ test "a cut answer key has short numbers too" with scenarios {
 
     """
 
-  check_key("ab --bits 16 --lose 1 --until 250ms", expected)
+  check_output("ab --bits 16 --lose 1 --until 250ms --ladder --text", expected)
 }

@@ -1,8 +1,6 @@
-import ../helpers { Sample }
+import ../helpers { Few, Sample }
 import ../protocol { Strategy }
 import ../report
-
-type Few = Int where 1 <= it <= 3
 
 test "any run can be drawn, with every envelope and caption, and an end to every arrow" (
   sample: Sample,

@@ -1,6 +1,6 @@
-test "a margin with no labels takes no room" { expect plan([], 12).width == 0 }
+import ../helpers { Step }
 
-type Step = Int where 1 <= it <= 15
+test "a margin with no labels takes no room" { expect plan([], 12).width == 0 }
 
 test "no label covers another, or leaves its margin" (steps: List<Step>) {
   var labels = List<Label>(), at = 0

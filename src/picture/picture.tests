@@ -1,7 +1,5 @@
-import ../helpers { Sample }
+import ../helpers { Few, Sample }
 import ../protocol { Limits, Strategy }
-
-type Few = Int where 1 <= it <= 3
 
 test "any run can be drawn, with every envelope and caption" (sample: Sample, piece_count: Few) {
   set_time_limit(120s)
