@@ -3,6 +3,8 @@ import ../command { check_output }
 import ../helpers { Sample }
 import ../size_limit { TooLarge }
 
+// Whole answer keys.
+
 test "the answer key has the comparison, and then each strategy's happenings" with scenarios {
   expected = """
     3 pieces, delay 100 ms, timeout 300 ms, window 4, losing 1
@@ -126,6 +128,42 @@ test "a later receipt confirms what a lost one would have" with scenarios {
   check_output("ab --lose r1 --only GO-BACK-N,stop-and-wait --ladder --text", expected)
 }
 
+test "each letter of an Arabic word is a piece, and waits or is delivered like any other"
+    with scenarios {
+  expected = """
+    4 pieces, delay 100 ms, timeout 300 ms, window 4, losing 3
+
+    Strategy                Delivered  Confirmed  Envelopes  Repeats  Wasted
+    Resend what is missing     450 ms     550 ms          5        1       0
+
+    Resend what is missing (selective repeat)
+      0 ms: envelope 1 leaves
+      25 ms: envelope 2 leaves
+      50 ms: envelope 3 leaves
+      75 ms: envelope 4 leaves
+      100 ms: envelope 3 is lost
+      100 ms: envelope 1 arrives and delivers 1
+      100 ms: receipt "got 1" leaves
+      125 ms: envelope 2 arrives and delivers 2
+      125 ms: receipt "got 2" leaves
+      175 ms: envelope 4 arrives and waits
+      175 ms: receipt "got 4" leaves
+      200 ms: receipt "got 1" arrives and confirms 1
+      225 ms: receipt "got 2" arrives and confirms 2
+      275 ms: receipt "got 4" arrives and confirms 4
+      350 ms: piece 3 times out
+      350 ms: envelope 3 leaves again
+        The sender knew: No receipt for piece 3 came within 300 ms, so it repeats just that one. Pieces 1–2 and 4 were confirmed.
+        It couldn't see: The last copy is lost, so this repeat is needed.
+      450 ms: envelope 3 arrives and delivers 3–4
+      450 ms: receipt "got 3" leaves
+      550 ms: receipt "got 3" arrives and confirms 3
+
+    """
+
+  check_output("سلام --lose 3 --only selective-repeat --ladder --text", expected)
+}
+
 test "happenings at one instant have a fixed order" with scenarios {
   expected = """
     4 pieces, delay 100 ms, timeout 250 ms, window 4, losing 1 r3
@@ -200,201 +238,7 @@ test "a loss is rounded up to a microsecond, and is shown even after the last co
   )
 }
 
-test "a cut keeps its own instant, and leaves out the comparison" with scenarios {
-  expected = """
-    3 pieces, delay 100 ms, timeout 300 ms, window 4, losing 1 3
-
-    One piece at a time (stop-and-wait)
-      0 ms: envelope 1 leaves
-      50 ms: envelope 1 is lost
-
-    Resend everything (go-back-N)
-      0 ms: envelope 1 leaves
-      25 ms: envelope 2 leaves
-      50 ms: envelope 1 is lost
-      50 ms: envelope 3 leaves
-
-    Resend what is missing (selective repeat)
-      0 ms: envelope 1 leaves
-      25 ms: envelope 2 leaves
-      50 ms: envelope 1 is lost
-      50 ms: envelope 3 leaves
-
-    """
-
-  check_output("Hi! --lose '1 3' --until 50ms --ladder --text", expected)
-}
-
-test "a cut keeps the captions so far, and a strategy that's left out can't get it refused"
-    with scenarios {
-  set_time_limit(120s)
-  expected = """
-    8 pieces, delay 100 ms, timeout 300 ms, window 4, losing 1x100000
-
-    Resend what is missing (selective repeat)
-      0 ms: envelope 1 leaves
-      25 ms: envelope 2 leaves
-      50 ms: envelope 1 is lost
-      50 ms: envelope 3 leaves
-      75 ms: envelope 4 leaves
-      125 ms: envelope 2 arrives and waits
-      125 ms: receipt "got 2" leaves
-      150 ms: envelope 3 arrives and waits
-      150 ms: receipt "got 3" leaves
-      175 ms: envelope 4 arrives and waits
-      175 ms: receipt "got 4" leaves
-      225 ms: receipt "got 2" arrives and confirms 2
-      250 ms: receipt "got 3" arrives and confirms 3
-      275 ms: receipt "got 4" arrives and confirms 4
-      300 ms: piece 1 times out
-      300 ms: envelope 1 leaves again
-        The sender knew: No receipt for piece 1 came within 300 ms, so it repeats just that one. Pieces 2–4 were confirmed.
-        It couldn't see: The last copy is lost, so this repeat is needed.
-
-    """
-
-  check_output(
-    "abcdefgh --lose 1x100000 --only selective-repeat --until 300ms --ladder --text",
-    expected,
-  )
-}
-
-test "a cut of stop-and-wait alone is headed with its window of 1" with scenarios {
-  expected = """
-    2 pieces, delay 100 ms, timeout 300 ms, window 1, losing 2
-
-    One piece at a time (stop-and-wait)
-      0 ms: envelope 1 leaves
-      100 ms: envelope 1 arrives and delivers 1
-      100 ms: receipt "got 1" leaves
-      200 ms: receipt "got 1" arrives and confirms 1
-      200 ms: envelope 2 leaves
-      250 ms: envelope 2 is lost
-
-    """
-
-  check_output(
-    "ab --window 9 --lose 2 --only Stop-And-Wait,stop-and-wait --until 250ms --ladder --text",
-    expected,
-  )
-}
-
-test "letters that a font would join are still separate pieces" with scenarios {
-  expected = """
-    4 pieces, delay 100 ms, timeout 300 ms, window 4, losing 3
-
-    Strategy                Delivered  Confirmed  Envelopes  Repeats  Wasted
-    Resend what is missing     450 ms     550 ms          5        1       0
-
-    Resend what is missing (selective repeat)
-      0 ms: envelope 1 leaves
-      25 ms: envelope 2 leaves
-      50 ms: envelope 3 leaves
-      75 ms: envelope 4 leaves
-      100 ms: envelope 3 is lost
-      100 ms: envelope 1 arrives and delivers 1
-      100 ms: receipt "got 1" leaves
-      125 ms: envelope 2 arrives and delivers 2
-      125 ms: receipt "got 2" leaves
-      175 ms: envelope 4 arrives and waits
-      175 ms: receipt "got 4" leaves
-      200 ms: receipt "got 1" arrives and confirms 1
-      225 ms: receipt "got 2" arrives and confirms 2
-      275 ms: receipt "got 4" arrives and confirms 4
-      350 ms: piece 3 times out
-      350 ms: envelope 3 leaves again
-        The sender knew: No receipt for piece 3 came within 300 ms, so it repeats just that one. Pieces 1–2 and 4 were confirmed.
-        It couldn't see: The last copy is lost, so this repeat is needed.
-      450 ms: envelope 3 arrives and delivers 3–4
-      450 ms: receipt "got 3" leaves
-      550 ms: receipt "got 3" arrives and confirms 3
-
-    """
-
-  check_output("سلام --lose 3 --only selective-repeat --ladder --text", expected)
-}
-
-test "crowded receipts each have their own line" with scenarios {
-  expected = """
-    12 pieces, delay 100 ms, timeout 300 ms, window 8, no losses
-
-    Resend everything (go-back-N)
-      0 ms: envelope 1 leaves
-      10 ms: envelope 2 leaves
-      20 ms: envelope 3 leaves
-      30 ms: envelope 4 leaves
-      40 ms: envelope 5 leaves
-      50 ms: envelope 6 leaves
-      60 ms: envelope 7 leaves
-      70 ms: envelope 8 leaves
-      100 ms: envelope 1 arrives and delivers 1
-      100 ms: receipt "got 1" leaves
-      110 ms: envelope 2 arrives and delivers 2
-      110 ms: receipt "got 1–2" leaves
-      120 ms: envelope 3 arrives and delivers 3
-      120 ms: receipt "got 1–3" leaves
-      130 ms: envelope 4 arrives and delivers 4
-      130 ms: receipt "got 1–4" leaves
-
-    """
-
-  options = "--piece 2 --window 8 --gap 10ms --only go-back-N --until 130ms"
-  check_output("'Meet me by the old oak.' {options} --ladder --text", expected)
-}
-
-test "a cut of a lesson with a wide window and many repeats has just its beginning" with scenarios {
-  set_time_limit(120s)
-  expected = """
-    2,000 pieces, delay 100 ms, timeout 300 ms, window 2000, losing 1x50000
-
-    Resend what is missing (selective repeat)
-      0 ms: envelope 1 leaves
-      25 ms: envelope 2 leaves
-      50 ms: envelope 1 is lost
-      50 ms: envelope 3 leaves
-
-    """
-
-  message = "lorem ipsum ".repeat(200)[..2000]
-  options = "--piece 1 --window 2000 --lose 1x50000 --only selective-repeat --until 50ms"
-  check_output("'{message}' {options} --ladder --text", expected)
-}
-
-type Cut = Int where 1 <= it <= 200
-
-test "a cut answer key is the beginning of the whole one" (
-  sample: Sample,
-  strategy: Strategy,
-  cut: Cut,
-) {
-  scenario = sample.scenario()
-  runs = simulation.simulate_all(scenario, [strategy])
-  whole = write(scenario, runs, none).lines()
-  kept = write(scenario, runs, cut).lines()
-
-  // The table and the blank line above it take three lines.
-  rest = whole[kept.size + 3..]
-  expect whole == [kept[0]] + whole[1..4] + kept[1..] + rest
-  expect kept.all(line => time_of(line) is none or time_of(line) is some(at) and at <= cut)
-  expect rest.is_empty() or time_of(rest[0]) is some(at) and at > cut
-}
-
-test "an answer key is refused just if what would be written is over the limit" (
-  sample: Sample,
-  strategy: Strategy,
-  cut: Cut?,
-) {
-  scenario = sample.scenario()
-  runs = simulation.simulate_all(scenario, [strategy])
-  text = write(scenario, runs, cut)
-  expect write(scenario, runs, cut, text.size) == text
-  expect write(scenario, runs, cut, text.size - 1) fails TooLarge {}
-}
-
-fn time_of(line: Str) -> Micros? {
-  (time, some(_)) = line.cut_text(" ms: ") else return none
-  ((try time.trim().to_float()) * 1000.0).round().to_int()
-}
+// Short numbers.
 
 test "one bit makes stop-and-wait the alternating-bit protocol" with scenarios {
   expected = """
@@ -527,6 +371,115 @@ test "a selective receipt has its own piece's short number" with scenarios {
   )
 }
 
+// Cuts.
+
+test "a cut keeps its own instant, and leaves out the comparison" with scenarios {
+  expected = """
+    3 pieces, delay 100 ms, timeout 300 ms, window 4, losing 1 3
+
+    One piece at a time (stop-and-wait)
+      0 ms: envelope 1 leaves
+      50 ms: envelope 1 is lost
+
+    Resend everything (go-back-N)
+      0 ms: envelope 1 leaves
+      25 ms: envelope 2 leaves
+      50 ms: envelope 1 is lost
+      50 ms: envelope 3 leaves
+
+    Resend what is missing (selective repeat)
+      0 ms: envelope 1 leaves
+      25 ms: envelope 2 leaves
+      50 ms: envelope 1 is lost
+      50 ms: envelope 3 leaves
+
+    """
+
+  check_output("Hi! --lose '1 3' --until 50ms --ladder --text", expected)
+}
+
+test "a cut in the middle of a burst has each receipt that has left so far" with scenarios {
+  expected = """
+    12 pieces, delay 100 ms, timeout 300 ms, window 8, no losses
+
+    Resend everything (go-back-N)
+      0 ms: envelope 1 leaves
+      10 ms: envelope 2 leaves
+      20 ms: envelope 3 leaves
+      30 ms: envelope 4 leaves
+      40 ms: envelope 5 leaves
+      50 ms: envelope 6 leaves
+      60 ms: envelope 7 leaves
+      70 ms: envelope 8 leaves
+      100 ms: envelope 1 arrives and delivers 1
+      100 ms: receipt "got 1" leaves
+      110 ms: envelope 2 arrives and delivers 2
+      110 ms: receipt "got 1–2" leaves
+      120 ms: envelope 3 arrives and delivers 3
+      120 ms: receipt "got 1–3" leaves
+      130 ms: envelope 4 arrives and delivers 4
+      130 ms: receipt "got 1–4" leaves
+
+    """
+
+  options = "--piece 2 --window 8 --gap 10ms --only go-back-N --until 130ms"
+  check_output("'Meet me by the old oak.' {options} --ladder --text", expected)
+}
+
+test "a cut keeps the captions so far, and a strategy that's left out can't get it refused"
+    with scenarios {
+  set_time_limit(120s)
+  expected = """
+    8 pieces, delay 100 ms, timeout 300 ms, window 4, losing 1x100000
+
+    Resend what is missing (selective repeat)
+      0 ms: envelope 1 leaves
+      25 ms: envelope 2 leaves
+      50 ms: envelope 1 is lost
+      50 ms: envelope 3 leaves
+      75 ms: envelope 4 leaves
+      125 ms: envelope 2 arrives and waits
+      125 ms: receipt "got 2" leaves
+      150 ms: envelope 3 arrives and waits
+      150 ms: receipt "got 3" leaves
+      175 ms: envelope 4 arrives and waits
+      175 ms: receipt "got 4" leaves
+      225 ms: receipt "got 2" arrives and confirms 2
+      250 ms: receipt "got 3" arrives and confirms 3
+      275 ms: receipt "got 4" arrives and confirms 4
+      300 ms: piece 1 times out
+      300 ms: envelope 1 leaves again
+        The sender knew: No receipt for piece 1 came within 300 ms, so it repeats just that one. Pieces 2–4 were confirmed.
+        It couldn't see: The last copy is lost, so this repeat is needed.
+
+    """
+
+  check_output(
+    "abcdefgh --lose 1x100000 --only selective-repeat --until 300ms --ladder --text",
+    expected,
+  )
+}
+
+test "a cut of stop-and-wait alone is headed with its window of 1" with scenarios {
+  expected = """
+    2 pieces, delay 100 ms, timeout 300 ms, window 1, losing 2
+
+    One piece at a time (stop-and-wait)
+      0 ms: envelope 1 leaves
+      100 ms: envelope 1 arrives and delivers 1
+      100 ms: receipt "got 1" leaves
+      200 ms: receipt "got 1" arrives and confirms 1
+      200 ms: envelope 2 leaves
+      250 ms: envelope 2 is lost
+
+    """
+
+  check_output(
+    "ab --window 9 --lose 2 --only Stop-And-Wait,stop-and-wait --until 250ms --ladder --text",
+    expected,
+  )
+}
+
 test "a cut answer key has short numbers too" with scenarios {
   expected = """
     2 pieces, delay 100 ms, timeout 300 ms, window 4, 16-bit numbers, losing 1
@@ -554,4 +507,60 @@ test "a cut answer key has short numbers too" with scenarios {
     """
 
   check_output("ab --bits 16 --lose 1 --until 250ms --ladder --text", expected)
+}
+
+test "a cut of a lesson with a wide window and many repeats has just its beginning" with scenarios {
+  set_time_limit(120s)
+  expected = """
+    2,000 pieces, delay 100 ms, timeout 300 ms, window 2000, losing 1x50000
+
+    Resend what is missing (selective repeat)
+      0 ms: envelope 1 leaves
+      25 ms: envelope 2 leaves
+      50 ms: envelope 1 is lost
+      50 ms: envelope 3 leaves
+
+    """
+
+  message = "lorem ipsum ".repeat(200)[..2000]
+  options = "--piece 1 --window 2000 --lose 1x50000 --only selective-repeat --until 50ms"
+  check_output("'{message}' {options} --ladder --text", expected)
+}
+
+type Cut = Int where 1 <= it <= 200
+
+fn time_of(line: Str) -> Micros? {
+  (time, some(_)) = line.cut_text(" ms: ") else return none
+  ((try time.trim().to_float()) * 1000.0).round().to_int()
+}
+
+test "a cut answer key is the beginning of the whole one" (
+  sample: Sample,
+  strategy: Strategy,
+  cut: Cut,
+) {
+  scenario = sample.scenario()
+  runs = simulation.simulate_all(scenario, [strategy])
+  whole = write(scenario, runs, none).lines()
+  kept = write(scenario, runs, cut).lines()
+
+  // The table and the blank line above it take three lines.
+  rest = whole[kept.size + 3..]
+  expect whole == [kept[0]] + whole[1..4] + kept[1..] + rest
+  expect kept.all(line => time_of(line) is none or time_of(line) is some(at) and at <= cut)
+  expect rest.is_empty() or time_of(rest[0]) is some(at) and at > cut
+}
+
+// The limit on size.
+
+test "an answer key is refused just if what would be written is over the limit" (
+  sample: Sample,
+  strategy: Strategy,
+  cut: Cut?,
+) {
+  scenario = sample.scenario()
+  runs = simulation.simulate_all(scenario, [strategy])
+  text = write(scenario, runs, cut)
+  expect write(scenario, runs, cut, text.size) == text
+  expect write(scenario, runs, cut, text.size - 1) fails TooLarge {}
 }
