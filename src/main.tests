@@ -41,6 +41,88 @@ test "a caption doesn't call a receipt lost while it's still seen flying" with s
   })
 }
 
+test "a hasty timer's captions follow a piece and its receipt across the link" with scenarios {
+  expected = """
+    1 piece, delay 100 ms, timeout 40 ms, window 1, losing 1 r1
+
+    Strategy             Delivered  Confirmed  Envelopes  Repeats  Wasted
+    One piece at a time     140 ms     280 ms          7        6       5
+
+    One piece at a time (stop-and-wait)
+      Piece 1 goes again at 40 ms
+        The sender knew: No receipt for piece 1 came within 40 ms. Nothing was confirmed yet.
+        It couldn't see: The last copy is about to be lost, so this repeat is needed.
+      Piece 1 goes again at 80 ms
+        The sender knew: No receipt for piece 1 came within 40 ms. Nothing was confirmed yet.
+        It couldn't see: An earlier copy was still on its way.
+      Piece 1 goes again at 120 ms
+        The sender knew: No receipt for piece 1 came within 40 ms. Nothing was confirmed yet.
+        It couldn't see: An earlier copy was still on its way.
+      Piece 1 goes again at 160 ms
+        The sender knew: No receipt for piece 1 came within 40 ms. Nothing was confirmed yet.
+        It couldn't see: The piece did arrive, but its receipt is about to be lost.
+      Piece 1 goes again at 200 ms
+        The sender knew: No receipt for piece 1 came within 40 ms. Nothing was confirmed yet.
+        It couldn't see: The piece did arrive, and a receipt for it was still on its way.
+      Piece 1 goes again at 240 ms
+        The sender knew: No receipt for piece 1 came within 40 ms. Nothing was confirmed yet.
+        It couldn't see: The piece did arrive, and a receipt for it was still on its way.
+
+    """
+
+  check_output("a --lose '1 r1' --timeout 40ms --only stop-and-wait --text", expected)
+}
+
+test "a caption lists the confirmed pieces around several gaps" with scenarios {
+  expected = """
+    8 pieces, delay 100 ms, timeout 300 ms, window 8, losing 2 4 7
+
+    Strategy                Delivered  Confirmed  Envelopes  Repeats  Wasted
+    Resend what is missing     460 ms     560 ms         11        3       0
+
+    Resend what is missing (selective repeat)
+      Piece 2 goes again at 310 ms
+        The sender knew: No receipt for piece 2 came within 300 ms, so it repeats just that one. Pieces 1, 3, 5–6 and 8 were confirmed.
+        It couldn't see: The last copy is lost, so this repeat is needed.
+      Piece 4 goes again at 330 ms
+        The sender knew: No receipt for piece 4 came within 300 ms, so it repeats just that one. Pieces 1, 3, 5–6 and 8 were confirmed.
+        It couldn't see: The last copy is lost, so this repeat is needed.
+      Piece 7 goes again at 360 ms
+        The sender knew: No receipt for piece 7 came within 300 ms, so it repeats just that one. Pieces 1, 3, 5–6 and 8 were confirmed.
+        It couldn't see: The last copy is lost, so this repeat is needed.
+
+    """
+
+  check_output(
+    "abcdefgh --window 8 --gap 10ms --lose '2 4 7' --only selective-repeat --text",
+    expected,
+  )
+}
+
+test "a piece is a whole character as a reader sees it, and a seed can lose nothing"
+    with scenarios {
+  expected = """
+    3 pieces, delay 100 ms, timeout 300 ms, window 4, losing 0% by seed 7
+
+    Strategy                Delivered  Confirmed  Envelopes  Repeats  Wasted
+    One piece at a time        500 ms     600 ms          3        0       0
+    Resend everything          150 ms     250 ms          3        0       0
+    Resend what is missing     150 ms     250 ms          3        0       0
+
+    One piece at a time (stop-and-wait)
+      Nothing is sent twice.
+
+    Resend everything (go-back-N)
+      Nothing is sent twice.
+
+    Resend what is missing (selective repeat)
+      Nothing is sent twice.
+
+    """
+
+  check_output("é👩‍🚀x --seed 7 --loss 0 --text", expected)
+}
+
 test "the picture is printed or saved, and the comparison goes beside it" with scenarios {
   with_tool(() => {
     printed = run_command("abcd --window 3 --lose 2")
@@ -254,6 +336,7 @@ table Mistake     | arguments: Str                        | complaint: Str {
   no_delay        | "abc --delay 0s"                      | "--delay: has to be from 1us to 100h"
   long_timeout    | "abc --timeout 101h"                  | "--timeout: has to be from 1us to 100h"
   no_speed        | "abc --speed 0"                       | "--speed: has to be from 0.01 to 100"
+  unused_speed    | "abc --ladder --text --speed 101"     | "--speed: has to be from 0.01 to 100"
   no_window       | "abc --window 0"                      | "--window: has to be at least 1"
   unused_window   | "abc --window 0 --only stop-and-wait" | "--window: has to be at least 1"
   no_bits         | "abc --bits 0 --text"                 | "--bits: has to be from 1 to 16"

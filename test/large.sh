@@ -39,6 +39,10 @@ refuse 'over 250 MB' abcdefgh --delay 1s --timeout 1ms --gap 1ms
 refuse 'over 250 MB' abcdefgh --seed 1 --loss 99
 refuse "the message isn't UTF-8" "$(printf 'caf\351')"
 
+# Each of 240,000 captions lists 300 separate pieces.
+refuse 'the text would be over 250 MB' "$(yes ab | tr -d '\n' | head -c 600)" --piece 1 --window 600 --gap 1us \
+  --lose "$(seq -s ' ' -f '%gx800' 1 2 599)" --only selective-repeat --text
+
 # U+10FEE9 is a character like any other, though arguments use it to stand for the byte above.
 "$PROGRAM" "$(printf 'caf\364\217\273\251')" --text | grep -q '^4 pieces,'
 

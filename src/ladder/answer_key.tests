@@ -1,5 +1,5 @@
-import server/scenarios
-import ../command { check_output }
+import server/scenarios { CommandResult, run_command }
+import ../command { check_output, with_tool }
 import ../helpers { Sample }
 import ../size_limit { TooLarge }
 
@@ -236,6 +236,35 @@ test "a loss is rounded up to a microsecond, and is shown even after the last co
     "a --delay 5us --timeout 9us --lose r1@2 --only stop-and-wait --ladder --text",
     expected,
   )
+}
+
+test "long times are in seconds, and the last --lose wins" with scenarios {
+  expected = """
+    2 pieces, delay 40,000 ms, timeout 120 s, window 4, losing r2
+
+    Strategy           Delivered  Confirmed  Envelopes  Repeats  Wasted
+    Resend everything  50,000 ms      210 s          3        1       1
+
+    Resend everything (go-back-N)
+      0 ms: envelope 1 leaves
+      10,000 ms: envelope 2 leaves
+      40,000 ms: envelope 1 arrives and delivers 1
+      40,000 ms: receipt "got 1" leaves
+      50,000 ms: envelope 2 arrives and delivers 2
+      50,000 ms: receipt "got 1–2" leaves
+      70,000 ms: receipt "got 1–2" is lost
+      80,000 ms: receipt "got 1" arrives and confirms 1
+      130 s: piece 2 times out
+      130 s: envelope 2 leaves again
+        The sender knew: No receipt for piece 2 came within 120 s, so it starts again from there. Piece 1 was confirmed.
+        It couldn't see: The piece did arrive. It's the receipt that is lost.
+      170 s: envelope 2 arrives and is a duplicate
+      170 s: receipt "got 1–2" leaves
+      210 s: receipt "got 1–2" arrives and confirms 2
+
+    """
+
+  check_output("ab --delay 40s --lose 1 --lose r2 --only go-back-N --ladder --text", expected)
 }
 
 // Short numbers.
@@ -525,6 +554,28 @@ test "a cut of a lesson with a wide window and many repeats has just its beginni
   message = "lorem ipsum ".repeat(200)[..2000]
   options = "--piece 1 --window 2000 --lose 1x50000 --only selective-repeat --until 50ms"
   check_output("'{message}' {options} --ladder --text", expected)
+}
+
+test "the limit on repeats goes by the whole run, however early the cut" with scenarios {
+  set_time_limit(120s)
+  expected = """
+    1 piece, delay 100 ms, timeout 300 ms, window 1, losing 1x250000
+
+    One piece at a time (stop-and-wait)
+      0 ms: envelope 1 leaves
+      50 ms: envelope 1 is lost
+
+    """
+
+  options = "--only stop-and-wait --ladder --text --until 50ms"
+  check_output("a --lose 1x250000 {options}", expected)
+
+  problem = "One piece at a time would take more than 250,000 repeats"
+  advice = "Lose less, or give a longer --timeout"
+  with_tool(() => {
+    expect run_command("a --lose 1x250001 {options}")
+      == CommandResult { exit_code: 2, stderr: "retries: {problem}. {advice} (see --help)\n" }
+  })
 }
 
 type Cut = Int where 1 <= it <= 200
