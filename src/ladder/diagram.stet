@@ -4,14 +4,13 @@ import markup
 import ../picture/heading_view { title }
 import ../protocol { Micros }
 import ../simulation { Run, Scenario }
-import ../size_limit { TooLarge, max_bytes }
+import ../size_limit { Draft, max_bytes }
 import ./ladder { Ladder }
 import ./lane_view { Lane, Margins }
-import ./marks { font_size }
+import ./marks { font_size, page_margin }
 import ./notes_view
 import ./scale
 import ./scale_view
-import ./sheet { Sheet, page_margin }
 
 const gutter = 14
 const least_span = 88
@@ -23,16 +22,10 @@ fn usual_width(lane_count: Int) -> Int { 300 + 180 * lane_count }
 // fitted to one page. `:root` leaves a page alone if the picture is pasted into it.
 const fitting: Html = `<style>svg:root{min-width:100%;min-height:100%}@media print{svg:root{width:100%;height:100%}}</style>`
 
-pub fn draw(scenario: Scenario, runs: [Run], cut: Micros?, byte_limit: Int = max_bytes) -> Text {
+// It's laid out for the whole ladders, so a cut moves nothing.
+pub fn draw(scenario: Scenario, runs: [Run], cut: Micros?, byte_limit: Size = max_bytes) -> Text {
   claim if succeeds { result.size <= byte_limit }
 
-  svg = page(scenario, runs, cut, byte_limit)
-  if svg.size > byte_limit { fail TooLarge {} }
-  svg
-}
-
-// It's laid out for the whole ladders, so a cut moves nothing.
-fn page(scenario: Scenario, runs: [Run], cut: Micros?, byte_limit: Int) -> Text {
   ladders = runs.map(run => Ladder.of(run, scenario))
   time_scale = scale.plan(ladders, scenario.delay)
   margins = ladders.map(ladder => Margins.of(ladder, time_scale))
@@ -44,33 +37,32 @@ fn page(scenario: Scenario, runs: [Run], cut: Micros?, byte_limit: Int) -> Text 
   width = max(max(usual_width(runs.size), table_width), taken + runs.size * least_span)
   span = (width - taken) / runs.size
 
-  var sheet = Sheet(byte_limit)
-  key_top = notes_view.heading(edit sheet, scenario, runs, width)
-  top = notes_view.key(edit sheet, key_top, width) + lane_view.title_height
+  var draft = Draft(byte_limit)
+  key_top = notes_view.heading(edit draft, scenario, runs, width)
+  top = notes_view.key(edit draft, key_top, width) + lane_view.title_height
   var lanes = List<Lane>()
   for each in margins {
     left = (lanes.last()?.right() else axis) + gutter
     lanes.push(Lane { margins: each, left, top, span })
   }
 
-  scale_view.draw(edit sheet, time_scale, axis, top, lanes)
-  for index, lane in lanes { lane.draw(edit sheet, ladders[index], time_scale, cut) }
+  scale_view.draw(edit draft, time_scale, axis, top, lanes)
+  for index, lane in lanes { lane.draw(edit draft, ladders[index], time_scale, cut) }
 
   var bottom = top + time_scale.height() + 10
   for ladder in ladders {
-    bottom = notes_view.all_captions(edit sheet, ladder, bottom, width, cut)
+    bottom = notes_view.all_captions(edit draft, ladder, bottom, width, cut)
   }
 
-  height = notes_view.comparison(edit sheet, runs, bottom, cut) + page_margin
+  height = notes_view.comparison(edit draft, runs, bottom, cut) + page_margin
 
-  svg: Html = """
+  draft.enclose_in_svg("""
     <svg xmlns='http://www.w3.org/2000/svg' width='{width}' height='{height}' viewBox='0 0 {width} {height}' font-family='Helvetica, Arial, sans-serif' font-size='{font_size}'>
     <title>{title}</title>
     {fitting}
     <rect width='{width}' height='{height}' fill='white'/>
-    {sheet.content}</svg>
 
-    """
+    """)
 
-  svg.xml()
+  draft.into_text()
 }

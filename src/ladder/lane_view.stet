@@ -6,12 +6,12 @@ import ../losses { Kind }
 import ../picture/stage { bold }
 import ../protocol { Micros, Strategy }
 import ../receiver { Outcome }
+import ../size_limit { Draft }
 import ../wording
 import ./ladder { Ladder, flight }
 import ./margin { Label, Margin, Side }
 import ./marks { place, text }
 import ./scale { Scale }
-import ./sheet { Sheet }
 
 pub const title_height = 46
 
@@ -90,12 +90,12 @@ pub fn Lane.receiver_x(self) -> Int { @sender_x() + @span }
 
 pub fn Lane.right(self) -> Int { @left + @margins.width() + @span }
 
-pub fn Lane.draw(self, edit sheet: Sheet, whole: Ladder, scale: Scale, cut: Micros?) {
+pub fn Lane.draw(self, edit draft: Draft, whole: Ladder, scale: Scale, cut: Micros?) {
   ladder = whole.cut_after(cut)
-  sheet.add(@titles(ladder.strategy))
+  draft.add_markup(@titles(ladder.strategy))
   for happening in ladder.happenings {
     :left(trip) = happening.deed else continue
-    sheet.add(@arrow(happening.at, trip, happening.deed.is_repeat(), scale, cut))
+    draft.add_markup(@arrow(happening.at, trip, happening.deed.is_repeat(), scale, cut))
   }
 
   // A leader may have to pass behind other labels, so the leaders all come first.
@@ -104,7 +104,7 @@ pub fn Lane.draw(self, edit sheet: Sheet, whole: Ladder, scale: Scale, cut: Micr
       x = F64(if strip.side is :left { @sender_x() } else { @receiver_x() })
       for label in labels(ladder, strip) {
         (y, distance) = (F64(@top) + scale.depth(label.at), @margins.distance(strip, label))
-        sheet.add(
+        draft.add_markup(
           if is_leader {
             place("leader", x, y, margin.leader(strip.side, distance))
           } else {

@@ -7,6 +7,7 @@ import ../picture/stage { Anchor }
 import ../receiver { Outcome }
 
 pub const font_size = 10
+pub const page_margin = 18
 
 pub fn text(x: Int, y: Int, words: Str, anchor: Anchor = :start) -> Html {
   "<text x='{x}' y='{y}' text-anchor='{anchor}'>{words}</text>"

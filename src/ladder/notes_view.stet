@@ -8,20 +8,20 @@ import ../picture/stage { bold }
 import ../protocol { Micros }
 import ../report
 import ../simulation { Run, Scenario }
+import ../size_limit { Draft }
 import ./ladder { Ladder, is_shown }
 import ./lane_view
-import ./marks { outcome_symbol, place, room_for, text }
+import ./marks { outcome_symbol, page_margin, place, room_for, text }
 import ./scale { line_height }
 import ./scale_view
-import ./sheet { Sheet, page_margin }
 
-pub fn heading(edit sheet: Sheet, scenario: Scenario, runs: [Run], width: Int) -> Int {
+pub fn heading(edit draft: Draft, scenario: Scenario, runs: [Run], width: Int) -> Int {
   var y = page_margin + line_height
-  sheet.add("<g font-size='16'>{bold(text(page_margin, y, title))}</g>\n")
+  draft.add_markup("<g font-size='16'>{bold(text(page_margin, y, title))}</g>\n")
   y += 3
   for row in marks.wrap(report.describe(scenario, runs), width - 2 * page_margin) {
     y += line_height
-    sheet.add("<g class='settings'>{text(page_margin, y, row)}</g>\n")
+    draft.add_markup("<g class='settings'>{text(page_margin, y, row)}</g>\n")
   }
 
   y
@@ -49,13 +49,13 @@ fn sample_arrow(kind: Kind, is_repeat: Bool) -> Html {
   "{shaft}{place("tip", across / 2.0, 0.0, marks.head(across, 0.0))}"
 }
 
-pub fn key(edit sheet: Sheet, top: Int, width: Int) -> Int {
+pub fn key(edit draft: Draft, top: Int, width: Int) -> Int {
   var x = page_margin, y = top + 14
   for (sample, sample_width, meaning) in key_entries() {
     entry_width = sample_width + 4 + room_for(meaning)
     if x + entry_width > width - page_margin { (x, y) = (page_margin, y + 16) }
     words = text(sample_width / 2 + 4, 3, meaning)
-    sheet.add(place("key", F64(x + sample_width / 2), F64(y), "{sample}{words}"))
+    draft.add_markup(place("key", F64(x + sample_width / 2), F64(y), "{sample}{words}"))
     x += entry_width + 12
   }
 
@@ -63,7 +63,7 @@ pub fn key(edit sheet: Sheet, top: Int, width: Int) -> Int {
 }
 
 // Those after the cut are left out, but keep their room.
-pub fn all_captions(edit sheet: Sheet, ladder: Ladder, top: Int, width: Int, cut: Micros?) -> Int {
+pub fn all_captions(edit draft: Draft, ladder: Ladder, top: Int, width: Int, cut: Micros?) -> Int {
   var y = top
   for index, caption in ladder.captions {
     reference = lane_view.reference(ladder.strategy, index + 1)
@@ -72,7 +72,7 @@ pub fn all_captions(edit sheet: Sheet, ladder: Ladder, top: Int, width: Int, cut
     if is_shown(caption.at, cut) {
       var lines = bold(text(0, line_height, reference))
       for at, row in rows { lines.add(text(indent, (at + 1) * line_height, row)) }
-      sheet.add(place("caption", F64(page_margin), F64(y), lines))
+      draft.add_markup(place("caption", F64(page_margin), F64(y), lines))
     }
 
     y += rows.size * line_height + 3
@@ -101,7 +101,7 @@ pub fn column_edges(runs: [Run]) -> List<Int> {
 }
 
 // A cut leaves it out, but keeps its room.
-pub fn comparison(edit sheet: Sheet, runs: [Run], top: Int, cut: Micros?) -> Int {
+pub fn comparison(edit draft: Draft, runs: [Run], top: Int, cut: Micros?) -> Int {
   edges = column_edges(runs)
   var y = top + 4
   for index, row in report.comparison_rows(runs) {
@@ -109,7 +109,7 @@ pub fn comparison(edit sheet: Sheet, runs: [Run], top: Int, cut: Micros?) -> Int
     if cut is not none { continue }
     var cells = text(page_margin, y, row[0])
     for column in 1..row.size { cells.add(text(edges[column], y, row[column], :end)) }
-    sheet.add("<g class='row'>{if index == 0 { bold(cells) } else { cells }}</g>\n")
+    draft.add_markup("<g class='row'>{if index == 0 { bold(cells) } else { cells }}</g>\n")
   }
 
   y

@@ -1,10 +1,10 @@
 // The scale at the left, the upright lines, and the breaks in both.
 import markup
+import ../size_limit { Draft }
 import ../wording
 import ./lane_view { Lane }
-import ./marks { text }
+import ./marks { page_margin, text }
 import ./scale { Scale, break_height }
-import ./sheet { Sheet, page_margin }
 
 const tick_length = 4
 
@@ -20,24 +20,26 @@ pub fn axis_x(scale: Scale) -> Int {
   page_margin + widest + 2 * tick_length
 }
 
-pub fn draw(edit sheet: Sheet, scale: Scale, axis: Int, top: Int, lanes: [Lane]) {
+pub fn draw(edit draft: Draft, scale: Scale, axis: Int, top: Int, lanes: [Lane]) {
   uprights = [axis] + lanes.flat_map(lane => [lane.sender_x(), lane.receiver_x()])
-  sheet.add(text(axis - 2 * tick_length, top - 9, "Time", :end))
+  draft.add_markup(text(axis - 2 * tick_length, top - 9, "Time", :end))
   for index, stretch in scale.stretches {
     for tick in stretch.first..=stretch.last {
       y = top + scale.tick_depth(stretch, tick)
-      sheet.add(
+      draft.add_markup(
         marks.place("tick", 0.0, F64(y), rung(wording.time(tick * scale.delay), axis, lanes))
       )
     }
 
     (start, end) = (top + stretch.top, top + scale.tick_depth(stretch, stretch.last))
     for x in uprights {
-      sheet.add(
+      draft.add_markup(
         "<line class='upright' x1='{x}' y1='{start}' x2='{x}' y2='{end}' stroke='black'/>\n"
       )
       if index > 0 {
-        sheet.add(marks.place("break", F64(x), F64(start - break_height / 2), zigzag(break_height)))
+        draft.add_markup(
+          marks.place("break", F64(x), F64(start - break_height / 2), zigzag(break_height))
+        )
       }
     }
   }

@@ -3,7 +3,7 @@ import markup
 import ../pacing
 import ../report
 import ../simulation { Run, Scenario }
-import ../size_limit { TooLarge, max_bytes }
+import ../size_limit { Draft, max_bytes }
 import ./caption_view
 import ./heading_view
 import ./link_view
@@ -17,61 +17,59 @@ import ./weight
 const lane_spacing = 10
 const legend_height = 28
 
-pub fn draw(scenario: Scenario, runs: [Run], speed: F64, byte_limit: Int = max_bytes) -> Text {
+pub fn draw(scenario: Scenario, runs: [Run], speed: F64, byte_limit: Size = max_bytes) -> Text {
   claim if succeeds { result.size <= byte_limit }
 
+  // A lane is drawn whole before it's added, so one that could fill the memory is never begun.
+  var draft = Draft(byte_limit)
   plan = pacing.plan(runs, scenario.delay)
-  if weight.least_bytes(runs, plan, scenario, byte_limit) > byte_limit { fail TooLarge {} }
+  draft.check_room(weight.least_bytes(runs, plan, scenario, byte_limit))
 
   stage = Stage { scenario, reel: Reel { length: plan.length(), speed }, pacing: plan }
-  svg = whole(stage, runs)
-  if svg.size > byte_limit { fail TooLarge {} }
-  svg
-}
-
-fn whole(stage: Stage, runs: [Run]) -> Text {
-  var parts: List<Html> = [heading_view.draw(stage, runs)], height = heading_view.height
+  draft.add_markup(heading_view.draw(stage, runs))
+  var height = heading_view.height
   for run in runs {
-    (content, lane_height) = lane(stage, run)
-    parts.push("<g class='lane' transform='translate(0 {height})'>{content}</g>\n")
+    (content, lane_height) = lane(stage, run, height)
+    draft.add(content)
     height += lane_height + lane_spacing
   }
 
   (race, race_height) = race_view.draw(stage, runs)
-  parts.push("<g transform='translate(0 {height})'>{race}</g>\n")
+  draft.add_markup("<g transform='translate(0 {height})'>{race}</g>\n")
   height += race_height + lane_spacing
-  parts.push(legend(height))
+  draft.add_markup(legend(height))
   height += legend_height
 
-  svg: Html = """
+  draft.enclose_in_svg("""
     <svg xmlns='http://www.w3.org/2000/svg' viewBox='0 0 {picture_width} {height}' font-family='Helvetica, Arial, sans-serif'>
     <title>{heading_view.title}</title>
-    <desc>{report.comparison(stage.scenario, runs)}</desc>
+    <desc>{report.comparison(scenario, runs)}</desc>
     <rect width='{picture_width}' height='{height}' fill='#f2f4f7'/>
-    {parts}</svg>
 
-    """
+    """)
 
-  svg.xml()
+  draft.into_text()
 }
 
 // Returns the lane and its height.
-fn lane(stage: Stage, run: Run) -> (Html, Int) {
+fn lane(stage: Stage, run: Run, top: Int) -> (Text, Int) {
   (far_end, far_bottom) = receiver_view.draw(stage, run)
   (middle, middle_bottom) = link_view.draw(stage, run)
   lowest = max(sender_view.bottom(stage), max(middle_bottom, far_bottom))
   (strip, bottom) = caption_view.draw(stage, run, lowest + 8)
   height = bottom + 10
   content: Html = """
-    <rect x='20' width='{picture_width - 40}' height='{height}' rx='10' fill='white' stroke='{faint}'/>
+    <g class='lane' transform='translate(0 {top})'><rect x='20' width='{picture_width - 40}' height='{height}' rx='10' fill='white' stroke='{faint}'/>
     <text x='{left_edge}' y='28' font-size='19' fill='{ink}'><tspan font-weight='bold'>{run.strategy.title}</tspan><tspan dx='10' font-size='15' fill='{Hue.gray.strong}'>{run.strategy.textbook_name}</tspan></text>
     {sender_view.draw(stage, run)}
     {far_end}
     {middle}
-    {strip}
+    {strip}</g>
+
     """
 
-  (content, height)
+  // Only a lane shows any of the message, which may have characters that XML forbids.
+  (content.xml(), height)
 }
 
 const legend_keys: List<(Hue, Str)> = [
