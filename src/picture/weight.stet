@@ -1,21 +1,39 @@
-// Says how large a picture has to be without drawing it, since drawing could fill the memory.
+// Says how large an animation has to be without drawing it, since drawing could fill the memory.
+// The weight can't be over the real size, or one that would fit could be refused, and it shouldn't
+// be far under. If you change what's drawn, picture.tests says whether these constants still do.
 import ../captions
 import ../pacing { Pacing }
-import ../protocol { Micros }
+import ../protocol { Interval, Micros }
 import ../simulation { Run, Scenario }
 import ../size_limit { max_bytes }
 import ./stage { abridge }
 
-// These are on the low side, so that no picture that would fit is refused.
-const envelope_bytes = 2000  // with its timer, and its lines in the counts
+// link_view.flight, sender_view.timer, a line of race_view.counters, and then either
+// link_view.wreck or receiver_view.remark.
+const envelope_bytes = 2000
+
+// link_view.flight.
 const receipt_bytes = 650
+
+// Grid.cell and Grid.piece at both ends, and a segment of sender_view.window.
 const piece_bytes = 1600
-const caption_bytes = 1500  // with its tick in the race
-const turn_bytes = 11       // for one key of an animation
+
+// Card.draw in caption_view, a tick in race_view.row, and the pause in heading_view.draw.
+const caption_bytes = 1500
+
+// One key's time and value in Reel.animation.
+const turn_bytes = 11
 
 // It may stop counting once it's past `enough`.
 pub fn least_bytes(runs: [Run], plan: Pacing, scenario: Scenario, enough: Int = max_bytes) -> Int {
-  var bytes = moving_bytes(runs, plan, scenario)
+  // One character can have any number of accents.
+  label_bytes = scenario.pieces.map(piece => abridge(piece).size)
+  var bytes = runs.sum(run => {
+    scenario.pieces.size * piece_bytes
+      + parcel_bytes(run, label_bytes)
+      + count_turns(run, plan, scenario.delay) * turn_bytes
+  })
+
   for run in runs {
     for caption in captions.for_run(run, scenario) {
       if bytes > enough { return bytes }
@@ -28,34 +46,31 @@ pub fn least_bytes(runs: [Run], plan: Pacing, scenario: Scenario, enough: Int = 
   bytes
 }
 
-// Each parcel and each timer turns at every change of pace on its way, in any lane.
-fn moving_bytes(runs: [Run], plan: Pacing, scenario: Scenario) -> Int {
-  // One character can have any number of accents.
-  label_bytes = scenario.pieces.map(piece => abridge(piece).size)
-  var bytes = 0
-  for run in runs {
-    var timed_since = Map<Int, Micros>(), turns = 0
-    for event in run.events {
-      if event.action is :sent(trip) {
-        is_envelope = trip.parcel.kind is :envelope
-        bytes += if is_envelope { envelope_bytes } else { receipt_bytes }
-        turns += plan.turns(event.at, event.at + pacing.time_in_view(trip, scenario.delay))
-        if is_envelope {
-          timed_since[trip.parcel.number] = event.at
+fn parcel_bytes(run: Run, label_bytes: [Int]) -> Int {
+  run.events.sum(event => {
+    :sent(trip) = event.action else return 0
+    if trip.parcel.kind is :receipt { return receipt_bytes }
 
-          // A lost one is drawn again, crossed out.
-          bytes += label_bytes[trip.parcel.number - 1] * if trip.is_lost { 2 } else { 1 }
-        }
-      }
+    // A lost envelope's label is drawn again, crossed out.
+    envelope_bytes + label_bytes[trip.parcel.number - 1] * if trip.is_lost { 2 } else { 1 }
+  })
+}
 
-      if event.action is :fell_due(number) | :confirmed(number)
-          and timed_since.swap_remove(number) is some(start) {
-        turns += plan.turns(start, event.at)
-      }
+// Stage.ramp gives each parcel and each timer a key at every change of pace on its way, whichever
+// lane caused it.
+fn count_turns(run: Run, plan: Pacing, delay: Interval) -> Int {
+  var timed_since = Map<Int, Micros>(), turns = 0
+  for event in run.events {
+    if event.action is :sent(trip) {
+      turns += plan.turns(event.at, event.at + pacing.time_in_view(trip, delay))
+      if trip.parcel.kind is :envelope { timed_since[trip.parcel.number] = event.at }
     }
 
-    bytes += turns * turn_bytes + run.delivered.size * piece_bytes
+    if event.action is :fell_due(number) | :confirmed(number)
+        and timed_since.swap_remove(number) is some(start) {
+      turns += plan.turns(start, event.at)
+    }
   }
 
-  bytes
+  turns
 }
