@@ -1,10 +1,11 @@
 // Explains a resend. What the sender knew is kept apart from what only an onlooker can see.
+import ./events { Event, Resend, Run, Truth }
 import ./losses { Parcel }
 import ./onlooker { add_up }
 import ./pacing
 import ./protocol { Interval, Micros, Strategy }
+import ./scenario { Scenario }
 import ./sender { is_rising }
-import ./simulation { Event, Resend, Run, Scenario, Truth }
 import ./wording
 
 // Its words are only made when they're asked for, since all of a run's can come to gigabytes.

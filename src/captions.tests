@@ -1,4 +1,5 @@
 import ./helpers { Sample, scripted }
+import ./simulation
 
 fn captions(script: Str, strategy: Strategy, timeout_ms: Int = 300) -> List<Caption> {
   scenario = scripted(script, timeout_ms)

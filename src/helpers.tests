@@ -1,6 +1,6 @@
 import ./losses
 import ./protocol { Limits }
-import ./simulation { Scenario }
+import ./scenario { Scenario }
 
 // Four pieces cross a link with a delay of 100 ms, 25 ms apart, with a window of 3.
 pub fn scripted(script: Str, timeout_ms: Int = 300) -> Scenario {

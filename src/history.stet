@@ -1,9 +1,9 @@
 // The record of a run, from which the picture, the comparison and the captions are made. An event
 // can only be added if it's proved that the events before it bear it out.
+import ./events { Action, Event, count_repeats }
 import ./onlooker { Past, Terms, add_up, blank, hears_of, is_faithful }
 import ./protocol { Micros }
 import ./sender { is_rising }
-import ./simulation { Action, Event, count_repeats }
 
 pub type History {
   pub readonly events: List<Event> = [],

@@ -2,6 +2,7 @@
 import cli
 import io
 import system
+import ./events { Run }
 import ./ladder/answer_key
 import ./ladder/diagram
 import ./losses { Losses, Percent }
@@ -10,7 +11,8 @@ import ./numbering { Bits }
 import ./picture/picture
 import ./protocol { Limits, Strategy, Window }
 import ./report
-import ./simulation { Run, Scenario }
+import ./scenario { Scenario }
+import ./simulation
 import ./size_limit { max_bytes }
 
 // The upper limit keeps a run's clock far from overflowing.

@@ -1,10 +1,11 @@
 // The rules that a run's events have to keep. They see nothing of either end's state, so they judge
 // a run as an onlooker would. Only claims use them.
+import ./events { Event, Resend, Truth }
 import ./link { Passage, Trip, count_copies, got_through, latest }
 import ./protocol { Strategy }
 import ./receiver { Outcome }
+import ./scenario { Scenario }
 import ./sender { Knowledge }
-import ./simulation { Event, Resend, Scenario, Truth }
 
 pub data Terms { scenario: Scenario, strategy: Strategy }
 

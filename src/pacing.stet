@@ -1,7 +1,7 @@
 // Maps the link's time to the viewer's. All the strategies share one map, so the race stays fair.
+import ./events { Run }
 import ./link { Trip }
 import ./protocol { Interval, Micros }
-import ./simulation { Run }
 
 // The viewer's time, since the animation began.
 pub type Seconds = F64

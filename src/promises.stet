@@ -1,8 +1,9 @@
 // What the onlooker's rules are for. These state the harms that must never be seen in a run's
 // events, without the words of those rules, so that a rule that's too loose would fail here.
 import ./captions
+import ./events { Event, Run }
 import ./onlooker { Terms, add_up, is_faithful, was_heard_of }
-import ./simulation { Event, Run, Scenario }
+import ./scenario { Scenario }
 
 spec fn deliveries(events: [Event]) -> [Event] {
   events.filter(event => event.action is :delivered(_))

@@ -1,8 +1,9 @@
 // Compares the runs in plain text.
 import unicode
 import ./captions { Caption }
+import ./events { Event, Run }
 import ./protocol { Micros, Strategy }
-import ./simulation { Event, Run, Scenario }
+import ./scenario { Scenario }
 import ./size_limit { Draft, max_bytes }
 import ./wording
 

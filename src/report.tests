@@ -1,4 +1,5 @@
 import ./helpers { Sample }
+import ./simulation
 import ./size_limit { TooLarge }
 
 test "a transcript is refused just if it's over the limit" (sample: Sample) {

@@ -1,51 +1,14 @@
 // Runs one strategy to its end, and records what happened. Only this module sees both ends and the
 // link, and all that it passes from one end to the other goes through the link.
 import ./alone
+import ./events { Resend, Run, Truth, count_repeats }
 import ./history { History }
-import ./link { Link, Trip, count_copies, latest }
-import ./losses { Losses }
+import ./link { Link, count_copies, latest }
 import ./onlooker { Terms, add_up, is_faithful, was_answered, was_heard_of, went_unanswered }
-import ./protocol { Envelope, Interval, Limits, Micros, Receipt, Strategy, is_genuine }
-import ./receiver { Outcome, Receiver, reads_envelope }
-import ./sender { Knowledge, Sender, reads_receipt }
-
-pub data Scenario { pieces: List<Text>, delay: Interval, limits: Limits, losses: Losses }
-
-pub fn Scenario.has_enough_stamps(self, strategy: Strategy) -> Bool {
-  @limits.has_enough_stamps(strategy, @pieces.size)
-}
-
-// What had really become of a piece when it was sent again. The sender can't tell these apart.
-pub type Truth =
-  | envelope_lost
-  | envelope_on_way
-  | envelope_discarded
-  | receipt_lost
-  | receipt_on_way
-
-pub data Resend { number: Int, knowledge: Knowledge, truth: Truth }
-
-// Whether it goes again because an earlier piece's timer ran out, and not its own.
-pub fn Resend.follows_another(self) -> Bool { @knowledge.overdue != @number }
-
-// A bare Int here is a piece's number.
-pub type Action =
-  | sent(Trip)      // An envelope or a receipt left.
-  | resent(Resend)  // This explains the envelope that's sent next.
-  | arrived(Int, Outcome)
-  | delivered(Int)
-  | confirmed(Int)
-  | fell_due(Int)
-  | window_moved(first: Int)
-
-pub data Event { at: Micros, action: Action }
-
-// The events are in order of time.
-pub data Run { strategy: Strategy, events: List<Event>, delivered: List<Text> }
-
-pub spec fn count_repeats(events: [Event]) -> Int {
-  events.count(event => event.action is :resent(_))
-}
+import ./protocol { Envelope, Micros, Receipt, Strategy, is_genuine }
+import ./receiver { Receiver, reads_envelope }
+import ./scenario { Scenario }
+import ./sender { Sender, reads_receipt }
 
 type World {
   sender: Sender,

@@ -1,7 +1,8 @@
 import ./captions
 import ./helpers { Sample, scripted }
-import ./losses { Entry, Kind, Parcel }
+import ./losses { Entry, Kind, Losses, Parcel }
 import ./numbering { Bits }
+import ./protocol { Limits }
 
 // Lists the envelopes that leave, each as its number and the time in milliseconds.
 fn departures(scenario: Scenario, strategy: Strategy) -> Text {
@@ -95,8 +96,8 @@ fn model(scenario: Scenario, strategy: Strategy) -> List<Logged> {
   log
 }
 
-fn Run.log(self) -> List<Logged> {
-  @events.filter_map(event => {
+fn log_of(run: Run) -> List<Logged> {
+  run.events.filter_map(event => {
     :sent(trip) = event.action else return none
     parcel = trip.parcel
     some(Logged { at: event.at, kind: parcel.kind, number: parcel.number, is_lost: trip.is_lost })
@@ -105,7 +106,7 @@ fn Run.log(self) -> List<Logged> {
 
 test "a run sends just what a plain model does" (sample: Sample, strategy: Strategy) {
   scenario = sample.scenario()
-  expect simulate_strategy(scenario, strategy).log() == model(scenario, strategy)
+  expect log_of(simulate_strategy(scenario, strategy)) == model(scenario, strategy)
 }
 
 test "a run is given up just if the model has more repeats than the limit" (
@@ -142,7 +143,7 @@ test "the recorded events keep the rules" (sample: Sample, strategy: Strategy) {
     if event.action is :confirmed(number) {
       expect unconfirmed.has(number)
       unconfirmed.retain(each => each != number)
-      receipts = arrivals(run.log(), :receipt, event.at - scenario.delay)
+      receipts = arrivals(log_of(run), :receipt, event.at - scenario.delay)
       expect receipts.any(
         each => each == number or (each > number and strategy is not :resend_missing)
       )
@@ -158,8 +159,8 @@ test "the recorded events keep the rules" (sample: Sample, strategy: Strategy) {
 }
 
 // All that one end does before a time, without what it can't know: the fate of what it sends.
-fn Run.conduct(self, end: Kind, before: Micros) -> List<Text> {
-  @events.filter(event => event.at < before).filter_map(event => {
+fn conduct(run: Run, end: Kind, before: Micros) -> List<Text> {
+  run.events.filter(event => event.at < before).filter_map(event => {
     deed: (Kind, Text) = match event.action {
       :sent(trip) => (trip.parcel.kind, "{trip.parcel}")
       :resent(resend) => (:envelope, "{resend.knowledge}")
@@ -192,7 +193,7 @@ test "one more loss changes nothing at either end until news of it could have go
   for end in Kind.all {
     crossings = if end == victim.parcel.kind { 2 } else { 1 }
     news_at = left_at + crossings * scenario.delay
-    expect run.conduct(end, news_at) == other.conduct(end, news_at)
+    expect conduct(run, end, news_at) == conduct(other, end, news_at)
   }
 }
 
@@ -201,7 +202,7 @@ test "the facts behind each caption agree with what crossed the link" (
   strategy: Strategy,
 ) {
   run = simulate_strategy(sample.scenario(), strategy)
-  log = run.log()
+  log = log_of(run)
   for caption in captions.for_run(run, sample.scenario()) {
     (event, resend) = (run.events[caption.place], caption.resend)
     landed_if_left_by = event.at - sample.delay
@@ -261,8 +262,8 @@ test "the facts behind each caption agree with what crossed the link" (
 type FewBits = Int where 1 <= it <= 3
 type PieceCount = Int where 1 <= it <= 20
 
-fn Scenario.with_bits(self, bits: Bits) -> Scenario {
-  Scenario { ..self, limits: Limits { ..@limits, numbering: :wrapping(bits) } }
+fn with_bits(scenario: Scenario, bits: Bits) -> Scenario {
+  Scenario { ..scenario, limits: Limits { ..scenario.limits, numbering: :wrapping(bits) } }
 }
 
 test "short numbers change nothing that happens, up to the widest window that they allow" (
@@ -276,8 +277,8 @@ test "short numbers change nothing that happens, up to the widest window that th
     pieces: List.filled_by(piece_count, at => "p{at}"),
   }
 
-  while not scenario.with_bits(bits).has_enough_stamps(strategy) { scenario.limits.window -= 1 }
-  expect simulate_strategy(scenario.with_bits(bits), strategy)
+  while not with_bits(scenario, bits).has_enough_stamps(strategy) { scenario.limits.window -= 1 }
+  expect simulate_strategy(with_bits(scenario, bits), strategy)
     == simulate_strategy(scenario, strategy)
 }
 
@@ -293,8 +294,7 @@ fn heard(
   script = envelopes.map(number => Entry { kind: :envelope, number, first: 1, last: 1 })
     + receipts.map(number => Entry { kind: :receipt, number, first: 1, last: 1 })
 
-  simulate_strategy(Scenario { ..scenario, losses: :scripted(script) }, strategy)
-    .log()
+  log_of(simulate_strategy(Scenario { ..scenario, losses: :scripted(script) }, strategy))
     .filter(each => each.kind == kind and not each.is_lost)
     .map(each => each.number)
 }
@@ -312,7 +312,7 @@ test "stamps are only too few if two scripts could show an end the same ones for
     losses: :scripted([]),
   }
 
-  if scenario.with_bits(bits).has_enough_stamps(strategy) { return }
+  if with_bits(scenario, bits).has_enough_stamps(strategy) { return }
 
   // The two scripts agree until an end's parcel at `fork`.
   round = 1 << bits

@@ -1,10 +1,11 @@
 // The ladders as text, with a line for each happening.
+import ../events { Run }
 import ../losses { Kind }
 import ../numbering { Numbering }
 import ../protocol { Micros, Strategy }
 import ../receiver { Outcome }
 import ../report
-import ../simulation { Run, Scenario }
+import ../scenario { Scenario }
 import ../size_limit { Draft, max_bytes }
 import ../wording
 import ./ladder { Deed, Ladder }

@@ -1,6 +1,7 @@
 import server/scenarios { CommandResult, run_command }
 import ../command { check_output, with_tool }
 import ../helpers { Sample }
+import ../simulation
 import ../size_limit { TooLarge }
 
 // Whole answer keys.

@@ -1,10 +1,10 @@
 // What it takes for a ladder to be true to a run's events. Each kind of happening is counted on
 // both sides, so none can be missing, doubled, moved or made up. Only claims use these.
+import ../events { Event }
 import ../link { Trip, latest }
 import ../losses { Parcel }
 import ../onlooker { add_up }
 import ../receiver { Outcome }
-import ../simulation { Event }
 import ./ladder { Happening }
 
 pub spec fn is_in_order(happenings: [Happening]) -> Bool {

@@ -1,9 +1,10 @@
 // Puts the ladders' SVG together: a heading, a key, the scale, a lane for each strategy, the
 // captions and the comparison.
 import markup
+import ../events { Run }
 import ../picture/heading_view { title }
 import ../protocol { Micros }
-import ../simulation { Run, Scenario }
+import ../scenario { Scenario }
 import ../size_limit { Draft, max_bytes }
 import ./ladder { Ladder }
 import ./lane_view { Lane, Margins }

@@ -1,6 +1,7 @@
 import ../helpers { Few, Sample }
 import ../protocol { Strategy }
 import ../report
+import ../simulation
 import ../size_limit { TooLarge }
 
 test "any run can be drawn, with every envelope and caption, and an end to every arrow" (

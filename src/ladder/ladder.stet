@@ -1,6 +1,7 @@
 // What one strategy's ladder shows, both in the picture and in the text. A run's events settle a
 // parcel's fate as it leaves, and here that fate is put at the time when it's seen.
 import ../captions { Caption }
+import ../events { Event, Run }
 import ../link { Trip, latest }
 import ../losses { Kind, Parcel }
 import ../numbering { Numbering }
@@ -8,7 +9,7 @@ import ../onlooker { add_up }
 import ../pacing
 import ../protocol { Interval, Micros, Strategy }
 import ../receiver { Outcome }
-import ../simulation { Event, Run, Scenario }
+import ../scenario { Scenario }
 import ./audit
 
 pub type Deed =

@@ -1,5 +1,6 @@
 import ../helpers { Sample, scripted }
 import ../protocol
+import ../simulation
 
 fn ladder(scenario: Scenario, strategy: Strategy) -> Ladder {
   Ladder.of(simulation.simulate_strategy(scenario, strategy), scenario)

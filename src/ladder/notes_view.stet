@@ -2,12 +2,13 @@
 // and the captions and the comparison go underneath. Each function returns how far down it reaches.
 import markup
 import ../captions { Caption }
+import ../events { Run }
 import ../losses { Kind }
 import ../picture/heading_view { title }
 import ../picture/stage { bold }
 import ../protocol { Micros }
 import ../report
-import ../simulation { Run, Scenario }
+import ../scenario { Scenario }
 import ../size_limit { Draft }
 import ./ladder { Ladder, is_shown }
 import ./lane_view

@@ -1,6 +1,7 @@
 import ../helpers { Sample, scripted }
 import ../protocol { Strategy }
-import ../simulation { Scenario }
+import ../scenario { Scenario }
+import ../simulation
 
 fn ladders(scenario: Scenario, chosen: [Strategy] = Strategy.all) -> List<Ladder> {
   simulation.simulate_all(scenario, chosen).map(run => Ladder.of(run, scenario))

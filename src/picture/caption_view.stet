@@ -2,10 +2,10 @@
 import markup
 import unicode/wrapping
 import ../captions { Caption }
+import ../events { Run }
 import ../pacing { Seconds }
 import ../protocol { Strategy }
 import ../report
-import ../simulation { Run }
 import ../wording
 import ./stage { Hue, Stage, bold, ink, label, left_edge, right_edge }
 

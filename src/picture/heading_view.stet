@@ -1,9 +1,9 @@
 // The top of the picture: the settings, the clock, and a note whenever the pace isn't normal.
 import markup
 import unicode
+import ../events { Run }
 import ../pacing { Seconds, Stretch }
 import ../report
-import ../simulation { Run }
 import ../wording
 import ./stage { Hue, Stage, bold, ink, label, left_edge, right_edge }
 

@@ -1,11 +1,11 @@
 // The middle of a lane, with envelopes flying right and receipts flying left. Those that would
 // touch each other fly in separate rows.
 import markup
+import ../events { Run }
 import ../link { Trip }
 import ../losses { Kind, Parcel }
 import ../pacing { Seconds }
 import ../protocol { Micros, Strategy }
-import ../simulation { Run }
 import ../stagger
 import ../wording
 import ./stage { Hue, Stage, bold, faint, label, piece_label }

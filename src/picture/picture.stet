@@ -1,8 +1,9 @@
 // Puts the whole SVG together: a heading, a lane for each strategy, the race and a legend.
 import markup
+import ../events { Run }
 import ../pacing
 import ../report
-import ../simulation { Run, Scenario }
+import ../scenario { Scenario }
 import ../size_limit { Draft, max_bytes }
 import ./caption_view
 import ./heading_view

@@ -1,5 +1,6 @@
 import ../helpers { Few, Sample }
 import ../protocol { Limits, Strategy }
+import ../simulation
 import ../size_limit { TooLarge }
 
 test "any run can be drawn, with every envelope and caption" (sample: Sample, piece_count: Few) {

@@ -1,9 +1,9 @@
 // The chart under the lanes, where the strategies race along the link's true time.
 import markup
+import ../events { Run }
 import ../pacing { Seconds }
 import ../protocol { Micros }
 import ../report { Tally }
-import ../simulation { Run }
 import ../wording
 import ./stage { Hue, Stage, bold, faint, ink, label, left_edge, picture_width, right_edge }
 

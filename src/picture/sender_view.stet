@@ -1,8 +1,8 @@
 // The left of a lane: the state of each piece, its timer, and the window that slides over them.
 import markup
+import ../events { Run }
 import ../pacing { Seconds }
 import ../protocol { Micros }
-import ../simulation { Run }
 import ./cells { Grid, cell_height, cell_width, column_pitch }
 import ./stage { Hue, Stage, faint, left_edge }
 

@@ -1,5 +1,6 @@
 import ../helpers { Sample, scripted }
 import ../protocol
+import ../simulation
 
 test "a piece that's lost waits, falls due, goes again and is confirmed" {
   run = simulation.simulate_strategy(scripted("2"), :resend_missing)

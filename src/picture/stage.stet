@@ -3,7 +3,7 @@ import markup
 import unicode
 import ../pacing { Pacing, Seconds }
 import ../protocol { Micros }
-import ../simulation { Scenario }
+import ../scenario { Scenario }
 import ./reel { Reel }
 
 pub data Stage { scenario: Scenario, pacing: Pacing, reel: Reel }

@@ -2,9 +2,10 @@
 // The weight can't be over the real size, or one that would fit could be refused, and it shouldn't
 // be far under. If you change what's drawn, picture.tests says whether these constants still do.
 import ../captions
+import ../events { Run }
 import ../pacing { Pacing }
 import ../protocol { Interval, Micros }
-import ../simulation { Run, Scenario }
+import ../scenario { Scenario }
 import ../size_limit { max_bytes }
 import ./stage { abridge }
 
