@@ -2,10 +2,9 @@
 import ./events { Event, Resend, Run, Truth }
 import ./losses { Parcel }
 import ./onlooker { add_up }
-import ./pacing
+import ./order { is_rising }
 import ./protocol { Interval, Micros, Strategy }
 import ./scenario { Scenario }
-import ./sender { is_rising }
 import ./wording
 
 // Its words are only made when they're asked for, since all of a run's can come to gigabytes.
@@ -93,7 +92,7 @@ fn is_loss_ahead(
   if resend.truth is not :envelope_lost | :receipt_lost { return false }
   for event in reverse earlier {
     if event.action is :sent(trip) and is_about(resend, trip.parcel, strategy) {
-      return at < event.at + pacing.time_in_view(trip, delay)
+      return at < event.at + trip.time_in_view(delay)
     }
   }
 

@@ -2,8 +2,8 @@
 // can only be added if it's proved that the events before it bear it out.
 import ./events { Action, Event, count_repeats }
 import ./onlooker { Past, Terms, add_up, blank, hears_of, is_faithful }
+import ./order { is_rising }
 import ./protocol { Micros }
-import ./sender { is_rising }
 
 pub type History {
   pub readonly events: List<Event> = [],

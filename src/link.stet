@@ -8,6 +8,11 @@ pub data Flight<T> { cargo: T, number: Size, left_at: Micros }
 // One parcel's journey, as an onlooker sees it. Neither end is told whether it was lost.
 pub data Trip { parcel: Parcel, is_lost: Bool }
 
+// How long it's seen on the link. One that's lost gets halfway.
+pub fn Trip.time_in_view(self, delay: Interval) -> Micros {
+  if @is_lost { delay.ceil_div(2) } else { delay }
+}
+
 pub data Passage { left_at: Micros, trip: Trip }
 
 pub spec fn Passage.number(self) -> Int { @trip.parcel.number }

@@ -1,6 +1,5 @@
 // Maps the link's time to the viewer's. All the strategies share one map, so the race stays fair.
 import ./events { Run }
-import ./link { Trip }
 import ./protocol { Interval, Micros }
 
 // The viewer's time, since the animation began.
@@ -25,11 +24,6 @@ const caption_pause: Seconds = 3.5
 const follow_up_pause: Seconds = 1.5  // for a piece that goes again behind another
 const closing_pause: Seconds = 6.0
 
-// How long a parcel is seen on the link. One that's lost gets halfway.
-pub fn time_in_view(trip: Trip, delay: Interval) -> Micros {
-  if trip.is_lost { delay.ceil_div(2) } else { delay }
-}
-
 // What changes at one instant.
 data Mark { parcels: Int = 0, runs_ended: Int = 0, pause: Seconds = 0.0 }
 
@@ -39,7 +33,7 @@ fn find_marks(runs: [Run], delay: Interval) -> Map<Micros, Mark> {
     var run_end = 0
     for event in run.events {
       if event.action is :sent(trip) {
-        gone_at = event.at + time_in_view(trip, delay)
+        gone_at = event.at + trip.time_in_view(delay)
         marks.get_or_insert(event.at, Mark {}).parcels += 1
         marks.get_or_insert(gone_at, Mark {}).parcels -= 1
         run_end = max(run_end, gone_at)

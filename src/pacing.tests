@@ -46,7 +46,7 @@ test "the viewer's time only moves forward, and no parcel is in view during a sh
       }
 
       :sent(trip) = event.action else continue
-      gone_at = event.at + time_in_view(trip, sample.delay)
+      gone_at = event.at + trip.time_in_view(sample.delay)
       expect pacing.stretches.all(stretch => {
         stretch.pace is not :shortened or stretch.to <= event.at or stretch.from >= gone_at
       })

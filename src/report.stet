@@ -1,4 +1,4 @@
-// Compares the runs in plain text.
+// A lesson's heading and comparison, which every form of output has, and its transcript.
 import unicode
 import ./captions { Caption }
 import ./events { Event, Run }
@@ -6,6 +6,8 @@ import ./protocol { Micros, Strategy }
 import ./scenario { Scenario }
 import ./size_limit { Draft, max_bytes }
 import ./wording
+
+pub const title = "Lost messages and retries"
 
 pub data Tally {
   delivered_at: Micros = 0,  // when the latest piece joined the text

@@ -1,6 +1,7 @@
 // The near end. All that it knows comes from its own clock, and from the receipts that are passed
 // to `hear`.
 import ./numbering
+import ./order { is_rising }
 import ./protocol { Envelope, Limits, Micros, PieceNumber, Receipt, Strategy, is_genuine }
 
 // The state of a piece that has been sent at least once.
@@ -59,12 +60,6 @@ pub spec fn Sender.has_due(self, number: Int) -> Bool {
 
 pub spec fn Sender.is_waiting(self, number: Int) -> Bool {
   1 <= number <= @slots.size and @slots[number - 1] is :waiting(_)
-}
-
-pub spec fn is_rising(numbers: [Int]) -> Bool {
-  every later in 0..numbers.size {
-    every earlier in 0..later { numbers[earlier] < numbers[later] }
-  }
 }
 
 // Whether no timer has run out by this time.

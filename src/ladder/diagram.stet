@@ -2,8 +2,8 @@
 // captions and the comparison.
 import markup
 import ../events { Run }
-import ../picture/heading_view { title }
 import ../protocol { Micros }
+import ../report
 import ../scenario { Scenario }
 import ../size_limit { Draft, max_bytes }
 import ./ladder { Ladder }
@@ -59,7 +59,7 @@ pub fn draw(scenario: Scenario, runs: [Run], cut: Micros?, byte_limit: Size = ma
 
   draft.enclose_in_svg("""
     <svg xmlns='http://www.w3.org/2000/svg' width='{width}' height='{height}' viewBox='0 0 {width} {height}' font-family='Helvetica, Arial, sans-serif' font-size='{font_size}'>
-    <title>{title}</title>
+    <title>{report.title}</title>
     {fitting}
     <rect width='{width}' height='{height}' fill='white'/>
 

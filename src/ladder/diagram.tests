@@ -1,6 +1,5 @@
 import ../helpers { Few, Sample }
 import ../protocol { Strategy }
-import ../report
 import ../simulation
 import ../size_limit { TooLarge }
 

@@ -6,7 +6,6 @@ import ../link { Trip, latest }
 import ../losses { Kind, Parcel }
 import ../numbering { Numbering }
 import ../onlooker { add_up }
-import ../pacing
 import ../protocol { Interval, Micros, Strategy }
 import ../receiver { Outcome }
 import ../scenario { Scenario }
@@ -74,7 +73,7 @@ pub fn flight(left_at: Micros, trip: Trip, delay: Interval, cut: Micros?) -> (Mi
     result.0 == whole and result.1 == if trip.is_lost { Ending.is_lost } else { Ending.arrives }
   }
 
-  time = pacing.time_in_view(trip, delay)
+  time = trip.time_in_view(delay)
   if cut is some(until) and until < left_at + time { return (until - left_at, :is_cut) }
   (time, if trip.is_lost { :is_lost } else { :arrives })
 }
@@ -123,7 +122,7 @@ fn happenings(events: [Event], scenario: Scenario) -> List<Happening> {
     match event.action {
       :sent(trip) => {
         parcel = trip.parcel
-        gone_at = at + pacing.time_in_view(trip, scenario.delay)
+        gone_at = at + trip.time_in_view(scenario.delay)
         found.push(Happening { at, deed: :left(trip) })
         if parcel.kind is :envelope { last_left[parcel.number] = at }
 

@@ -3,10 +3,10 @@
 import markup
 import ../link { Trip }
 import ../losses { Kind }
-import ../picture/stage { bold }
 import ../protocol { Micros, Strategy }
 import ../receiver { Outcome }
 import ../size_limit { Draft }
+import ../svg { bold }
 import ../wording
 import ./ladder { Ladder, flight }
 import ./margin { Label, Margin, Side }

@@ -1,9 +1,9 @@
 // Labels go beside an upright line, each level with its own instant. Those that are too close
 // together step out into further columns, so that none covers another.
 import markup
-import ../picture/stage { Anchor }
 import ../protocol { Micros }
 import ../stagger
+import ../svg { Anchor, bold }
 import ./marks { symbol_size }
 
 pub data Label {
@@ -52,7 +52,7 @@ pub fn Label.draw(self, side: Side, distance: Int) -> Html {
   }
 
   words = marks.text(side.sign * (distance + @indent()), 3, @words, side.anchor)
-  parts.add(if @is_bold { stage.bold(words) } else { words })
+  parts.add(if @is_bold { bold(words) } else { words })
   parts
 }
 

@@ -2,9 +2,8 @@
 import markup
 import unicode/wrapping
 import ../losses { Kind }
-import ../picture/reel { decimal }
-import ../picture/stage { Anchor }
 import ../receiver { Outcome }
+import ../svg { Anchor, decimal }
 
 pub const font_size = 10
 pub const page_margin = 18

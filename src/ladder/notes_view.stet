@@ -4,12 +4,11 @@ import markup
 import ../captions { Caption }
 import ../events { Run }
 import ../losses { Kind }
-import ../picture/heading_view { title }
-import ../picture/stage { bold }
 import ../protocol { Micros }
 import ../report
 import ../scenario { Scenario }
 import ../size_limit { Draft }
+import ../svg { bold }
 import ./ladder { Ladder, is_shown }
 import ./lane_view
 import ./marks { outcome_symbol, page_margin, place, room_for, text }
@@ -18,7 +17,7 @@ import ./scale_view
 
 pub fn heading(edit draft: Draft, scenario: Scenario, runs: [Run], width: Int) -> Int {
   var y = page_margin + line_height
-  draft.add_markup("<g font-size='16'>{bold(text(page_margin, y, title))}</g>\n")
+  draft.add_markup("<g font-size='16'>{bold(text(page_margin, y, report.title))}</g>\n")
   y += 3
   for row in marks.wrap(report.describe(scenario, runs), width - 2 * page_margin) {
     y += line_height

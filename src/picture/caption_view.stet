@@ -6,8 +6,9 @@ import ../events { Run }
 import ../pacing { Seconds }
 import ../protocol { Strategy }
 import ../report
+import ../svg { bold }
 import ../wording
-import ./stage { Hue, Stage, bold, ink, label, left_edge, right_edge }
+import ./stage { Hue, Stage, ink, label, left_edge, right_edge }
 
 const text_left = 490
 const line_height = 21

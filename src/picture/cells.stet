@@ -1,7 +1,8 @@
 // The grid of pieces that each end has. Long messages go on in further rows.
 import markup
 import ../pacing { Seconds }
-import ./stage { Hue, Stage, bold, label, piece_label }
+import ../svg { bold }
+import ./stage { Hue, Stage, label, piece_label }
 
 const columns = 8
 const top = 66

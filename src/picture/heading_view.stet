@@ -4,16 +4,16 @@ import unicode
 import ../events { Run }
 import ../pacing { Seconds, Stretch }
 import ../report
+import ../svg { bold }
 import ../wording
-import ./stage { Hue, Stage, bold, ink, label, left_edge, right_edge }
+import ./stage { Hue, Stage, ink, label, left_edge, right_edge }
 
-pub const title = "Lost messages and retries"
 pub const height = 78
 
 pub fn draw(stage: Stage, runs: [Run]) -> Html {
   settings = unicode.truncate(report.describe(stage.scenario, runs), 110)
   var parts: List<Html> = [
-    bold(label(left_edge, 38, 26, ink, title)),
+    bold(label(left_edge, 38, 26, ink, report.title)),
     label(left_edge, 63, 16, Hue.gray.strong, settings),
     bold(clock(stage, runs)),
   ]

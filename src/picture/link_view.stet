@@ -7,8 +7,9 @@ import ../losses { Kind, Parcel }
 import ../pacing { Seconds }
 import ../protocol { Micros, Strategy }
 import ../stagger
+import ../svg { bold }
 import ../wording
-import ./stage { Hue, Stage, bold, faint, label, piece_label }
+import ./stage { Hue, Stage, faint, label, piece_label }
 
 const near_end = 520
 const far_end = 920
@@ -99,7 +100,7 @@ fn flight(stage: Stage, strategy: Strategy, left_at: Micros, trip: Trip, y: Int)
     :receipt => (far_end, near_end, receipt(words))
   }
 
-  gone_at = left_at + pacing.time_in_view(trip, stage.scenario.delay)
+  gone_at = left_at + trip.time_in_view(stage.scenario.delay)
   stop = if trip.is_lost { (from + to) / 2 } else { to }
   motion = stage.reel.travel(stage.ramp(left_at, gone_at, F64(from), F64(stop)))
   gone = stage.pacing.reaches(gone_at)

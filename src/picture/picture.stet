@@ -12,7 +12,7 @@ import ./race_view
 import ./receiver_view
 import ./reel { Reel }
 import ./sender_view
-import ./stage { Hue, Stage, bold, faint, ink, label, left_edge, picture_width }
+import ./stage { Hue, Stage, faint, ink, label, left_edge, picture_width }
 import ./weight
 
 const lane_spacing = 10
@@ -43,7 +43,7 @@ pub fn draw(scenario: Scenario, runs: [Run], speed: F64, byte_limit: Size = max_
 
   draft.enclose_in_svg("""
     <svg xmlns='http://www.w3.org/2000/svg' viewBox='0 0 {picture_width} {height}' font-family='Helvetica, Arial, sans-serif'>
-    <title>{heading_view.title}</title>
+    <title>{report.title}</title>
     <desc>{report.comparison(scenario, runs)}</desc>
     <rect width='{picture_width}' height='{height}' fill='#f2f4f7'/>
 

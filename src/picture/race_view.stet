@@ -4,8 +4,9 @@ import ../events { Run }
 import ../pacing { Seconds }
 import ../protocol { Micros }
 import ../report { Tally }
+import ../svg { bold }
 import ../wording
-import ./stage { Hue, Stage, bold, faint, ink, label, left_edge, picture_width, right_edge }
+import ./stage { Hue, Stage, faint, ink, label, left_edge, picture_width, right_edge }
 
 const bars_left = 230
 const bars_width = 780

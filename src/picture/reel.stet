@@ -3,6 +3,7 @@
 // viewer that can't animate shows the result.
 import markup
 import ../pacing { Seconds }
+import ../svg { decimal }
 
 pub type Reel { pub length: Seconds, pub speed: F64 }
 
@@ -67,8 +68,4 @@ fn Reel.animation(
   markup.any_html(
     "<{element} attributeName=\"{attribute}\" {mode} keyTimes=\"{times}\" values=\"{values}\" {timing}/>"
   )
-}
-
-pub fn decimal(number: F64, places: Int) -> Text {
-  number.to_fixed(places).without_trailing_zeros()
 }

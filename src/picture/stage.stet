@@ -4,6 +4,7 @@ import unicode
 import ../pacing { Pacing, Seconds }
 import ../protocol { Micros }
 import ../scenario { Scenario }
+import ../svg { Anchor }
 import ./reel { Reel }
 
 pub data Stage { scenario: Scenario, pacing: Pacing, reel: Reel }
@@ -32,8 +33,6 @@ pub const ink: Literal = "#1b2433"
 pub const faint: Literal = "#d0d5dd"
 pub const monospace: Literal = "Menlo, Consolas, 'DejaVu Sans Mono', monospace"
 
-pub type Anchor = start | middle | end
-
 pub fn label(
   x: Int,
   y: Int,
@@ -44,8 +43,6 @@ pub fn label(
 ) -> Html {
   "<text x='{x}' y='{y}' font-size='{size}' fill='{color}' text-anchor='{anchor}'>{text}</text>"
 }
-
-pub fn bold(content: Html) -> Html { "<g font-weight='bold'>{content}</g>" }
 
 // Gives each control character a sign that can be seen, and that XML allows.
 pub fn visible(text: Str) -> Text {

@@ -63,7 +63,7 @@ fn count_turns(run: Run, plan: Pacing, delay: Interval) -> Int {
   var timed_since = Map<Int, Micros>(), turns = 0
   for event in run.events {
     if event.action is :sent(trip) {
-      turns += plan.turns(event.at, event.at + pacing.time_in_view(trip, delay))
+      turns += plan.turns(event.at, event.at + trip.time_in_view(delay))
       if trip.parcel.kind is :envelope { timed_since[trip.parcel.number] = event.at }
     }
 
