@@ -2,13 +2,13 @@
 import cli
 import io
 import system
+import ./animation/animation
 import ./events { Run }
 import ./ladder/answer_key
 import ./ladder/diagram
 import ./losses { Losses, Percent }
 import ./message { PieceSize }
 import ./numbering { Bits }
-import ./picture/picture
 import ./protocol { Limits, Strategy, Window }
 import ./report
 import ./scenario { Scenario }
@@ -112,7 +112,7 @@ fn Options.output(self, scenario: Scenario, runs: [Run]) -> Text {
   claim if succeeds { result.size <= max_bytes }
 
   match (@ladder, @text) {
-    (false, false) => picture.draw(scenario, runs, @speed)
+    (false, false) => animation.draw(scenario, runs, @speed)
     (false, true) => report.transcript(scenario, runs)
     (true, false) => diagram.draw(scenario, runs, @until?.micros())
     (true, true) => answer_key.write(scenario, runs, @until?.micros())

@@ -1,10 +1,10 @@
 // The right of a lane: which pieces have come, which wait in the buffer, and the text so far.
 import markup
 import ../events { Run }
-import ../pacing { Seconds }
 import ../receiver { Outcome }
 import ./cells { Grid, cell_height, cell_width, grid_width }
 import ./link_view
+import ./pacing { Seconds }
 import ./stage { Hue, Stage, faint, ink, monospace, right_edge }
 import ./text_layout
 

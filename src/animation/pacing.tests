@@ -1,5 +1,5 @@
-import ./helpers { Sample, scripted }
-import ./simulation
+import ../helpers { Sample, scripted }
+import ../simulation
 
 fn outline(pacing: Pacing) -> List<Text> {
   pacing.stretches.map(stretch => {

@@ -2,10 +2,10 @@
 import markup
 import unicode
 import ../events { Run }
-import ../pacing { Seconds, Stretch }
 import ../report
 import ../svg { bold }
 import ../wording
+import ./pacing { Seconds, Stretch }
 import ./stage { Hue, Stage, ink, label, left_edge, right_edge }
 
 pub const height = 78

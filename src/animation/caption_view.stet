@@ -3,11 +3,11 @@ import markup
 import unicode/wrapping
 import ../captions { Caption }
 import ../events { Run }
-import ../pacing { Seconds }
 import ../protocol { Strategy }
 import ../report
 import ../svg { bold }
 import ../wording
+import ./pacing { Seconds }
 import ./stage { Hue, Stage, ink, label, left_edge, right_edge }
 
 const text_left = 490

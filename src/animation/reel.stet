@@ -2,8 +2,8 @@
 // repeats, so they can't drift apart. An element's plain attributes are its final state, so that a
 // viewer that can't animate shows the result.
 import markup
-import ../pacing { Seconds }
 import ../svg { decimal }
+import ./pacing { Seconds }
 
 pub type Reel { pub length: Seconds, pub speed: F64 }
 

@@ -1,13 +1,13 @@
 // Puts the whole SVG together: a heading, a lane for each strategy, the race and a legend.
 import markup
 import ../events { Run }
-import ../pacing
 import ../report
 import ../scenario { Scenario }
 import ../size_limit { Draft, max_bytes }
 import ./caption_view
 import ./heading_view
 import ./link_view
+import ./pacing
 import ./race_view
 import ./receiver_view
 import ./reel { Reel }

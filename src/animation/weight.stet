@@ -1,12 +1,12 @@
 // Says how large an animation has to be without drawing it, since drawing could fill the memory.
 // The weight can't be over the real size, or one that would fit could be refused, and it shouldn't
-// be far under. If you change what's drawn, picture.tests says whether these constants still do.
+// be far under. If you change what's drawn, animation.tests says whether these constants still do.
 import ../captions
 import ../events { Run }
-import ../pacing { Pacing }
 import ../protocol { Interval, Micros }
 import ../scenario { Scenario }
 import ../size_limit { max_bytes }
+import ./pacing { Pacing }
 import ./stage { abridge }
 
 // link_view.flight, sender_view.timer, a line of race_view.counters, and then either

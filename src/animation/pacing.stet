@@ -1,6 +1,6 @@
 // Maps the link's time to the viewer's. All the strategies share one map, so the race stays fair.
-import ./events { Run }
-import ./protocol { Interval, Micros }
+import ../events { Run }
+import ../protocol { Interval, Micros }
 
 // The viewer's time, since the animation began.
 pub type Seconds = F64

@@ -1,11 +1,11 @@
 // The chart under the lanes, where the strategies race along the link's true time.
 import markup
 import ../events { Run }
-import ../pacing { Seconds }
 import ../protocol { Micros }
 import ../report { Tally }
 import ../svg { bold }
 import ../wording
+import ./pacing { Seconds }
 import ./stage { Hue, Stage, faint, ink, label, left_edge, picture_width, right_edge }
 
 const bars_left = 230

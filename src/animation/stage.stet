@@ -1,10 +1,10 @@
 // What all the parts of the picture share: its clocks, its columns and its colors.
 import markup
 import unicode
-import ../pacing { Pacing, Seconds }
 import ../protocol { Micros }
 import ../scenario { Scenario }
 import ../svg { Anchor }
+import ./pacing { Pacing, Seconds }
 import ./reel { Reel }
 
 pub data Stage { scenario: Scenario, pacing: Pacing, reel: Reel }

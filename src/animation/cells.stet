@@ -1,7 +1,7 @@
 // The grid of pieces that each end has. Long messages go on in further rows.
 import markup
-import ../pacing { Seconds }
 import ../svg { bold }
+import ./pacing { Seconds }
 import ./stage { Hue, Stage, label, piece_label }
 
 const columns = 8

@@ -4,11 +4,11 @@ import markup
 import ../events { Run }
 import ../link { Trip }
 import ../losses { Kind, Parcel }
-import ../pacing { Seconds }
 import ../protocol { Micros, Strategy }
 import ../stagger
 import ../svg { bold }
 import ../wording
+import ./pacing { Seconds }
 import ./stage { Hue, Stage, faint, label, piece_label }
 
 const near_end = 520

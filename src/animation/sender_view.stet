@@ -1,9 +1,9 @@
 // The left of a lane: the state of each piece, its timer, and the window that slides over them.
 import markup
 import ../events { Run }
-import ../pacing { Seconds }
 import ../protocol { Micros }
 import ./cells { Grid, cell_height, cell_width, column_pitch }
+import ./pacing { Seconds }
 import ./stage { Hue, Stage, faint, left_edge }
 
 const grid = Grid { left: left_edge, row_pitch: 66 }
