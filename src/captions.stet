@@ -1,26 +1,22 @@
-// Explains a resend. What the sender knew is kept apart from what only an onlooker can see.
-import ./events { Event, Resend, Run, Truth }
+// Searches a run's events for the facts that explain each resend. caption_words.stet words them.
+import ./events { Event, Resend, Run }
 import ./losses { Parcel }
 import ./onlooker { add_up }
 import ./order { is_rising }
 import ./protocol { Interval, Micros, Strategy }
 import ./scenario { Scenario }
-import ./wording
 
 // Its words are only made when they're asked for, since all of a run's can come to gigabytes.
 pub data Caption {
   at: Micros,
   place: Size,  // its position among the run's events
   resend: Resend,
-  is_ahead: Bool,  // whether the loss has yet to be seen
+  is_loss_ahead: Bool,  // whether what's lost is still seen flying
   background: Frozen<Background>,
 }
 
 // What all of a run's captions share. Piece n is confirmed by the event at `confirmed_by[n - 1]`.
 pub data Background { strategy: Strategy, timeout: Micros, confirmed_by: List<Size> }
-
-pub const knew_label = "The sender knew:"
-pub const hidden_label = "It couldn't see:"
 
 pub fn for_run(run: Run, scenario: Scenario) -> List<Caption> {
   // Each resend has one caption, at its own time.
@@ -42,8 +38,9 @@ pub fn for_run(run: Run, scenario: Scenario) -> List<Caption> {
   var captions = List<Caption>()
   for place, event in run.events {
     :resent(resend) = event.action else continue
-    is_ahead = is_loss_ahead(run.events[..place], event.at, resend, run.strategy, scenario.delay)
-    captions.push(Caption { at: event.at, place, resend, is_ahead, background })
+    is_loss_ahead =
+      is_lost_parcel_in_view(run.events[..place], event.at, resend, run.strategy, scenario.delay)
+    captions.push(Caption { at: event.at, place, resend, is_loss_ahead, background })
   }
 
   captions
@@ -82,7 +79,7 @@ fn find_confirmations(events: [Event], piece_count: Size) -> List<Size> {
 }
 
 // A parcel's fate is settled as it leaves, but a lost one is seen to fly for a while first.
-fn is_loss_ahead(
+fn is_lost_parcel_in_view(
   earlier: [Event],
   at: Micros,
   resend: Resend,
@@ -106,15 +103,6 @@ fn is_about(resend: Resend, parcel: Parcel, strategy: Strategy) -> Bool {
   }
 }
 
-pub fn Caption.heading(self) -> Text { "Piece {@resend.number} goes again at {wording.time(@at)}" }
-
-pub fn Caption.knew(self) -> Text {
-  why = reason(@resend, @background.strategy, @background.timeout)
-  "{why} {confirmations(@resend.knowledge.confirmed_through, @confirmed_beyond())}"
-}
-
-pub fn Caption.hidden(self) -> Str { explain(@resend.truth, @is_ahead) }
-
 // The pieces that were confirmed while an earlier one wasn't.
 pub fn Caption.confirmed_beyond(self) -> List<Int> {
   spec known = @resend.knowledge
@@ -133,47 +121,4 @@ pub fn Caption.confirmed_beyond(self) -> List<Int> {
   }
 
   numbers
-}
-
-// What the sender is said to know can't give away what it couldn't see, and the other half of the
-// caption never uses one truth's words for another.
-pub proof fn keeps_the_truth_apart(real: Caption, other: Truth, is_ahead: Bool) {
-  spec imagined = Caption { ..real, resend: Resend { ..real.resend, truth: other }, is_ahead }
-  claim real.heading() == imagined.heading() and real.knew() == imagined.knew()
-  claim if real.hidden() == imagined.hidden() { real.resend.truth == other }
-}
-
-fn reason(resend: Resend, strategy: Strategy, timeout: Micros) -> Text {
-  overdue = resend.knowledge.overdue
-  if resend.follows_another() {
-    return "Piece {overdue} timed out, so every unconfirmed piece after it goes again too."
-  }
-
-  consequence = match strategy {
-    :one_at_a_time => ""
-    :resend_all => ", so it starts again from there"
-    :resend_missing => ", so it repeats just that one"
-  }
-
-  "No receipt for piece {overdue} came within {wording.time(timeout)}{consequence}."
-}
-
-fn confirmations(through: Int, beyond: [Int]) -> Text {
-  count = through + beyond.size
-  list = wording.piece_list(through, beyond)
-  match count {
-    0 => "Nothing was confirmed yet."
-    1 => "Piece {list} was confirmed."
-    else => "Pieces {list} were confirmed."
-  }
-}
-
-table explain(truth: Truth, is_ahead: Bool) -> Str {
-  :envelope_lost      | true  => "The last copy is about to be lost, so this repeat is needed."
-  :envelope_lost      | false => "The last copy is lost, so this repeat is needed."
-  :envelope_discarded | _     => "The last copy arrived out of order, and the receiver threw it away."
-  :envelope_on_way    | _     => "An earlier copy was still on its way."
-  :receipt_lost       | true  => "The piece did arrive, but its receipt is about to be lost."
-  :receipt_lost       | false => "The piece did arrive. It's the receipt that is lost."
-  :receipt_on_way     | _     => "The piece did arrive, and a receipt for it was still on its way."
 }

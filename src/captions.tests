@@ -1,105 +1,5 @@
-import ./helpers { Sample, scripted }
+import ./helpers { Sample }
 import ./simulation
-
-fn captions(script: Str, strategy: Strategy, timeout_ms: Int = 300) -> List<Caption> {
-  scenario = scripted(script, timeout_ms)
-  for_run(simulation.simulate_strategy(scenario, strategy), scenario)
-}
-
-test "going back explains the overdue piece, and then those behind it" {
-  words = captions("1", :resend_all)
-    .map(each => (each.at, each.heading(), each.knew(), "{each.hidden()}"))
-  expect words[..2] == [
-    (
-      300_000,
-      "Piece 1 goes again at 300 ms",
-      "No receipt for piece 1 came within 300 ms, so it starts again from there. Nothing was confirmed yet.",
-      "The last copy is lost, so this repeat is needed.",
-    ),
-    (
-      325_000,
-      "Piece 2 goes again at 325 ms",
-      "Piece 1 timed out, so every unconfirmed piece after it goes again too. Nothing was confirmed yet.",
-      "The last copy arrived out of order, and the receiver threw it away.",
-    ),
-  ]
-}
-
-// Piece 4 arrives at 300 ms, but its receipt isn't back when piece 2 goes again at 325 ms.
-test "a caption doesn't count a receipt that is still on the link" {
-  expect captions("2", :resend_missing)[0].knew().ends_with("Pieces 1 and 3 were confirmed.")
-}
-
-test "to the sender, a lost envelope and a lost receipt look the same" {
-  lost_envelope = captions("2", :one_at_a_time)[0]
-  lost_receipt = captions("r2", :one_at_a_time)[0]
-  expect lost_envelope.knew() == "No receipt for piece 2 came within 300 ms. Piece 1 was confirmed."
-  expect lost_receipt.knew() == lost_envelope.knew()
-  expect lost_receipt.hidden() == "The piece did arrive. It's the receipt that is lost."
-}
-
-// Piece 1 arrives at 100 ms and its receipt at 200 ms, and it goes again at 80 ms and 160 ms.
-test "a hasty repeat says what was still on its way" {
-  hasty = captions("", :one_at_a_time, timeout_ms: 80)
-  expect hasty[0].hidden() == "An earlier copy was still on its way."
-  expect hasty[1].hidden() == "The piece did arrive, and a receipt for it was still on its way."
-}
-
-// Reads the hidden half of a caption as a student would.
-fn meaning(hidden: Str) -> Truth {
-  if hidden.starts_with("The piece did arrive") {
-    if hidden.ends_with("the receipt that is lost.") { return :receipt_lost }
-    if hidden.ends_with("its receipt is about to be lost.") { return :receipt_lost }
-    if hidden.ends_with("a receipt for it was still on its way.") { return :receipt_on_way }
-  }
-
-  if hidden.starts_with("The last copy is lost") { return :envelope_lost }
-  if hidden.starts_with("The last copy is about to be lost") { return :envelope_lost }
-  if hidden.ends_with("the receiver threw it away.") { return :envelope_discarded }
-  if hidden.ends_with("copy was still on its way.") { return :envelope_on_way }
-  panic("these words say nothing that's known: {hidden}")
-}
-
-// Reads a sentence such as "Pieces 1–2 and 4 were confirmed."
-fn pieces_named(sentence: Str) -> List<Int> {
-  var numbers = List<Int>()
-  for word in sentence.words() {
-    (start, end) = word.trim_suffix(",").cut_text("–")
-    first = start.to_int() else continue
-    last = (end else start).to_int() else panic("a range ends with a number")
-    for number in first..=last { numbers.push(number) }
-  }
-
-  numbers
-}
-
-test "a caption's words say just what its facts do" (sample: Sample, strategy: Strategy) {
-  run = simulation.simulate_strategy(sample.scenario(), strategy)
-  explained = for_run(run, sample.scenario())
-  for index, event in run.events.filter(event => event.action is :resent(_)) {
-    :resent(Resend { number, knowledge, truth }) = event.action else panic("these are resends")
-    caption = explained[index]
-    expect caption.heading() == "Piece {number} goes again at {wording.time(event.at)}"
-    expect meaning(caption.hidden()) == truth
-
-    knew = caption.knew()
-    (why, some(known)) = knew.cut_text(". ") else panic("there are two sentences")
-    overdue = knowledge.overdue
-    silence = "No receipt for piece {number} came within {wording.time(sample.timeout)}"
-    expect why == match strategy {
-      :one_at_a_time => silence
-      :resend_missing => "{silence}, so it repeats just that one"
-      :resend_all if overdue == number => "{silence}, so it starts again from there"
-      :resend_all => "Piece {overdue} timed out, so every unconfirmed piece after it goes again too"
-    }
-
-    confirmed =
-      List.filled_by(knowledge.confirmed_through, at => at + 1) + caption.confirmed_beyond()
-    expect pieces_named(known) == confirmed
-    expect (known == "Nothing was confirmed yet.") == confirmed.is_empty()
-    expect known.ends_with(" were confirmed.") == (confirmed.size > 1)
-  }
-}
 
 test "every repeated envelope has a caption, and no other does" (
   sample: Sample,

@@ -1,5 +1,6 @@
 // A lesson's heading and comparison, which every form of output has, and its transcript.
 import unicode
+import ./caption_words
 import ./captions { Caption }
 import ./events { Event, Run }
 import ./protocol { Micros, Strategy }
@@ -88,7 +89,7 @@ pub fn transcript(scenario: Scenario, runs: [Run], byte_limit: Size = max_bytes)
     explained = captions.for_run(run, scenario)
     if explained.is_empty() { draft.add("  Nothing is sent twice.\n") }
     for caption in explained {
-      draft.add("  {caption.heading()}\n")
+      draft.add("  {caption_words.heading(caption)}\n")
       draft.add(explanation(caption))
     }
   }
@@ -101,5 +102,6 @@ pub fn section_title(strategy: Strategy) -> Text {
 }
 
 pub fn explanation(caption: Caption) -> Text {
-  "    {captions.knew_label} {caption.knew()}\n    {captions.hidden_label} {caption.hidden()}\n"
+  knew = "{caption_words.knew_label} {caption_words.knew(caption)}"
+  "    {knew}\n    {caption_words.hidden_label} {caption_words.hidden(caption)}\n"
 }

@@ -1,6 +1,7 @@
 // The strip at the foot of a lane. It introduces the strategy, explains each resend, and sums up.
 import markup
 import unicode/wrapping
+import ../caption_words
 import ../captions { Caption }
 import ../events { Run }
 import ../protocol { Strategy }
@@ -69,9 +70,14 @@ table habits(strategy: Strategy) -> (Str, Str) {
 }
 
 fn resend_card(stage: Stage, caption: Caption) -> Card {
-  lines = paragraph(captions.knew_label, caption.knew(), ink)
-    + paragraph(captions.hidden_label, caption.hidden(), Hue.gray.strong)
-  Card { at: stage.pacing.reaches(caption.at), heading: caption.heading(), hue: :red, lines }
+  lines = paragraph(caption_words.knew_label, caption_words.knew(caption), ink)
+    + paragraph(caption_words.hidden_label, caption_words.hidden(caption), Hue.gray.strong)
+  Card {
+    at: stage.pacing.reaches(caption.at),
+    heading: caption_words.heading(caption),
+    hue: :red,
+    lines,
+  }
 }
 
 fn closing_card(stage: Stage, run: Run) -> Card {

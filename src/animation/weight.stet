@@ -1,6 +1,7 @@
 // Says how large an animation has to be without drawing it, since drawing could fill the memory.
 // The weight can't be over the real size, or one that would fit could be refused, and it shouldn't
 // be far under. If you change what's drawn, animation.tests says whether these constants still do.
+import ../caption_words
 import ../captions
 import ../events { Run }
 import ../protocol { Interval, Micros }
@@ -40,7 +41,7 @@ pub fn least_bytes(runs: [Run], plan: Pacing, scenario: Scenario, enough: Int = 
       if bytes > enough { return bytes }
 
       // Each line of it takes more bytes to place than to spell.
-      bytes += caption_bytes + 2 * caption.knew().size
+      bytes += caption_bytes + 2 * caption_words.knew(caption).size
     }
   }
 

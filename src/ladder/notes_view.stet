@@ -1,6 +1,7 @@
 // The words around the ladders. The heading and the key go above them, so that a cut keeps those,
 // and the captions and the comparison go underneath. Each function returns how far down it reaches.
 import markup
+import ../caption_words
 import ../captions { Caption }
 import ../events { Run }
 import ../losses { Kind }
@@ -82,8 +83,9 @@ pub fn all_captions(edit draft: Draft, ladder: Ladder, top: Int, width: Int, cut
 }
 
 fn caption_rows(caption: Caption, width: Int) -> List<Text> {
-  marks.wrap("{caption.heading()}. {captions.knew_label} {caption.knew()}", width)
-    + marks.wrap("{captions.hidden_label} {caption.hidden()}", width)
+  knew = "{caption_words.knew_label} {caption_words.knew(caption)}"
+  hidden = "{caption_words.hidden_label} {caption_words.hidden(caption)}"
+  marks.wrap("{caption_words.heading(caption)}. {knew}", width) + marks.wrap(hidden, width)
 }
 
 const column_gap = 14
