@@ -1,49 +1,49 @@
 // Puts a caption into sentences. What the sender knew is kept apart from what it couldn't see.
 import ./captions { Caption }
-import ./events { Resend, Truth }
-import ./protocol { Micros, Strategy }
+import ./events { Truth }
+import ./knowledge { Confirmed, Knowledge }
 import ./wording
 
 pub const knew_label = "The sender knew:"
 pub const hidden_label = "It couldn't see:"
 
 pub fn heading(caption: Caption) -> Text {
-  "Piece {caption.resend.number} goes again at {wording.time(caption.at)}"
+  "Piece {caption.number} goes again at {wording.time(caption.at)}"
 }
 
 pub fn knew(caption: Caption) -> Text {
-  why = reason(caption.resend, caption.background.strategy, caption.background.timeout)
-  "{why} {confirmations(caption.resend.knowledge.confirmed_through, caption.confirmed_beyond())}"
+  "{reason(caption.number, caption.knowledge)} {confirmations(caption.knowledge.confirmed)}"
 }
 
-pub fn hidden(caption: Caption) -> Str { explain(caption.resend.truth, caption.is_loss_ahead) }
+pub fn hidden(caption: Caption) -> Str { explain(caption.truth, caption.is_loss_ahead) }
 
 // What the sender is said to know can't give away what it couldn't see, and the other half of the
 // caption never uses one truth's words for another.
 pub proof fn keeps_the_truth_apart(real: Caption, other: Truth, is_loss_ahead: Bool) {
-  spec imagined = Caption { ..real, resend: Resend { ..real.resend, truth: other }, is_loss_ahead }
+  spec imagined = Caption { ..real, truth: other, is_loss_ahead }
   claim heading(real) == heading(imagined) and knew(real) == knew(imagined)
-  claim if hidden(real) == hidden(imagined) { real.resend.truth == other }
+  claim if hidden(real) == hidden(imagined) { real.truth == other }
 }
 
-fn reason(resend: Resend, strategy: Strategy, timeout: Micros) -> Text {
-  overdue = resend.knowledge.overdue
-  if resend.follows_another() {
+fn reason(number: Int, knowledge: Knowledge) -> Text {
+  overdue = knowledge.overdue
+  if overdue != number {
     return "Piece {overdue} timed out, so every unconfirmed piece after it goes again too."
   }
 
-  consequence = match strategy {
+  consequence = match knowledge.strategy {
     :one_at_a_time => ""
     :resend_all => ", so it starts again from there"
     :resend_missing => ", so it repeats just that one"
   }
 
-  "No receipt for piece {overdue} came within {wording.time(timeout)}{consequence}."
+  "No receipt for piece {overdue} came within {wording.time(knowledge.timeout)}{consequence}."
 }
 
-fn confirmations(through: Int, beyond: [Int]) -> Text {
-  count = through + beyond.size
-  list = wording.piece_list(through, beyond)
+fn confirmations(confirmed: Confirmed) -> Text {
+  beyond = confirmed.beyond()
+  count = confirmed.through + beyond.size
+  list = wording.piece_list(confirmed.through, beyond)
   match count {
     0 => "Nothing was confirmed yet."
     1 => "Piece {list} was confirmed."

@@ -1,4 +1,6 @@
+import ./events { Resend }
 import ./helpers { Sample, scripted }
+import ./protocol { Strategy }
 import ./simulation
 
 fn captions_of(script: Str, strategy: Strategy, timeout_ms: Int = 300) -> List<Caption> {
@@ -77,14 +79,13 @@ test "a caption's words say just what its facts do" (sample: Sample, strategy: S
   run = simulation.simulate_strategy(sample.scenario(), strategy)
   explained = captions.for_run(run, sample.scenario())
   for index, event in run.events.filter(event => event.action is :resent(_)) {
-    :resent(Resend { number, knowledge, truth }) = event.action else panic("these are resends")
+    :resent(Resend { number, overdue, truth }) = event.action else panic("these are resends")
     caption = explained[index]
     expect heading(caption) == "Piece {number} goes again at {wording.time(event.at)}"
     expect meaning(hidden(caption)) == truth
 
     sentences = knew(caption)
     (why, some(known)) = sentences.cut_text(". ") else panic("there are two sentences")
-    overdue = knowledge.overdue
     silence = "No receipt for piece {number} came within {wording.time(sample.timeout)}"
     expect why == match strategy {
       :one_at_a_time => silence
@@ -93,8 +94,8 @@ test "a caption's words say just what its facts do" (sample: Sample, strategy: S
       :resend_all => "Piece {overdue} timed out, so every unconfirmed piece after it goes again too"
     }
 
-    confirmed =
-      List.filled_by(knowledge.confirmed_through, at => at + 1) + caption.confirmed_beyond()
+    facts = caption.knowledge.confirmed
+    confirmed = List.filled_by(facts.through, at => at + 1) + facts.beyond()
     expect pieces_named(known) == confirmed
     expect (known == "Nothing was confirmed yet.") == confirmed.is_empty()
     expect known.ends_with(" were confirmed.") == (confirmed.size > 1)

@@ -2,7 +2,6 @@
 import ./link { Trip }
 import ./protocol { Micros, Strategy }
 import ./receiver { Outcome }
-import ./sender { Knowledge }
 
 // What had really become of a piece when it was sent again. The sender can't tell these apart.
 pub type Truth =
@@ -12,10 +11,11 @@ pub type Truth =
   | receipt_lost
   | receipt_on_way
 
-pub data Resend { number: Int, knowledge: Knowledge, truth: Truth }
+// `overdue` is the piece whose timer ran out.
+pub data Resend { number: Int, overdue: Int, truth: Truth }
 
 // Whether it goes again because an earlier piece's timer ran out, and not its own.
-pub fn Resend.follows_another(self) -> Bool { @knowledge.overdue != @number }
+pub fn Resend.follows_another(self) -> Bool { @overdue != @number }
 
 // A bare Int here is a piece's number.
 pub type Action =

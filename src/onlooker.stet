@@ -5,7 +5,6 @@ import ./link { Passage, Trip, count_copies, got_through, latest }
 import ./protocol { Strategy }
 import ./receiver { Outcome }
 import ./scenario { Scenario }
-import ./sender { Knowledge }
 
 pub data Terms { scenario: Scenario, strategy: Strategy }
 
@@ -95,7 +94,7 @@ pub spec fn Past.bears_out(self, event: Event, terms: Terms) -> Bool {
         has_its_fate(trip, @receipts, terms) and @may_answer(trip.parcel.number, at, terms)
     }
     :resent(resend) => @has_reason_for(resend, at, terms)
-      and @is_known(resend.knowledge, at, terms)
+      and @has_confirmed_what_was_heard(at, terms)
       and @is_true(resend.truth, resend.number, at, terms)
     :arrived(number, outcome) => got_through(@envelopes, number, at - terms.scenario.delay)
       and outcome == @outcome_for(number, terms)
@@ -178,7 +177,7 @@ pub spec fn Past.is_oldest_unconfirmed(self, number: Int) -> Bool {
 }
 
 pub spec fn Past.has_reason_for(self, resend: Resend, at: Int, terms: Terms) -> Bool {
-  overdue = resend.knowledge.overdue
+  overdue = resend.overdue
   @due.has(resend.number)
     and terms.can_blame(overdue, resend.number)
     and went_unanswered(@envelopes, @receipts, overdue, at, terms)
@@ -209,12 +208,10 @@ pub spec fn was_heard_of(receipts: [Passage], piece: Int, by: Int, terms: Terms)
   }
 }
 
-// The sender is said to know of just the pieces whose receipts have reached it.
-pub spec fn Past.is_known(self, knowledge: Knowledge, at: Int, terms: Terms) -> Bool {
+// The pieces that a caption calls confirmed are just those whose receipts have reached the sender.
+pub spec fn Past.has_confirmed_what_was_heard(self, at: Int, terms: Terms) -> Bool {
   every piece: Int {
-    is_beyond = knowledge.confirmed_through < piece <= knowledge.sent_through
-    (1 <= piece <= knowledge.confirmed_through or (is_beyond and @confirmed.has(piece)))
-      == was_heard_of(@receipts, piece, at, terms)
+    @confirmed.has(piece) == was_heard_of(@receipts, piece, at, terms)
   }
 }
 

@@ -73,13 +73,15 @@ pub proof fn captions_name_what_was_heard(run: Run, scenario: Scenario, nth: Siz
   require is_faithful(run.events, terms)
 
   claim if captions.for_run(run, scenario).get(nth) is some(caption)
-      and caption.confirmed_beyond() returns beyond {
-    (1 <= piece <= caption.resend.knowledge.confirmed_through or beyond.has(piece))
-      == was_heard_of(add_up(run.events[..caption.place]).receipts, piece, caption.at, terms)
+      and caption.knowledge.confirmed.beyond() returns beyond {
+    confirmed = caption.knowledge.confirmed
+    receipts = add_up(run.events[..confirmed.events_seen]).receipts
+    (1 <= piece <= confirmed.through or beyond.has(piece))
+      == was_heard_of(receipts, piece, caption.at, terms)
   }
 
   if captions.for_run(run, scenario).get(nth) is some(caption) {
-    borne_out(run.events, terms, caption.place)
+    borne_out(run.events, terms, caption.knowledge.confirmed.events_seen)
   }
 }
 

@@ -10,16 +10,8 @@ pub type Slot =
   | due(overdue: Int)  // It has to go again, because the timer of the piece `overdue` ran out.
   | confirmed
 
-// What the sender knew as it sent a piece again. Which of the pieces between these two were
-// confirmed is in the events before it, since a list for each repeat could fill the memory.
-pub data Knowledge {
-  overdue: Int,            // the piece whose timer ran out
-  confirmed_through: Int,  // every piece up to this one was confirmed
-  sent_through: Int,       // and none after this one had left
-}
-
-// `knowledge` is none the first time that a piece is sent.
-pub data Departure { number: PieceNumber, envelope: Envelope, knowledge: Knowledge? }
+// `overdue` is the piece whose timer ran out, and is none the first time that a piece is sent.
+pub data Departure { number: PieceNumber, envelope: Envelope, overdue: Int? }
 
 pub type Sender {
   pub readonly strategy: Strategy,
@@ -193,19 +185,19 @@ pub fn Sender.send(edit self, now: Micros) -> Departure? {
       and @is_waiting(departure.number)
   }
 
-  // A piece only goes again when it's due, and then the sender says what it knew.
+  // A piece only goes again when it's due, and then the sender says why.
   claim if result is some(departure) {
     at = departure.number - 1
     if at < old @slots.size {
-      (old @slots)[at] is :due(_) and departure.knowledge is not none
+      (old @slots)[at] is :due(_) and departure.overdue is not none
     }
   }
 
   // It blames the very timer that made the piece due.
-  claim if result is some(departure) and departure.knowledge is some(known) {
+  claim if result is some(departure) and departure.overdue is some(overdue) {
     number = departure.number
-    (old @slots).get(number - 1) == Slot.due(known.overdue)
-      and (known.overdue == number or (@strategy is :resend_all and known.overdue < number))
+    (old @slots).get(number - 1) == Slot.due(overdue)
+      and (overdue == number or (@strategy is :resend_all and overdue < number))
   }
 
   // Sending confirms nothing.
@@ -222,13 +214,13 @@ pub fn Sender.send(edit self, now: Micros) -> Departure? {
 
   if now < @free_at { return none }
   at = try @next_to_send()
-  knowledge = if @slots.get(at) is some(:due(overdue)) { some(@knowledge(overdue)) } else { none }
+  overdue = if @slots.get(at) is some(:due(blamed)) { some(blamed) } else { none }
 
   waiting = Slot.waiting(now + @limits.timeout)
   if at < @slots.size { @slots[at] = waiting } else { @slots.push(waiting) }
   @free_at = now + @limits.gap
   envelope = Envelope { stamp: @limits.numbering.stamp(at + 1), text: @pieces[at] }
-  Departure { number: at + 1, envelope, knowledge }
+  Departure { number: at + 1, envelope, overdue }
 }
 
 // Returns the position of the oldest piece that's due, or else of a new one that fits the window.
@@ -241,10 +233,6 @@ fn Sender.next_to_send(self) -> Size? {
 
   has_room = @slots.size - @confirmed_through < @limits.window_for(@strategy)
   if has_room and @slots.size < @pieces.size { @slots.size } else { none }
-}
-
-fn Sender.knowledge(self, overdue: Int) -> Knowledge {
-  Knowledge { overdue, confirmed_through: @confirmed_through, sent_through: @slots.size }
 }
 
 // When the sender will next have something to do, if no receipt comes first. Ask after `send`.

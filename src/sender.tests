@@ -38,11 +38,10 @@ test "resending everything goes back to the overdue piece" {
 
   // A late receipt spares piece 2 its repeat.
   expect sender.hear(Receipt { stamp: 2 }) == [1, 2]
-  expect sender.send(110) == Departure {
-    number: 3,
-    envelope: Envelope { stamp: 3, text: "c" },
-    knowledge: Knowledge { overdue: 1, confirmed_through: 2, sent_through: 3 },
-  }
+  expect sender.send(110)
+    == Departure { number: 3, envelope: Envelope { stamp: 3, text: "c" }, overdue: 1 }
+
+  expect sender.confirmed_through == 2 and sender.slots.size == 3
 }
 
 test "resending what is missing repeats one piece, and its window waits for that piece" {
@@ -52,8 +51,8 @@ test "resending what is missing repeats one piece, and its window waits for that
   expect sender.hear(Receipt { stamp: 3 }).is_empty()
   expect sender.burst(50).is_empty()
   expect sender.check_timers(100) == [1]
-  expect sender.send(100)?.knowledge
-    == Knowledge { overdue: 1, confirmed_through: 0, sent_through: 3 }
+  expect sender.send(100)?.overdue == 1
+  expect sender.confirmed_through == 0 and sender.slots.size == 3
 
   expect sender.hear(Receipt { stamp: 2 }) == [2]
   expect sender.hear(Receipt { stamp: 1 }) == [1]

@@ -371,11 +371,11 @@ fn World.let_sender_send(edit self, now: Micros) {
   number = departure.number
 
   // Just the repeats are explained.
-  prove (departure.knowledge is none) == (latest(@envelopes.past, number) is none)
-  prove (departure.knowledge is none) == (count_copies(@envelopes.past, number) == 0)
-  if departure.knowledge is some(knowledge) {
+  prove (departure.overdue is none) == (latest(@envelopes.past, number) is none)
+  prove (departure.overdue is none) == (count_copies(@envelopes.past, number) == 0)
+  if departure.overdue is some(overdue) {
     truth = truth_about(number, @receiver, @envelopes, @receipts)
-    @history.add(now, :resent(Resend { number, knowledge, truth }))
+    @history.add(now, :resent(Resend { number, overdue, truth }))
   }
 
   @history.add(now, :sent(@envelopes.put(now, number, departure.envelope)))

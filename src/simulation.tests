@@ -163,7 +163,7 @@ fn conduct(run: Run, end: Kind, before: Micros) -> List<Text> {
   run.events.filter(event => event.at < before).filter_map(event => {
     deed: (Kind, Text) = match event.action {
       :sent(trip) => (trip.parcel.kind, "{trip.parcel}")
-      :resent(resend) => (:envelope, "{resend.knowledge}")
+      :resent(resend) => (:envelope, "{resend.overdue} is overdue")
       :confirmed(_) | :fell_due(_) | :window_moved(_) => (:envelope, "{event.action}")
       :arrived(_, _) | :delivered(_) => (:receipt, "{event.action}")
     }
@@ -204,7 +204,8 @@ test "the facts behind each caption agree with what crossed the link" (
   run = simulate_strategy(sample.scenario(), strategy)
   log = log_of(run)
   for caption in captions.for_run(run, sample.scenario()) {
-    (event, resend) = (run.events[caption.place], caption.resend)
+    knowledge = caption.knowledge
+    event = run.events[knowledge.confirmed.events_seen]
     landed_if_left_by = event.at - sample.delay
 
     // When the receipts for each piece left, of those that get through.
@@ -218,9 +219,8 @@ test "the facts behind each caption agree with what crossed the link" (
         .map(each => each.at)
     })
 
-    knowledge = resend.knowledge
     for number in 1..=sample.piece_count {
-      is_named = number <= knowledge.confirmed_through or caption.confirmed_beyond().has(number)
+      is_named = number <= knowledge.confirmed.through or knowledge.confirmed.beyond().has(number)
       expect is_named == receipts[number].any(at => at <= landed_if_left_by)
     }
 
@@ -233,16 +233,16 @@ test "the facts behind each caption agree with what crossed the link" (
         and receipts[each.number].all(at => at + sample.delay > deadline)
     })
 
-    copies = earlier.filter(each => each.number == resend.number)
+    copies = earlier.filter(each => each.number == caption.number)
     last = copies[copies.size - 1]
     was_kept = run.events.any(other => {
       other.at <= event.at
         and other.action is :arrived(number, :delivered | :held)
-        and number == resend.number
+        and number == caption.number
     })
 
     expected: Truth = if was_kept {
-      if receipts[resend.number].any(at => at <= event.at) {
+      if receipts[caption.number].any(at => at <= event.at) {
         :receipt_on_way
       } else {
         :receipt_lost
@@ -255,7 +255,7 @@ test "the facts behind each caption agree with what crossed the link" (
       :envelope_discarded
     }
 
-    expect resend.truth == expected
+    expect caption.truth == expected
   }
 }
 
