@@ -7,6 +7,7 @@ import ./scenario { Scenario }
 
 // Its words are only made when they're asked for, since all of a run's can come to gigabytes.
 pub data Caption {
+  nth: Int,  // which of its run's repeats it explains, counting from 1
   at: Micros,
   number: Int,  // the piece that goes again
   knowledge: Knowledge,
@@ -19,7 +20,7 @@ pub fn for_run(run: Run, scenario: Scenario) -> List<Caption> {
   claim result.map(caption => caption.at)
     == run.events.filter(event => event.action is :resent(_)).map(event => event.at)
 
-  claim every caption in result { caption.is_true_to(run.events) }
+  claim every at, caption in result { caption.nth == at + 1 and caption.is_true_to(run.events) }
 
   (strategy, timeout) = (run.strategy, scenario.limits.timeout)
   var captions = List<Caption>(), confirmed = Confirmed.at_start(run.events, scenario.pieces.size)
@@ -29,6 +30,7 @@ pub fn for_run(run: Run, scenario: Scenario) -> List<Caption> {
     if event.action is :resent(resend) {
       earlier = run.events[..index]
       captions.push(Caption {
+        nth: captions.size + 1,
         at: event.at,
         number: resend.number,
         knowledge: Knowledge { strategy, timeout, overdue: resend.overdue, confirmed },

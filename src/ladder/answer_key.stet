@@ -25,14 +25,10 @@ pub fn write(scenario: Scenario, runs: [Run], cut: Micros?, byte_limit: Size = m
   for run in runs {
     ladder = Ladder.of(run, scenario).cut_after(cut)
     draft.add(report.section_title(ladder.strategy))
-    var repeats = 0
     for happening in ladder.happenings {
       words = describe(happening.deed, ladder.strategy, scenario.limits.numbering)
       draft.add("  {wording.time(happening.at)}: {words}\n")
-      if happening.deed.is_repeat() {
-        draft.add(report.explanation(ladder.captions[repeats]))
-        repeats += 1
-      }
+      if ladder.caption_of(happening) is some(caption) { draft.add(report.explanation(caption)) }
     }
   }
 

@@ -18,9 +18,9 @@ pub type Deed =
   | receipt_arrived(number: Int, confirmed: List<Int>)
   | timed_out(number: Int)
 
-pub data Happening { at: Micros, deed: Deed }
+// Only a repeat has a `caption_index`, which is into its ladder's captions.
+pub data Happening { at: Micros, deed: Deed, caption_index: Size? = none }
 
-// The nth caption explains the nth repeat.
 pub type Ladder {
   pub readonly strategy: Strategy,
   pub readonly numbering: Numbering,
@@ -36,6 +36,10 @@ pub fn Ladder.of(run: Run, scenario: Scenario) -> Ladder {
     happenings: happenings(run.events, scenario),
     captions: captions.for_run(run, scenario),
   }
+}
+
+pub fn Ladder.caption_of(self, happening: Happening) -> read Caption? {
+  @captions[try happening.caption_index]
 }
 
 // A cut keeps all that happens up to and at its instant.
@@ -107,7 +111,7 @@ fn happenings(events: [Event], scenario: Scenario) -> List<Happening> {
   claim every each in result { audit.is_credited_truly(each, events) }
 
   (delivered, confirmed) = progress(events)
-  var found = List<Happening>(), last_left = Map<Int, Micros>()
+  var found = List<Happening>(), last_left = Map<Int, Micros>(), repeats = 0
   for index, event in events {
     invariant audit.has_the_departures(found, events[..index])
     invariant audit.has_the_losses(found, events[..index], scenario.delay)
@@ -123,7 +127,13 @@ fn happenings(events: [Event], scenario: Scenario) -> List<Happening> {
       :sent(trip) => {
         parcel = trip.parcel
         gone_at = at + trip.time_in_view(scenario.delay)
-        found.push(Happening { at, deed: :left(trip) })
+        var departure = Happening { at, deed: :left(trip) }
+        if departure.deed.is_repeat() {
+          departure.caption_index = repeats
+          repeats += 1
+        }
+
+        found.push(departure)
         if parcel.kind is :envelope { last_left[parcel.number] = at }
 
         // An envelope's arrival is an event of its own, but a receipt's isn't.

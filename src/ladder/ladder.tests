@@ -51,8 +51,24 @@ test "no two happenings tie, and each piece is delivered and confirmed once" (
   expect delivered == all and confirmed.sorted() == all
 }
 
-test "each repeat has its caption" (sample: Sample, strategy: Strategy) {
+test "each repeat has its own caption, and nothing else has any" (
+  sample: Sample,
+  strategy: Strategy,
+) {
   whole = ladder(sample.scenario(), strategy)
   expect whole.happenings.filter(each => each.deed.is_repeat()).map(each => each.at)
     == whole.captions.map(caption => caption.at)
+
+  var repeats = 0
+  for happening in whole.happenings {
+    if happening.deed is :left(Trip { parcel, .. })
+        and parcel.kind is :envelope
+        and parcel.copy_number > 1 {
+      repeats += 1
+      expect whole.caption_of(happening) is some(caption)
+        and (caption.nth, caption.at, caption.number) == (repeats, happening.at, parcel.number)
+    } else {
+      expect whole.caption_of(happening) is none
+    }
+  }
 }

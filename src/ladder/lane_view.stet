@@ -1,6 +1,7 @@
 // One strategy's ladder. From the left, it has the labels of the timeouts and of the envelopes, the
 // sender's line, the arrows, the receiver's line, and its answers.
 import markup
+import ../captions { Caption }
 import ../link { Trip }
 import ../losses { Kind }
 import ../protocol { Micros, Strategy }
@@ -48,25 +49,25 @@ table letter(strategy: Strategy) -> Str {
   :resend_missing => "C"
 }
 
-// Names the caption of a strategy's nth repeat.
-pub fn reference(strategy: Strategy, nth: Int) -> Text { "[{letter(strategy)}{nth}]" }
+// What a repeat's label calls its caption, as in "[B2]".
+pub fn reference(caption: Caption) -> Text { "[{letter(caption.knowledge.strategy)}{caption.nth}]" }
 
 fn labels(ladder: Ladder, strip: Strip) -> List<Label> {
-  var found = List<Label>(), repeats = 0, latest_outcome: Outcome? = none
+  var found = List<Label>(), latest_outcome: Outcome? = none
   for happening in ladder.happenings {
     at = happening.at
     match (strip, happening.deed) {
       (:timeouts, :timed_out(number)) =>
         found.push(Label { at, kind: "timeout", symbol: marks.hourglass, words: "{number}" })
-      (:envelopes, :left(trip)) if happening.deed.is_repeat() => {
-        repeats += 1
-        number = wording.envelope_label(ladder.numbering, trip.parcel.number)
-        words = "{number} {reference(ladder.strategy, repeats)}"
-        found.push(Label { at, kind: "departure", words, is_bold: true })
-      }
       (:envelopes, :left(trip)) if trip.parcel.kind is :envelope => {
-        words = wording.envelope_label(ladder.numbering, trip.parcel.number)
-        found.push(Label { at, kind: "departure", words })
+        number = wording.envelope_label(ladder.numbering, trip.parcel.number)
+        found.push(
+          if ladder.caption_of(happening) is some(caption) {
+            Label { at, kind: "departure", words: "{number} {reference(caption)}", is_bold: true }
+          } else {
+            Label { at, kind: "departure", words: number }
+          }
+        )
       }
       (:answers, :envelope_arrived(_, outcome, _)) => latest_outcome = outcome
       (:answers, :left(trip)) if trip.parcel.kind is :receipt => {

@@ -66,8 +66,8 @@ pub fn key(edit draft: Draft, top: Int, width: Int) -> Int {
 // Those after the cut are left out, but keep their room.
 pub fn all_captions(edit draft: Draft, ladder: Ladder, top: Int, width: Int, cut: Micros?) -> Int {
   var y = top
-  for index, caption in ladder.captions {
-    reference = lane_view.reference(ladder.strategy, index + 1)
+  for caption in ladder.captions {
+    reference = lane_view.reference(caption)
     indent = room_for(reference) + 6
     rows = caption_rows(caption, width - 2 * page_margin - indent)
     if is_shown(caption.at, cut) {
