@@ -38,7 +38,7 @@ class Tab:
     def open(self, svg, width=1920, height=1080):
         """Opens a picture as a file of its own, in a window of this size."""
         path = pathlib.Path(self.folder, f"{self.count}.svg")
-        path.write_bytes(svg)
+        path.write_bytes(svg.encode())
         self.call("Emulation.setDeviceMetricsOverride", width=width, height=height, deviceScaleFactor=1, mobile=False)
         self.send("Page.navigate", url=path.as_uri())
         while self.receive().get("method") != "Page.loadEventFired" or self.run("location.href") != path.as_uri():

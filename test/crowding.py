@@ -1,10 +1,9 @@
 #!/usr/bin/env python3
 """Plays crowded lessons in Chromium, and checks that each number in flight can be read whole."""
-import os
 import random
-import subprocess
 
 import chromium
+import program
 from player import Film
 
 MESSAGE = "Meet me by the old oak."
@@ -28,9 +27,7 @@ NUMBERS = """
 
 
 def open_lesson(tab, message, options):
-    arguments = [*options.split(), "--", message]
-    print(options)
-    svg = subprocess.run([os.environ["PROGRAM"], *arguments], check=True, capture_output=True).stdout
+    svg = program.output(message, options)
     tab.open(svg)
 
     # Measure it at a pixel to a unit, since a tall one is shrunk to the window.

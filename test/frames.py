@@ -2,21 +2,16 @@
 """Plays the built program's SVG, and checks every frame that a viewer would see: that it keeps the
 rules, and that it shows just what a plain model has at the time on the picture's own clock."""
 import itertools
-import os
 import re
-import subprocess
 
 import model
-from player import Film, seeded_losses
+from lesson import Lesson
+from player import Film
 
 WHITE, BLUE, RED, AMBER, GREEN = "#ffffff", "#dbeafe", "#ffd9d4", "#ffe9b0", "#d3f3dd"
 GLOW = "#fff3cf"
 NEAR_END, FAR_END = 520, 920
 OPENING_SECONDS, CROSSING_SECONDS = 1.5, 1.6
-
-
-def output(*arguments):
-    return subprocess.run([os.environ["PROGRAM"], *arguments], check=True, capture_output=True).stdout
 
 
 class Frame:
@@ -292,9 +287,8 @@ def check_legend(picture):
         assert word in meanings[fill]
 
 
-def check_against_model(film, frames, settings, transcript):
-    runs = [model.Run(settings, strategy) for strategy in settings.strategies]
-    heading, table, *sections = transcript.split("\n\n")
+def check_against_model(film, frames, lesson):
+    settings, runs, heading = lesson.settings, lesson.runs, lesson.heading
     window = 1 if settings.strategies == [model.ONE_AT_A_TIME] else settings.window
     assert figures(heading)[:4] == [len(settings.pieces), settings.delay, settings.timeout, window]
     assert re.findall(r"window \d+, (\d+)-bit numbers, ", heading) == ([str(settings.bits)] if settings.bits else [])
@@ -305,10 +299,10 @@ def check_against_model(film, frames, settings, transcript):
         assert frame.settings == heading
         check_pace(frame, runs)
 
-    for at, (run, row, section) in enumerate(zip(runs, table.splitlines()[1:], sections, strict=True)):
+    for at, (run, row, section) in enumerate(zip(runs, lesson.table.splitlines()[1:], lesson.sections, strict=True)):
         assert row.startswith(run.title) and section.startswith(run.title)
         assert figures(row) == [run.delivered_at, run.confirmed_at, *run.counts_at(run.ended_at)]
-        captions = [" ".join(each.split()) for each in re.findall(r"Piece \d+ goes again at .*\n.*\n.*", section)]
+        captions = [" ".join(each.split()) for each in lesson.captions[at]]
         assert len(captions) == len(run.repeats)
         lanes = [frame.lanes[at] for frame in frames]
         check_wrecks(lanes, frames, run)
@@ -325,27 +319,21 @@ def check_against_model(film, frames, settings, transcript):
 
 
 def check(message, options, shown=None):
-    arguments = [*options.split(), "--", message]
-    print(arguments)
-    svg = output(*arguments)
-    assert svg == output(*arguments)
+    lesson = Lesson(message, options, shown)
+    settings, svg = lesson.settings, lesson.output()
+    assert svg == lesson.output()
     film = Film(svg)
-    settings = model.Settings(shown or message, options.split())
-    if settings.is_seeded:
-        settings.lost = seeded_losses(Film(output(*model.without_bits(options).split(), "--", message)))
     frames = play(film, settings.speed)
-    transcript = output("--text", *arguments).decode()
-    check_against_model(film, frames, settings, transcript)
+    check_against_model(film, frames, lesson)
     check_legend(film.still())
 
-    heading, _, *sections = transcript.split("\n\n")
-    window = int(re.search(r"window (\d+)", heading)[1])
+    window = int(re.search(r"window (\d+)", lesson.heading)[1])
     pictures = [frame.picture for frame in frames] + [film.still()]
     lanes = list(zip(*(map(Lane, picture.of_kind("lane")) for picture in pictures)))
-    assert len(lanes) == len(sections) == len(frames[0].race) == len(settings.strategies)
+    assert len(lanes) == len(lesson.sections) == len(frames[0].race) == len(settings.strategies)
     windows = [1 if strategy == model.ONE_AT_A_TIME else window for strategy in settings.strategies]
-    for (*played, still), allowed, section in zip(lanes, windows, sections):
-        headings = re.findall(r"Piece \d+ goes again at .*", section)
+    for (*played, still), allowed, captions in zip(lanes, windows, lesson.captions):
+        headings = [caption.splitlines()[0] for caption in captions]
         check_rules(played, still, shown or message, allowed, headings, settings.stamp)
 
 
@@ -363,7 +351,7 @@ for names in [*model.NAMES, "selective-repeat,Go-Back-N", "selective-repeat,stop
 for seed in range(3):
     check("Random losses", f"--seed {seed} --loss 30")
 
-# Short numbers, with the widest windows that they allow. A seed's losses are read from a run without them.
+# Short numbers, with the widest windows that they allow.
 check("Alternate", "--bits 1 --only stop-and-wait --lose 2,r3 --timeout 150ms")
 check("Meet me by the old oak.", "--bits 2 --window 3 --only go-back-N --lose 1,r3,r4,6")
 check("abcdef", "--bits 2 --window 2 --seed 3 --loss 30")

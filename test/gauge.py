@@ -4,6 +4,8 @@ import pathlib
 import subprocess
 import time
 
+import program
+
 MOST_MEMORY = 1_500_000_000
 MOST_OUTPUT = 250_000_000
 
@@ -16,7 +18,7 @@ def run(message, options):
     """Returns the exit code, the output and standard error. A run that takes too much memory is stopped."""
     print(len(message), options, end=": ", flush=True)
     with open("output", "wb") as output, open("error", "wb") as error:
-        child = subprocess.Popen([os.environ["PROGRAM"], *options.split(), "--", message], stdout=output, stderr=error)
+        child = subprocess.Popen(program.command(message, options), stdout=output, stderr=error)
     while not (ended := os.wait4(child.pid, os.WNOHANG))[0]:
         resident_pages = int(pathlib.Path(f"/proc/{child.pid}/statm").read_text().split()[1])
         if resident_pages * os.sysconf("SC_PAGE_SIZE") > MOST_MEMORY:

@@ -3,14 +3,12 @@
 their answer keys have just what a plain model has. frames.py holds the animation to the same model."""
 import itertools
 import math
-import os
 import random
 import re
-import subprocess
 import xml.etree.ElementTree as tree
 
 import model
-from player import Film, seeded_losses
+from lesson import Lesson
 
 FIRST_LESSON = "Meet me by the old oak.", "--lose 2,r5,7"
 LONGEST = model.micros("100h")
@@ -19,11 +17,6 @@ OUTCOMES = {"delivered": "delivered", "held": "waits", "discarded": "thrown away
 # Helvetica's widths, in thousandths of the font's size. Any other character is taken as a digit's.
 WIDTHS = {"'": 191, "ijl": 222, " ,.:ftI[]": 278, "r-": 333, "cksvxyz": 500, "LT": 611, "ABEPS": 667, "wCDNR": 722}
 WIDTHS |= {"O": 778, "m": 833, "%": 889, "W": 944, "@": 1015}
-
-
-def retries(*arguments):
-    done = subprocess.run([os.environ["PROGRAM"], *arguments], check=True, capture_output=True)
-    return done.stdout.decode(), done.stderr.decode()
 
 
 class Shape:
@@ -213,17 +206,17 @@ def outline(shape):
     return shape.tag, shape.attributes, shape.words, [outline(child) for child in shape.children]
 
 
-def check_cut(arguments, until, whole, key):
+def check_cut(lesson, until, whole, key):
     """Holds a cut ladder, in both forms, to the whole one."""
-    options = ["--ladder", "--until", f"{until}us", *arguments]
+    options = f"--ladder --until {until}us"
     heading, table, *sections = key.split("\n\n")
     kept = [heading]
     for section in sections:
         title, *entries = re.split(r"\n(?=  \d)", section.rstrip())
         kept.append("\n".join([title, *(each for each in entries if model.micros(each.split(":")[0].strip()) <= until)]))
-    assert retries("--text", *options) == ("\n\n".join(kept) + "\n", "")
+    assert lesson.run(f"{options} --text") == ("\n\n".join(kept) + "\n", "")
 
-    svg, error = retries(*options)
+    svg, error = lesson.run(options)
     cut = Picture(svg)
     assert error == f"{heading}\n\n{table}\n" and cut.attributes == whole.attributes
 
@@ -251,26 +244,20 @@ def check_cut(arguments, until, whole, key):
 
 
 def check(message, options):
-    arguments = [*options.split(), "--", message]
-    print(arguments)
-    settings = model.Settings(message, options.split())
-    _, comparison = retries(*arguments)
-    if settings.is_seeded:
-        settings.lost = seeded_losses(Film(retries(*model.without_bits(options).split(), "--", message)[0]))
-    runs = [model.Run(settings, strategy) for strategy in settings.strategies]
-    heading, table, *transcripts = retries("--text", *arguments)[0].split("\n\n")
-    captions = [re.findall(r"Piece \d+ goes again at .*\n.*\n.*", section) for section in transcripts]
+    lesson = Lesson(message, options)
+    settings, runs, captions = lesson.settings, lesson.runs, lesson.captions
+    _, comparison = lesson.run()
 
-    key, error = retries("--ladder", "--text", *arguments)
+    key, error = lesson.run("--ladder --text")
     assert key.startswith(comparison + "\n") and error == ""
     for section, run, explained in zip(key.split("\n\n")[2:], runs, captions, strict=True):
         check_answer_key(section, run, explained)
 
-    svg, error = retries("--ladder", *arguments)
-    assert error == comparison and retries("--ladder", "--speed", "7", *arguments)[0] == svg
+    svg, error = lesson.run("--ladder")
+    assert error == comparison and lesson.output("--ladder --speed 7") == svg
     assert "<animate" not in svg
     picture, referred = Picture(svg), []
-    assert " ".join(each.reading() for each in picture.of_kind("settings")) == heading
+    assert " ".join(each.reading() for each in picture.of_kind("settings")) == lesson.heading
     check_scale(picture, runs)
     check_page(picture)
     for lane, titles, run, explained in zip(picture.lanes, picture.of_kind("titles"), runs, captions, strict=True):
@@ -285,7 +272,8 @@ def check(message, options):
     assert all(each.x in lines for each in picture.of_kind("envelope", "receipt", "timeout", "departure", "answer"))
     assert [caption.reading() for caption in picture.of_kind("caption")] == referred
     assert len({caption.split()[0] for caption in referred}) == len(referred)
-    assert [row.reading().split() for row in picture.of_kind("row")] == [row.split() for row in table.splitlines()]
+    rows = [row.split() for row in lesson.table.splitlines()]
+    assert [row.reading().split() for row in picture.of_kind("row")] == rows
     assert all(text.y > picture.ticks[-1][1] for each in picture.of_kind("caption", "row") for text in each.texts())
 
     # Cuts at, and just either side of, some happenings, and long after the last.
@@ -293,7 +281,7 @@ def check(message, options):
     chosen = random.Random(options).sample(times, 2)
     for until in [1, *(at + shift * max(1, settings.delay // 9) for at in chosen for shift in (-1, 0, 1)), LONGEST]:
         if 1 <= until <= LONGEST:
-            check_cut(arguments, until, picture, key)
+            check_cut(lesson, until, picture, key)
     return picture
 
 
@@ -316,7 +304,7 @@ check("abcdefgh", "--only stop-and-wait --lose " + ",".join(f"{n}@{nth}" for n i
 for timeout in (450, 451):
     check("ab", f"--lose 1 --timeout {timeout}ms --only stop-and-wait")
 
-# Short numbers, with the widest windows that they allow. A seed's losses are read from a run without them.
+# Short numbers, with the widest windows that they allow.
 check(FIRST_LESSON[0], FIRST_LESSON[1] + " --bits 1 --only stop-and-wait")
 check(FIRST_LESSON[0], "--piece 2 --bits 3 --window 7 --gap 10ms --lose 1,r0,r7,9 --only go-back-N")
 check(FIRST_LESSON[0], "--piece 1 --bits 4 --window 8 --gap 10ms --seed 2")

@@ -1,20 +1,17 @@
 #!/usr/bin/env python3
 """Opens ladders in Chromium, and checks that they can be read there."""
 import base64
-import os
 import random
 import re
-import subprocess
 
 import chromium
+import program
 
 MESSAGE = "Meet me by the old oak."
 
 
 def ladder(message, options):
-    arguments = [*options.split(), "--ladder", "--", message]
-    print(arguments)
-    return subprocess.run([os.environ["PROGRAM"], *arguments], check=True, capture_output=True).stdout
+    return program.output(message, f"{options} --ladder")
 
 
 def check_type(tab):

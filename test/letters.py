@@ -2,20 +2,17 @@
 """Checks the receiver's text as Chromium draws it, since a font may join letters that the file keeps apart."""
 import itertools
 import json
-import os
 import random
-import subprocess
 
 import chromium
+import program
 from player import Film
 
 GREEN = "#d3f3dd"
 
 
 def open_lesson(tab, message, options):
-    arguments = [*options.split(), "--", message]
-    print(arguments)
-    svg = subprocess.run([os.environ["PROGRAM"], *arguments], check=True, capture_output=True).stdout
+    svg = program.output(message, options)
     tab.open(svg, 1440, 1200)
     return Film(svg)
 

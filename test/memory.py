@@ -1,5 +1,6 @@
 #!/usr/bin/env python3
-"""Checks that the largest lessons are answered or refused within 1.5 GB."""
+"""Checks that the largest lessons are answered or refused within 1.5 GB. The slowest are in wide_window.py, only so
+that the two scripts can run side by side, and neither takes a minute."""
 from gauge import answer_or_refuse, words
 
 # Each thing that can grow with a lesson, near a limit, in every form. A cut can be small when the whole is vast.

@@ -1,5 +1,6 @@
 #!/usr/bin/env python3
-"""Checks that lessons with very wide windows are answered or refused within 1.5 GB."""
+"""Checks that lessons with very wide windows are answered or refused within 1.5 GB. They're apart from memory.py's
+only so that the two scripts can run side by side, and neither takes a minute."""
 import hashlib
 
 from gauge import answer_or_refuse, words
