@@ -3,6 +3,7 @@
 rules, and that it shows just what a plain model has at the time on the picture's own clock."""
 import itertools
 import re
+from fractions import Fraction
 
 import model
 from lesson import Lesson
@@ -242,13 +243,15 @@ def check_caption(lane, frame, run, captions):
 def check_race(row, frame, run, last_time):
     bar, *ticks = row.of_tag("rect")
     title, *finish, counts = row.texts()
-    is_done, scale = frame.time >= run.confirmed_at, 780 / last_time
+    is_done, scale = frame.time >= run.confirmed_at, Fraction(780, last_time)
     assert title == run.title and figures(counts) == run.counts_at(frame.time)
     assert re.fullmatch(r"\d+ envelopes?, \d+ repeats?, \d+ wasted", counts)
     assert abs(bar.width - scale * min(frame.time, run.confirmed_at)) < 0.1 and bar.fill == (GREEN if is_done else BLUE)
     assert [model.micros(each) for each in finish] == [run.confirmed_at] * is_done
     for tick, repeat in zip(ticks, [each for each in run.repeats if each.left_at <= frame.time], strict=True):
-        assert abs(tick.x + tick.width / 2 - bar.x - scale * repeat.left_at) <= 0.5
+        # This is in fractions, since a float's rounding could add to the half unit that a tick may be off.
+        drawn_at = Fraction(tick.x + tick.width / 2 - bar.x)
+        assert abs(drawn_at - scale * repeat.left_at) <= Fraction(1, 2)
 
 
 def is_quiet(runs, time):
@@ -356,6 +359,9 @@ check("Alternate", "--bits 1 --only stop-and-wait --lose 2,r3 --timeout 150ms")
 check("Meet me by the old oak.", "--bits 2 --window 3 --only go-back-N --lose 1,r3,r4,6")
 check("abcdef", "--bits 2 --window 2 --seed 3 --loss 30")
 check("ab", "--bits 16 --lose 1,r0")
+
+# A repeat's time falls exactly between two units of the race, so its tick is half a unit off.
+check("abcdefg", "--window 6 --lose r6x3,r1")
 
 # Repeats leave at each stage of a lost parcel's way, and just as it gets to the middle.
 for timeout in range(1, 11):
