@@ -7,6 +7,9 @@ pub type Kind = envelope | receipt
 // The copies of a parcel are counted from 1.
 pub data Parcel { kind: Kind, number: Int, copy_number: Int }
 
+// A receipt is never a repeat, even if one like it went before.
+pub fn Parcel.is_repeat(self) -> Bool { @kind is :envelope and @copy_number > 1 }
+
 // One entry of a script, which loses the copies from `first` to `last` of one parcel.
 pub data Entry { kind: Kind, number: Int, first: Int, last: Int }
 

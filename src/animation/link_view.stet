@@ -94,7 +94,7 @@ fn flight(stage: Stage, strategy: Strategy, left_at: Micros, trip: Trip, y: Int)
   (from, to, shape) = match parcel.kind {
     :envelope => {
       piece = piece_label(0, -19, stage.scenario.pieces[parcel.number - 1])
-      hue: Hue = if parcel.copy_number > 1 { :red } else { :blue }
+      hue: Hue = if parcel.is_repeat() { :red } else { :blue }
       (near_end, far_end, Html.join([envelope(words, hue), piece]))
     }
     :receipt => (far_end, near_end, receipt(words))

@@ -41,7 +41,7 @@ fn histories(run: Run, piece_count: Size) -> List<List<Change>> {
   for event in run.events {
     (number, state) = match event.action {
       :sent(trip) if trip.parcel.kind is :envelope =>
-        (trip.parcel.number, if trip.parcel.copy_number == 1 { State.sent } else { State.resent })
+        (trip.parcel.number, if trip.parcel.is_repeat() { State.resent } else { State.sent })
       :fell_due(due) => (due, State.due)
       :confirmed(confirmed) => (confirmed, State.confirmed)
       else => continue
@@ -104,7 +104,7 @@ fn unconfirmed_count(stage: Stage, run: Run) -> Html {
   var remarks = List<(Seconds, Html)>(), count = 0
   for event in run.events {
     count += match event.action {
-      :sent(trip) if trip.parcel.kind is :envelope and trip.parcel.copy_number == 1 => 1
+      :sent(trip) if trip.parcel.kind is :envelope and not trip.parcel.is_repeat() => 1
       :confirmed(_) => -1
       else => continue
     }

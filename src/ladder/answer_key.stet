@@ -38,7 +38,7 @@ pub fn write(scenario: Scenario, runs: [Run], cut: Micros?, byte_limit: Size = m
 fn describe(deed: Deed, strategy: Strategy, numbering: Numbering) -> Text {
   match deed {
     :left(trip) => {
-      verb = if deed.is_repeat() { "leaves again" } else { "leaves" }
+      verb = if trip.parcel.is_repeat() { "leaves again" } else { "leaves" }
       "{name(trip.parcel.kind, trip.parcel.number, strategy, numbering)} {verb}"
     }
     :lost(parcel) => "{name(parcel.kind, parcel.number, strategy, numbering)} is lost"

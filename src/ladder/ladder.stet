@@ -84,10 +84,6 @@ pub fn flight(left_at: Micros, trip: Trip, delay: Interval, cut: Micros?) -> (Mi
 
 pub fn Deed.sends(self, kind: Kind) -> Bool { self is :left(trip) and trip.parcel.kind == kind }
 
-pub fn Deed.is_repeat(self) -> Bool {
-  self is :left(trip) and trip.parcel.kind is :envelope and trip.parcel.copy_number > 1
-}
-
 // The order within an instant.
 fn Deed.rank(self) -> Int {
   match self {
@@ -128,7 +124,7 @@ fn happenings(events: [Event], scenario: Scenario) -> List<Happening> {
         parcel = trip.parcel
         gone_at = at + trip.time_in_view(scenario.delay)
         var departure = Happening { at, deed: :left(trip) }
-        if departure.deed.is_repeat() {
+        if parcel.is_repeat() {
           departure.caption_index = repeats
           repeats += 1
         }

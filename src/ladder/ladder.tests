@@ -56,9 +56,6 @@ test "each repeat has its own caption, and nothing else has any" (
   strategy: Strategy,
 ) {
   whole = ladder(sample.scenario(), strategy)
-  expect whole.happenings.filter(each => each.deed.is_repeat()).map(each => each.at)
-    == whole.captions.map(caption => caption.at)
-
   var repeats = 0
   for happening in whole.happenings {
     if happening.deed is :left(Trip { parcel, .. })
@@ -71,4 +68,6 @@ test "each repeat has its own caption, and nothing else has any" (
       expect whole.caption_of(happening) is none
     }
   }
+
+  expect whole.captions.size == repeats
 }

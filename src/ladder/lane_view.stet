@@ -96,7 +96,7 @@ pub fn Lane.draw(self, edit draft: Draft, whole: Ladder, scale: Scale, cut: Micr
   draft.add_markup(@titles(ladder.strategy))
   for happening in ladder.happenings {
     :left(trip) = happening.deed else continue
-    draft.add_markup(@arrow(happening.at, trip, happening.deed.is_repeat(), scale, cut))
+    draft.add_markup(@arrow(happening.at, trip, scale, cut))
   }
 
   // A leader may have to pass behind other labels, so the leaders all come first.
@@ -127,14 +127,7 @@ fn Lane.titles(self, strategy: Strategy) -> Html {
 }
 
 // Every arrow has the same slope, so it doesn't show its fate before its end.
-fn Lane.arrow(
-  self,
-  left_at: Micros,
-  trip: Trip,
-  is_repeat: Bool,
-  scale: Scale,
-  cut: Micros?,
-) -> Html {
+fn Lane.arrow(self, left_at: Micros, trip: Trip, scale: Scale, cut: Micros?) -> Html {
   kind = trip.parcel.kind
   (start, across) = match kind {
     :envelope => (@sender_x(), F64(@span))
@@ -155,7 +148,7 @@ fn Lane.arrow(
     class_of(kind),
     F64(start),
     F64(@top) + scale.depth(left_at),
-    "{marks.shaft(kind, is_repeat, x, y)}{end}",
+    "{marks.shaft(kind, trip.parcel.is_repeat(), x, y)}{end}",
   )
 }
 
