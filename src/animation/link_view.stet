@@ -5,7 +5,7 @@ import ../events { Run }
 import ../link { Trip }
 import ../losses { Kind, Parcel }
 import ../protocol { Micros, Strategy }
-import ../stagger
+import ../stagger { Stagger }
 import ../svg { bold }
 import ../wording
 import ./pacing { Seconds }
@@ -26,23 +26,26 @@ const most_gaps = 10
 // Returns the drawing, and how far down it reaches.
 pub fn draw(stage: Stage, run: Run) -> (Html, Int) {
   envelopes = plan_rows(stage, run, :envelope, first_row, envelope_pitch)
-  receipts = plan_rows(stage, run, :receipt, envelopes.last_y() + 42, receipt_pitch)
-  var parts =
-    envelopes.tracks(near_end - 30, far_end + 30) + receipts.tracks(far_end + 30, near_end - 30)
+  receipts = plan_rows(stage, run, :receipt, envelopes.last_position() + 42, receipt_pitch)
+  var parts = envelopes.positions().map(y => track(y, near_end - 30, far_end + 30))
+    + receipts.positions().map(y => track(y, far_end + 30, near_end - 30))
 
   for event in run.events {
     :sent(trip) = event.action else continue
-    y = if trip.parcel.kind is :envelope { envelopes.y(event.at) } else { receipts.y(event.at) }
+    y = if trip.parcel.kind is :envelope {
+      envelopes.position(event.at)
+    } else {
+      receipts.position(event.at)
+    }
+
     parts.push(flight(stage, run.strategy, event.at, trip, y))
   }
 
-  (Html.join(parts), receipts.last_y() + wreck_radius)
+  (Html.join(parts), receipts.last_position() + wreck_radius)
 }
 
-// Where the parcels of one kind fly. Each keeps to the row that it has for the time when it left.
-data Rows { by_time: Map<Micros, Int>, count: Int, top: Int, pitch: Int }
-
-fn plan_rows(stage: Stage, run: Run, kind: Kind, top: Int, pitch: Int) -> Rows {
+// Each parcel of one kind keeps to the row that it has for the time when it left.
+fn plan_rows(stage: Stage, run: Run, kind: Kind, top: Int, pitch: Int) -> Stagger {
   var times = List<Micros>(), room = 0
   for event in run.events {
     if event.action is :sent(trip) and trip.parcel.kind == kind {
@@ -53,18 +56,7 @@ fn plan_rows(stage: Stage, run: Run, kind: Kind, top: Int, pitch: Int) -> Rows {
 
   // How long a parcel takes to make that room. A lost one can be half a microsecond behind.
   crossing = min(stage.scenario.delay, most_gaps * stage.scenario.limits.gap)
-  by_time = stagger.assign_lines(times, (room * crossing + link_length / 2).ceil_div(link_length))
-  Rows { count: stagger.count_lines(by_time), by_time, top, pitch }
-}
-
-fn Rows.y(self, left_at: Micros) -> Int {
-  @top + @pitch * (@by_time.get(left_at) else panic("each parcel was planned"))
-}
-
-fn Rows.last_y(self) -> Int { @top + @pitch * (@count - 1) }
-
-fn Rows.tracks(self, from: Int, to: Int) -> List<Html> {
-  List.filled_by(@count, row => track(@top + @pitch * row, from, to))
+  Stagger(times, (room * crossing + link_length / 2).ceil_div(link_length), top, pitch)
 }
 
 fn track(y: Int, from: Int, to: Int) -> Html {

@@ -7,10 +7,11 @@ import ../losses { Kind }
 import ../protocol { Micros, Strategy }
 import ../receiver { Outcome }
 import ../size_limit { Draft }
+import ../stagger { Stagger }
 import ../svg { bold }
 import ../wording
 import ./ladder { Ladder, flight }
-import ./margin { Label, Margin, Side }
+import ./margin { Label, Side }
 import ./marks { place, text }
 import ./scale { Scale }
 
@@ -22,7 +23,8 @@ table Strip | side: Side {
   answers   | :right
 }
 
-pub type Margins { timeouts: Margin, envelopes: Margin, answers: Margin }
+// They're planned for the whole ladder, so a label's place is the same whichever others are drawn.
+pub type Margins { timeouts: Stagger, envelopes: Stagger, answers: Stagger }
 
 pub fn Margins.of(ladder: Ladder, scale: Scale) -> Margins {
   Margins {
@@ -32,14 +34,16 @@ pub fn Margins.of(ladder: Ladder, scale: Scale) -> Margins {
   }
 }
 
-pub fn Margins.width(self) -> Int { @timeouts.width + @envelopes.width + @answers.width }
+pub fn Margins.width(self) -> Int {
+  @timeouts.breadth() + @envelopes.breadth() + @answers.breadth()
+}
 
 // How far a label is from its upright line.
 fn Margins.distance(self, strip: Strip, label: Label) -> Int {
   match strip {
-    :timeouts => @envelopes.width + @timeouts.offset(label)
-    :envelopes => @envelopes.offset(label)
-    :answers => @answers.offset(label)
+    :timeouts => @envelopes.breadth() + @timeouts.position(label.at)
+    :envelopes => @envelopes.position(label.at)
+    :answers => @answers.position(label.at)
   }
 }
 
@@ -85,7 +89,9 @@ fn labels(ladder: Ladder, strip: Strip) -> List<Label> {
 // `top` is where the scale begins, and `span` is the distance between the upright lines.
 pub data Lane { margins: Margins, left: Int, top: Int, span: Int }
 
-pub fn Lane.sender_x(self) -> Int { @left + @margins.timeouts.width + @margins.envelopes.width }
+pub fn Lane.sender_x(self) -> Int {
+  @left + @margins.timeouts.breadth() + @margins.envelopes.breadth()
+}
 
 pub fn Lane.receiver_x(self) -> Int { @sender_x() + @span }
 

@@ -2,7 +2,7 @@
 // together step out into further columns, so that none covers another.
 import markup
 import ../protocol { Micros }
-import ../stagger
+import ../stagger { Stagger }
 import ../svg { Anchor, bold }
 import ./marks { symbol_size }
 
@@ -22,19 +22,11 @@ fn Label.indent(self) -> Int {
 
 fn Label.width(self) -> Int { @indent() + marks.room_for(@words) }
 
-// A label's place only depends on its margin, so it's the same whichever others are drawn.
-pub type Margin { columns: Map<Micros, Int>, column_width: Int, pub readonly width: Int }
-
-// The labels are in order of time, and no two have the same one.
-pub fn plan(labels: [Label], line_time: Micros) -> Margin {
-  columns = stagger.assign_lines(labels.map(label => label.at), line_time)
-  column_width = (labels.map(label => label.width()).max() else 0) + spacing
-  Margin { width: stagger.count_lines(columns) * column_width, columns, column_width }
-}
-
-// How far a label is from the margin's inner edge.
-pub fn Margin.offset(self, label: Label) -> Int {
-  spacing + @column_width * (@columns.get(label.at) else panic("each label was planned"))
+// Gives each label its distance from the margin's inner edge. They're in order of time, and no two
+// have the same one.
+pub fn plan(labels: [Label], line_time: Micros) -> Stagger {
+  widest = labels.map(label => label.width()).max() else 0
+  Stagger(labels.map(label => label.at), line_time, start: spacing, pitch: widest + spacing)
 }
 
 pub table Side | sign: Int | anchor: Anchor {

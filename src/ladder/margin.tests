@@ -1,6 +1,6 @@
 import ../helpers { Step }
 
-test "a margin with no labels takes no room" { expect plan([], 12).width == 0 }
+test "a margin with no labels takes no room" { expect plan([], 12).breadth() == 0 }
 
 test "no label covers another, or leaves its margin" (steps: List<Step>) {
   var labels = List<Label>(), at = 0
@@ -11,10 +11,10 @@ test "no label covers another, or leaves its margin" (steps: List<Step>) {
 
   margin = plan(labels, 12)
   for index, label in labels {
-    (start, end) = (margin.offset(label), margin.offset(label) + label.width())
-    expect 0 < start < end <= margin.width
+    (start, end) = (margin.position(label.at), margin.position(label.at) + label.width())
+    expect 0 < start < end <= margin.breadth()
     for other in labels[..index].filter(other => label.at - other.at < 12) {
-      expect margin.offset(other) > end or margin.offset(other) + other.width() < start
+      expect margin.position(other.at) > end or margin.position(other.at) + other.width() < start
     }
   }
 }
