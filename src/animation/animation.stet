@@ -12,6 +12,7 @@ import ./race_view
 import ./receiver_view
 import ./reel { Reel }
 import ./sender_view
+import ./shapes
 import ./stage { Hue, Stage, faint, ink, label, left_edge, picture_width }
 import ./weight
 
@@ -92,7 +93,7 @@ fn legend(top: Int) -> Html {
     x += 64 + 7 * meaning.size
   }
 
-  parts.push("<g transform='translate({x + 8} {top + 8})'>{link_view.cross(6)}</g>")
+  parts.push("<g transform='translate({x + 8} {top + 8})'>{shapes.cross(6)}</g>")
   parts.push(label(x + 24, top + 13, 14, ink, "lost or thrown away"))
   Html.join(parts)
 }

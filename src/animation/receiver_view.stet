@@ -3,8 +3,8 @@ import markup
 import ../events { Run }
 import ../receiver { Outcome }
 import ./cells { Grid, cell_height, cell_width, grid_width }
-import ./link_view
 import ./pacing { Seconds }
+import ./shapes
 import ./stage { Hue, Stage, faint, ink, monospace, right_edge }
 import ./text_layout
 
@@ -89,7 +89,7 @@ fn remark(number: Int, outcome: Outcome) -> Html {
     :discarded => {
       (x, y) = grid.corner(number)
       words = grid.remark(:red, "{number} is early, so it's thrown away")
-      "{words}<g transform='translate({x + cell_width / 2} {y + cell_height - 13})'>{link_view.cross(7)}</g>"
+      "{words}<g transform='translate({x + cell_width / 2} {y + cell_height - 13})'>{shapes.cross(7)}</g>"
     }
   }
 }

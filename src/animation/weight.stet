@@ -10,11 +10,11 @@ import ../size_limit { max_bytes }
 import ./pacing { Pacing }
 import ./stage { abridge }
 
-// link_view.flight, sender_view.timer, a line of race_view.counters, and then either
-// link_view.wreck or receiver_view.remark.
+// link_view.flight with its shapes.envelope, sender_view.timer, a line of race_view.counters, and
+// then either link_view.wreck or receiver_view.remark.
 const envelope_bytes = 2000
 
-// link_view.flight.
+// link_view.flight with its shapes.receipt.
 const receipt_bytes = 650
 
 // Grid.cell and Grid.piece at both ends, and a segment of sender_view.window.
