@@ -10,10 +10,13 @@ import ./losses { Losses, Percent }
 import ./message { PieceSize }
 import ./numbering { Bits }
 import ./protocol { Limits, Strategy, Window }
+import ./refusal { Refusal }
 import ./report
 import ./scenario { Scenario }
 import ./simulation
-import ./size_limit { max_bytes }
+import ./size_limit { TooLarge, max_bytes }
+
+const tool_name: Literal = "retries"
 
 // The upper limit keeps a run's clock far from overflowing.
 type Span = Duration where 1us <= it <= 100h, "has to be from 1us to 100h"
@@ -56,17 +59,19 @@ const usual_loss: Percent = 20
 
 fn Options.losses(self, piece_count: Int) -> Losses {
   if @seed is some(seed) { return :seeded(seed, @loss else usual_loss) }
-  script = losses.parse_script(@lose else "", piece_count) catch e {
-    fail cli.invalid("retries", "--lose: {e}")
-  }
+  script = losses.parse_script(@lose else "", piece_count) catch e { fail Refusal.bad_script(e) }
 
   :scripted(script)
 }
 
-fn Options.scenario(self) -> Scenario {
-  typed = system.raw_name_bytes(@message).into_text()
-    else fail cli.invalid("retries", "the message isn't UTF-8")
+// An argument always arrives as Text. A byte in it that isn't UTF-8 is replaced by an escape, such
+// as U+10FEE9 for 0xE9, and a real U+10FEE9 is escaped too. So only its bytes tell what was typed.
+fn Options.typed_message(self) -> Text {
+  system.raw_name_bytes(@message).into_text() else fail Refusal.not_utf8
+}
 
+fn Options.scenario(self) -> Scenario {
+  typed = @typed_message()
   pieces = message.split(typed, @piece else message.usual_piece_size(typed))
   delay = @delay.micros()
   limits = Limits {
@@ -83,10 +88,7 @@ fn Options.strategies(self) -> List<Strategy> {
   names = @only else return Strategy.all
   names.split(',').map(name => {
     Strategy.all.first_where(strategy => strategy.option_name.equals_no_case_ascii(name))
-      else fail cli.invalid(
-        "retries",
-        "--only: each name has to be stop-and-wait, go-back-N or selective-repeat",
-      )
+      else fail Refusal.unknown_strategy
   })
 }
 
@@ -102,10 +104,7 @@ fn check_stamps(scenario: Scenario, chosen: [Strategy]) {
   var narrower = copy scenario
   narrower.limits.window = min(scenario.limits.window, scenario.pieces.size)
   while not narrower.has_enough_stamps(strategy) { narrower.limits.window -= 1 }
-
-  problem = "too few to tell the pieces apart under {strategy.textbook_name}"
-  advice = "Give more, or a --window of at most {narrower.limits.window}"
-  fail cli.invalid("retries", system.unquoted_line("--bits: {problem}. {advice}"))
+  fail Refusal.too_few_bits(strategy, narrower.limits.window)
 }
 
 fn Options.output(self, scenario: Scenario, runs: [Run]) -> Text {
@@ -119,33 +118,33 @@ fn Options.output(self, scenario: Scenario, runs: [Run]) -> Text {
   }
 }
 
-fn refuse(reason: Str) -> u8 {
-  cli.report(cli.invalid("retries", system.unquoted_line(reason)))
+// Nothing is written until the last chance of a refusal has passed.
+fn Options.answer(self) {
+  scenario = @scenario()
+  chosen = @strategies()
+  check_stamps(scenario, chosen)
+  runs = simulation.simulate_all(scenario, chosen) catch e {
+    fail Refusal.too_many_repeats(e.strategy)
+  }
+
+  output = @output(scenario, runs) catch TooLarge {} {
+    fail if @text { Refusal.text_too_large } else { Refusal.picture_too_large }
+  }
+
+  io.save_or_print(@out?.path(), add => add(output))
+
+  // This goes to standard error, so that it can't end up inside the picture.
+  if not @text { io.print_error(report.comparison(scenario, runs).trim_end()) }
 }
 
 fn main() -> u8 {
-  options = cli.read<Options>("retries") catch e { return cli.report(e) }
-  scenario = options.scenario() catch e { return cli.report(e) }
-  chosen = options.strategies() catch e { return cli.report(e) }
-  check_stamps(scenario, chosen) catch e { return cli.report(e) }
-  runs = simulation.simulate_all(scenario, chosen) catch e {
-    excess =
-      "{e.strategy.title} would take more than {simulation.max_repeats.with_commas()} repeats"
-    return refuse("{excess}. Lose less, or give a longer --timeout")
+  options = cli.read<Options>(tool_name) catch e { return cli.report(e) }
+  options.answer() catch e {
+    return match e {
+      Refusal(refusal) => cli.report(cli.invalid(tool_name, "{refusal}"))
+      io.Error(problem) => io.report(1, "{tool_name}: {problem}")
+    }
   }
 
-  output = options.output(scenario, runs) catch _ {
-    excess = "would be over {max_bytes / 1_000_000} MB. Send fewer envelopes"
-    return refuse(
-      if options.text { "the text {excess}" } else { "the picture {excess}, or use --text" }
-    )
-  }
-
-  io.save_or_print(options.out?.path(), add => add(output)) catch e {
-    return io.report(1, "retries: {e}")
-  }
-
-  // This goes to standard error, so that it can't end up inside the picture.
-  if not options.text { io.print_error(report.comparison(scenario, runs).trim_end()) }
   0
 }

@@ -43,7 +43,7 @@ refuse "the message isn't UTF-8" "$(printf 'caf\351')"
 refuse 'the text would be over 250 MB' "$(yes ab | tr -d '\n' | head -c 600)" --piece 1 --window 600 --gap 1us \
   --lose "$(seq -s ' ' -f '%gx800' 1 2 599)" --only selective-repeat --text
 
-# U+10FEE9 is a character like any other, though arguments use it to stand for the byte above.
+# U+10FEE9 is a character like any other, though it also stands for the byte above. See Options.typed_message.
 "$PROGRAM" "$(printf 'caf\364\217\273\251')" --text | grep -q '^4 pieces,'
 
 # Going back repeats three more pieces each time, but that only counts if it's shown.
