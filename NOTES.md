@@ -54,14 +54,13 @@ None.
 - The scale skips where nothing happens and nothing is in flight, in any strategy shown, for over
   four delays.
 - Captions are lettered A, B and C by strategy, whichever are shown.
-- A cut leaves out the comparison even if it's after the end. Standard error and the limit on repeats
-  go by the whole run.
+- A cut leaves out the comparison even if it's after the end. The one on standard error is still for
+  the whole run.
 
 ### The command line
+- A script's entry for a copy that's never sent loses nothing, and stays in the heading.
+- With stop-and-wait alone, the heading says "window 1" whatever `--window` is.
+- A ladder ignores `--speed`. An option that's out of range is a mistake even where it isn't used.
 - `--only` takes no spaces around its names.
-- A `--speed` that's out of range is a mistake even for a ladder.
-- Times are from 1us to 100h. With the limit on repeats, that keeps the clock far from overflowing.
-  A seed loses at most 99%, since at 100% no run would end.
-- A megabyte is a million bytes, and output of exactly 250 MB is written.
 - A mistake on the command line exits with 2, as does a lesson that's refused, and nothing is
   written. Output that can't be written exits with 1.
