@@ -25,6 +25,7 @@ pub fn for_run(run: Run, scenario: Scenario) -> List<Caption> {
   (strategy, timeout) = (run.strategy, scenario.limits.timeout)
   var captions = List<Caption>(), confirmed = Confirmed.at_start(run.events, scenario.pieces.size)
   for index, event in run.events {
+    // `confirmed` keeps in step with the loop, so it has just what came before this event.
     invariant confirmed.events_seen == index and confirmed.is_true_to(run.events)
 
     if event.action is :resent(resend) {

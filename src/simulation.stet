@@ -313,8 +313,10 @@ fn World.pass_envelope(edit self, now: Micros) {
   flight = @envelopes.take_arrived(now) else return
   had = @receiver.delivered.size
 
-  // The receipts ahead name pieces that are here, and cumulative ones no more than the text has.
+  // The receipts ahead name pieces that are here.
   prove every ahead in @receipts.in_flight { @receiver.has(ahead.number) }
+
+  // So cumulative ones name no more than the text has.
   prove if not @receiver.strategy.is_selective() {
     every ahead in @receipts.in_flight { ahead.number <= had }
   }
