@@ -17,7 +17,7 @@ NUMBERS = """
     })
     const meets = (a, b, rim) =>
         a.left < b.right + rim && b.left - rim < a.right && a.top < b.bottom + rim && b.top - rim < a.bottom
-    shapes.flatMap(({shape, parcel, box}, order) => {
+    return shapes.flatMap(({shape, parcel, box}, order) => {
         if (shape != parcel?.querySelector('text')) return []
         const others = shapes.filter((other, at) => other.parcel != parcel && (other.parcel || at > order))
         const own = parcel.querySelector('rect').getBoundingClientRect()
@@ -35,21 +35,21 @@ def open_lesson(tab, message, options):
     return svg
 
 
-def read_numbers(tab, seconds):
-    tab.play_to(seconds)
-    numbers = tab.run(NUMBERS)
-    covered = [words for words, is_clear in numbers if not is_clear]
-    assert not covered, f"at {seconds:.3f} s, these are covered: {covered}"
-    return [words for words, _ in numbers]
+def read_numbers(tab, moments):
+    """Returns the numbers at these moments. It asks for them all at once, or Chromium would paint every frame."""
+    script = f"svg.pauseAnimations(); {moments}.map(seconds => {{ svg.setCurrentTime(seconds); {NUMBERS} }})"
+    readings = tab.run(script)
+    for seconds, numbers in zip(moments, readings, strict=True):
+        covered = [words for words, is_clear in numbers if not is_clear]
+        assert not covered, f"at {seconds:.3f} s, these are covered: {covered}"
+    return [words for numbers in readings for words, _ in numbers]
 
 
 def check(tab, message, options, frames=slice(None)):
     """Between two key times all moves evenly, so two parcels are nearest at one end or the other."""
     film = Film(open_lesson(tab, message, options))
-    seen = set()
-    for start, end in film.intervals[frames]:
-        for share in (0.01, 0.99):
-            seen.update(read_numbers(tab, (start + share * (end - start)) * film.seconds))
+    shares = [start + share * (end - start) for start, end in film.intervals[frames] for share in (0.01, 0.99)]
+    seen = set(read_numbers(tab, [share * film.seconds for share in shares]))
     assert seen
     return seen
 
@@ -57,11 +57,11 @@ def check(tab, message, options, frames=slice(None)):
 with chromium.tab() as tab:
     crowded = "--piece 2 --window 8 --gap 10ms"
     open_lesson(tab, MESSAGE, f"{crowded} --only go-back-N")
-    assert read_numbers(tab, 4.4) == ["got 1", *(f"got 1–{number}" for number in range(2, 9))]
+    assert read_numbers(tab, [4.4]) == ["got 1", *(f"got 1–{number}" for number in range(2, 9))]
     open_lesson(tab, MESSAGE, f"{crowded} --only selective-repeat --bits 4")
-    assert read_numbers(tab, 4.4) == [f"got #{stamp}" for stamp in range(8)]
+    assert read_numbers(tab, [4.4]) == [f"got #{stamp}" for stamp in range(8)]
     open_lesson(tab, MESSAGE, "--lose 1 --gap 16ms --only go-back-N --bits 16")
-    assert read_numbers(tab, 4.4) == ["got #65535"] * 3
+    assert read_numbers(tab, [4.4]) == ["got #65535"] * 3
 
     # Gaps from a tenth of the delay up. At an odd number of microseconds, a lost parcel falls behind a little.
     for seed, delay in enumerate([3, 9, 10, 11, 19, 29, 1000, 1000, 1001, 100_000]):
