@@ -32,14 +32,18 @@ pub fn receipt_label(numbering: Numbering, strategy: Strategy, number: Size) -> 
 
 // Lists the pieces from 1 to `through` and then those in `beyond`, as in "1–2, 4 and 6–8".
 pub fn piece_list(through: Int, beyond: [Int]) -> Text {
-  var ranges: List<(Int, Int)> = if through > 0 { [(1, through)] } else { [] }
+  // The latest range is kept apart, and is empty until there's a piece in it.
+  var ranges = List<(Int, Int)>(), start = 1, end = through
   for number in beyond {
-    if edit ranges.last() is some(range) and range.1 == number - 1 {
-      range.1 = number
-    } else {
-      ranges.push((number, number))
+    if number != end + 1 {
+      if start <= end { ranges.push((start, end)) }
+      start = number
     }
+
+    end = number
   }
+
+  if start <= end { ranges.push((start, end)) }
 
   var words =
     ranges.map(((first, last)) => if first == last { "{first}" } else { "{first}–{last}" })
